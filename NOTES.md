@@ -1,0 +1,35 @@
+# Notes
+
+## Open questions
+The brief leaves these open. Each says what the app does until the owner decides otherwise.
+- **Should a kind of visitor who is oversold on only some days be offered for the other days?** No. The brief splits the audience and not the dates, so they're refused for the whole booking.
+- **Does "all regions" include a region that's listed later?** No. A campaign reaches the regions that were listed when it was booked.
+- **Can there be more than one editor?** Yes, so that one who leaves can be replaced. Editors also manage the accounts, and there's nobody above them.
+
+## Rules that always hold
+A *kind of visitor* is one region, one device (desktop, tablet or phone), and either a new or a returning customer.
+
+1. No kind of visitor is ever booked beyond 100% on any day, even when two marketers book together.
+2. The offered and refused audiences never overlap, and together they equal the request.
+3. A kind of visitor is refused only if the request would take them past 100% on one of its days.
+4. A marketer gets exactly the audience that they were offered, or else nothing is booked.
+5. Only its owner or an editor may cancel a campaign, or change its wording.
+6. Nobody books in someone else's name. A campaign's owner, dates, share and audience never change, and a canceled one stays canceled.
+7. Days that have passed are never booked or freed.
+8. Each person may do only what their role allows:
+
+| Who | May |
+|-|-|
+| Someone who isn't signed in | See nothing. Nobody can join without an invitation |
+| A viewer, who is anyone on staff | See the calendar and every campaign, and preview any kind of visitor on any date |
+| A marketer | Also book campaigns, and reword or cancel their own |
+| An editor | Also list the regions, set the time zone, reword or cancel any campaign, invite people, give roles and see email addresses |
+
+## Other rules
+- A share is a whole number from 1 to 100. What nobody has booked goes to the company's default banner.
+- A booking includes its first and last days, starts today or later, and lasts at most 366 days.
+- The whole company has one "today", in the time zone that an editor chooses. It's UTC until they do.
+- Canceling frees today and every later day. The days that a campaign has already run stay on the calendar. One that has ended can't be canceled.
+- An owner who has been made a viewer can still reword and cancel their campaigns.
+- There are at most 50 regions, and no two have the same name, whatever its capitals or spacing.
+- A region is retired and never deleted. It then takes no new bookings, and the campaigns that already reach it run on.
