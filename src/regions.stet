@@ -1,0 +1,49 @@
+// The editor's list of regions.
+import calls { Edit }
+import unicode
+import server/backend { Staff, User }
+import ../share/region { Region, RegionId, RegionName }
+import ./state { State }
+
+// Each region adds six kinds of visitor to the work of checking a request.
+const max_regions = 50
+
+export query list(_: User, db: State) -> List<Region> { db.all_regions() }
+
+export mutation add(_: Staff, edit db: State, name: RegionName) {
+  if db.regions.size() >= max_regions {
+    fail calls.invalid("There can be at most {max_regions} regions, counting retired ones.")
+  }
+
+  id = db.regions.size() + 1  // No region is ever removed, so this id is new.
+  db.regions.insert(id, Region { id, name: checked_name(db, id, name) })
+}
+
+export mutation rename(
+  _: Staff,
+  edit db: State,
+  id: RegionId,
+  name: Edit<RegionName>,
+) -> RegionName {
+  saved = db.region(id)
+  new_name = checked_name(db, id, name.over(saved.name))
+  db.regions.put(id, Region { ..saved, name: new_name })
+  new_name
+}
+
+export mutation set_retired(_: Staff, edit db: State, id: RegionId, is_retired: Bool) {
+  db.regions.put(id, Region { ..db.region(id), is_retired })
+}
+
+// Tidies a name for the region `id`, and refuses one that could be mistaken for another region's.
+fn checked_name(db: State, id: RegionId, typed: Str) -> RegionName {
+  name = RegionName.of(unicode.trim(typed).words().list().join(" "))
+    else fail calls.invalid("Enter a name.")
+  for other in db.all_regions() {
+    if other.id != id and unicode.name_key(other.name) == unicode.name_key(name) {
+      fail calls.invalid("There's already a region called {other.name}.")
+    }
+  }
+
+  name
+}

@@ -1,0 +1,59 @@
+import test_tabs { css }
+import server/scenarios { anonymous }
+import ./account { signed_in }
+import ./main { play }
+import ./people { invited }
+
+with scenarios
+
+test "the editor lists, renames, retires and restores regions" with test_tabs {
+  play(() => {
+    tab = signed_in("editor").open_tab("/")
+    expect tab.has_text(css("main"), "No regions yet")
+    for name in ["Europe", " Aisa "] {
+      tab.type("New region", name)
+      tab.click("Add region")
+    }
+
+    tab.click("Rename Aisa")
+    tab.type("Name", "Asia")
+    tab.click("Save")
+    tab.click("Retire Europe")
+    expect tab.texts(css(".list strong")) == ["Europe", "Asia"] and tab.is_visible("Retired")
+    tab.click("Restore Europe")
+    expect not tab.is_visible("Retired")
+  })
+}
+
+test "no two regions have the same name, however it's typed" {
+  play(() => {
+    editor = signed_in("editor")
+    for name in ["North America", "Asia"] { editor.send(Server.regions.add(name)) }
+    taken = "There's already a region called North America."
+    expect editor.send(Server.regions.add(" north  AMERICA")) fails e and e.message == taken
+    expect editor.send(Server.regions.rename(2, Edit.of("Asia", "North America"))) fails e
+      and e.message == taken
+    expect editor.send(Server.regions.rename(2, Edit.of("Asia", "ASIA"))) == "ASIA"
+  })
+}
+
+test "the fifty-first region is refused" {
+  play(() => {
+    editor = signed_in("editor")
+    for number in 1..=50 { editor.send(Server.regions.add("Region {number}")) }
+    expect editor.send(Server.regions.add("One more")) fails e and e.message.contains("at most 50")
+  })
+}
+
+test "a marketer can only read the regions, and a stranger can't do that" {
+  play(() => {
+    signed_in("editor").send(Server.regions.add("Europe"))
+    (ann, _) = invited("ann", :marketer)
+    expect ann.send(Server.regions.list()) == [Region { id: 1, name: "Europe" }]
+    expect ann.send(Server.regions.add("Asia")) fails e and e.kind is :forbidden
+    expect ann.send(Server.regions.set_retired(1, true)) fails e and e.kind is :forbidden
+    expect ann.send(Server.regions.rename(1, Edit.of("Europe", "EU"))) fails e
+      and e.kind is :forbidden
+    expect anonymous().send(Server.regions.list()) fails e and e.kind is :signed_out
+  })
+}
