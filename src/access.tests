@@ -4,6 +4,7 @@ import server/two_worlds
 import ./account { joined, signed_in }
 import ./main { play }
 import ./people { invited }
+import ./regions
 
 // This finds each export by itself, and fails if a user can change what's another's, or use what's
 // above their role. What everyone on staff may see is listed as shared.
@@ -36,6 +37,7 @@ fn set_up_users(name: Str) -> Customer {
   (signed_out, editor) = (joined("old-{name}"), signed_in("editor"))
   expect signed_out.post("/_calls/sign_out", "").status() == 204
   ((marketer, _), (leaver, leaver_id)) = (invited(name, :marketer), invited("left-{name}", :editor))
+  editor.send(Server.regions.add("Region {editor.send(Server.regions.list()).size + 1}"))
   Customer {
     people: [marketer],
     staff: [copy editor],
