@@ -1,0 +1,84 @@
+// How much of the banner each kind of visitor has left, and so which part of a request fits.
+import ../share/audience { Audience, Visitor }
+import ../share/period { Period }
+
+pub type Percent = Int where 1 <= it <= 100, "Choose a share from 1 to 100."
+
+// A share of the banner's appearances, for each kind of visitor in an audience, on each day of a
+// period.
+pub data Booking { period: Period, percent: Percent, audience: Audience }
+
+// The percentage that one kind of visitor has booked on one day. The claims are written in terms of
+// this, and the code works it out for itself.
+pub spec fn booked(bookings: [Booking], visitor: Visitor, day: Int) -> Int {
+  bookings.sum(booking => share_of(booking, visitor, day))
+}
+
+pub spec fn share_of(booking: Booking, visitor: Visitor, day: Int) -> Int {
+  is_running = booking.period.first <= day <= booking.period.last
+  if is_running and booking.audience.has(visitor) { booking.percent } else { 0 }
+}
+
+// Returns what one kind of visitor has booked on each day of a period.
+pub fn daily_loads(bookings: [Booking], visitor: Visitor, period: Period) -> List<Int> {
+  claim result.size == period.day_count()
+  claim every i in 0..result.size { result[i] == booked(bookings, visitor, period.first + i) }
+
+  var loads = List.filled(period.day_count(), 0)
+  for done, booking in bookings {
+    invariant loads.size == period.day_count()
+    invariant every i in 0..loads.size {
+      loads[i] == booked(bookings[..done], visitor, period.first + i)
+    }
+
+    if booking.audience.has(visitor) and booking.period.overlap(period) is some(days) {
+      raise(edit loads, days.first - period.first, days.last - period.first, booking.percent)
+    }
+  }
+
+  loads
+}
+
+fn raise(edit loads: List<Int>, first: Int, last: Int, percent: Int) {
+  require 0 <= first <= last < loads.size
+  claim loads.size == old loads.size
+  claim every i in 0..loads.size {
+    loads[i] == (old loads)[i] + (if first <= i <= last { percent } else { 0 })
+  }
+
+  for at in first..=last { loads[at] += percent }
+}
+
+pub spec fn fits(bookings: [Booking], wanted: Booking, visitor: Visitor) -> Bool {
+  every day in wanted.period.first..=wanted.period.last {
+    booked(bookings, visitor, day) + wanted.percent <= 100
+  }
+}
+
+fn has_room(bookings: [Booking], wanted: Booking, visitor: Visitor) -> Bool {
+  claim result == fits(bookings, wanted, visitor)
+
+  daily_loads(bookings, visitor, wanted.period).all(load => load + wanted.percent <= 100)
+}
+
+pub data Split { offered: Audience, refused: Audience }
+
+// Divides the audience that's wanted into those who have room on every day, and the rest.
+pub fn split(bookings: [Booking], wanted: Booking) -> Split {
+  // The offered and refused audiences never overlap, and together they equal the request.
+  claim every it: Visitor { not (result.offered.has(it) and result.refused.has(it)) }
+  claim every it: Visitor {
+    (result.offered.has(it) or result.refused.has(it)) == wanted.audience.has(it)
+  }
+
+  // Nobody is offered who would be oversold, and nobody is refused who wouldn't.
+  claim every it in result.offered { fits(bookings, wanted, it) }
+  claim every it in result.refused { not fits(bookings, wanted, it) }
+
+  var offered = Set<Visitor>(), refused = Set<Visitor>()
+  for visitor in wanted.audience {
+    if has_room(bookings, wanted, visitor) { offered.add(visitor) } else { refused.add(visitor) }
+  }
+
+  Split { offered, refused }
+}
