@@ -2,6 +2,7 @@ import server/access_test { Customer }
 import server/scenarios { anonymous }
 import server/two_worlds
 import ./account { joined, signed_in }
+import ./helpers { book, march }
 import ./main { play }
 import ./people { invited }
 import ./regions
@@ -14,6 +15,7 @@ test "each route keeps users apart" with scenarios {
     :shared("/_calls/account/join"),
     :shared("/_calls/reset/*"),
     :shared("/_calls/regions/list"),
+    :shared("/_calls/requests/offer"),
   ])
 }
 
@@ -38,6 +40,7 @@ fn set_up_users(name: Str) -> Customer {
   expect signed_out.post("/_calls/sign_out", "").status() == 204
   ((marketer, _), (leaver, leaver_id)) = (invited(name, :marketer), invited("left-{name}", :editor))
   editor.send(Server.regions.add("Region {editor.send(Server.regions.list()).size + 1}"))
+  _ = book(marketer, "Sale by {name}", march(8, 9, 1, [1]))
   Customer {
     people: [marketer],
     staff: [copy editor],

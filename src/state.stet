@@ -1,13 +1,20 @@
 // What the server saves, and the rules that every change has to follow. access.stet says who may
 // see and do what.
 part access
+part schedule
 
 import calls
+import time
 import server/backend { User }
 import server/members
 import server/saved_state
 import server/store
+import ../share/audience { Visitor }
+import ../share/banner { Banner }
+import ../share/period { Day, Period }
 import ../share/region { Region, RegionId }
+import ./campaign { Campaign }
+import ./capacity { Booking, Split }
 import ./roles { Role }
 
 pub type UserName = Text
@@ -17,6 +24,9 @@ pub type State {
   // By user id. Colleagues are shown these, and not email addresses.
   pub names: store.Table<Text, UserName> = store.Table(),
   pub regions: store.Table<RegionId, Region> = store.Table(),
+
+  // By id. It's private, so only access.stet and schedule.stet can read or change it.
+  campaigns: store.Table<Text, Campaign> = store.Table(),
 }
 
 pub State is store.Tables
@@ -40,7 +50,7 @@ pub State is saved_state.Stored {
   // This runs after every change, and nothing is saved if a rule is broken. Each `proved require`
   // also shows that no mutation can break its rule, including any that's added later.
   fn rules(before: State, after: State, edit tx: saved_state.Tx) {
-    State { names, regions } = after
+    State { names, regions, campaigns } = after
     is_editor = tx.role >= Role.editor.rank()
 
     only_own_name = names.all_changes(before.names, (member_id, _, _) => member_id == tx.user_id)
@@ -51,5 +61,26 @@ pub State is saved_state.Stored {
 
     kept_regions = tx.keeps_rule("only an editor lists regions, and none is removed", editor_lists)
     proved require kept_regions
+
+    books_as_self = campaigns.all_new_values(
+      before.campaigns,
+      it => it.owner_id,
+      id => id == tx.user_id and tx.role >= Role.marketer.rank(),
+    )
+    kept_owners = tx.keeps_rule("only a marketer books, and in their own name", books_as_self)
+    proved require kept_owners
+
+    // The guard tests the campaigns that have changed, and the proof is about all of them.
+    has_room = campaigns.all_new_values(
+      before.campaigns,
+      it => it.held(),
+      held => not (held is some(booking) and after.is_oversold(booking)),
+    )
+    tx.guard_rule("no kind of visitor is booked beyond 100% on any day", has_room)
+    if not tx.skips_proof {
+      proved require if before.is_never_oversold() { after.is_never_oversold() }
+    }
   }
 }
+
+pub fn State.today(self, now: Moment) -> Day { time.date(now).day_number() }

@@ -1,13 +1,27 @@
 // These tests break each rule on purpose. The mutations never do, so nothing else would notice if a
 // rule were weakened or removed.
+import ./capacity { Percent }
 
+// Ann has 60% of one kind of visitor, from five days ago until five days from now.
 fn sample_state() -> State {
   var sample = State {}
+  sample.campaigns.insert("sale", campaign_of("ann", 60, first: -5))
   sample.regions.insert(1, Region { id: 1, name: "Europe" })
   sample
 }
 
-// Returns whether the rules let this user make this edit to the sample.
+fn campaign_of(owner_id: Str, percent: Percent, first: Int = 5) -> Campaign {
+  audience = Set.of([Visitor { region: 1, device: :phone, customer: :new }])
+  Campaign {
+    id: "sale",
+    owner_id,
+    banner: Banner { name: "Sale", headline: "Half price" },
+    booking: Booking { period: Period { first, last: first + 10 }, percent, audience },
+    refused: Set(),
+  }
+}
+
+// Returns whether the rules let this user make this edit to the sample, on day 0.
 fn is_allowed(user_id: Str, role: Role, make_edit: fn(edit State)) -> Bool {
   before = sample_state()
   var after = copy before, tx = saved_state.fake_tx(user_id, Moment.epoch(), role.rank())
@@ -27,4 +41,15 @@ test "only an editor lists regions, and none is removed" {
   expect is_allowed("ed", :editor, db => db.regions.put(asia.id, asia))
   expect not is_allowed("ann", :marketer, db => db.regions.put(asia.id, asia))
   expect not is_allowed("ed", :editor, db => db.regions.remove(1))
+}
+
+test "only a marketer books, and in their own name" {
+  expect is_allowed("bo", :marketer, db => db.campaigns.put("new", campaign_of("bo", 1)))
+  expect not is_allowed("bo", :viewer, db => db.campaigns.put("new", campaign_of("bo", 1)))
+  expect not is_allowed("ed", :editor, db => db.campaigns.put("new", campaign_of("bo", 1)))
+}
+
+test "no kind of visitor is booked beyond 100% on any day" {
+  expect is_allowed("bo", :marketer, db => db.campaigns.put("new", campaign_of("bo", 40)))
+  expect not is_allowed("bo", :marketer, db => db.campaigns.put("new", campaign_of("bo", 41)))
 }

@@ -1,0 +1,40 @@
+// A campaign, as it's saved.
+import ../share/audience { Audience, Visitor }
+import ../share/banner { Banner }
+import ../share/period { Day, Period }
+import ./capacity { Booking, share_of }
+
+pub data Campaign {
+  id: Text,
+  owner_id: Text,
+  banner: Banner,
+  booking: Booking,
+  refused: Audience,  // the rest of the request, which was oversold
+  cancellation: Cancellation? = none,
+}
+
+pub type Reason = Text where it.char_count() <= 300, "Keep the reason to 300 characters."
+
+// `day` is the first on which the campaign no longer runs.
+pub data Cancellation { by_id: Text, day: Day, reason: Reason }
+
+// Returns the part of its booking that a campaign still holds, which is none if it was canceled
+// before it had run for a day.
+pub fn Campaign.held(self) -> Booking? {
+  claim every visitor: Visitor {
+    every day: Int {
+      @share(visitor, day) == (if result is some(it) { share_of(it, visitor, day) } else { 0 })
+    }
+  }
+
+  canceled = @cancellation else return @booking
+  Period { first, last } = @booking.period
+  if canceled.day <= first { return none }
+  Booking { ..@booking, period: Period { first, last: min(last, canceled.day - 1) } }
+}
+
+// The percentage that a campaign takes from one kind of visitor on one day.
+pub spec fn Campaign.share(self, visitor: Visitor, day: Int) -> Int {
+  is_canceled = @cancellation is some(canceled) and canceled.day <= day
+  if is_canceled { 0 } else { share_of(@booking, visitor, day) }
+}

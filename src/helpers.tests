@@ -1,0 +1,56 @@
+// What the scenes share. Each scene starts on Monday, March 1, 2027.
+import calls { ExportCall, Seen }
+import time
+import server/scenarios { TestClient }
+import ../share/audience { Customer, Device, Segment }
+import ../share/banner { Banner, CampaignName }
+import ../share/region { RegionId }
+import ./account { signed_in }
+import ./capacity { Percent }
+import ./people { invited }
+import ./regions
+import ./requests { Offer, Request }
+
+pub const europe = 1
+pub const asia = 2
+pub const americas = 3
+
+// Lists those three regions, and returns two marketers, Ann and Bo.
+pub fn open_office() -> (TestClient, TestClient) {
+  editor = signed_in("editor")
+  for name in ["Europe", "Asia", "Americas"] { editor.send(Server.regions.add(name)) }
+  (invited("ann", :marketer).0, invited("bo", :marketer).0)
+}
+
+pub fn in_march(day: Int) -> time.Date { time.Date { year: 2027, month: 3, day } }
+
+// A request for some days in March 2027.
+pub fn march(
+  first: Int,
+  last: Int,
+  percent: Percent,
+  region_ids: List<RegionId>,
+  devices: List<Device> = [:desktop, :tablet, :phone],
+  customers: List<Customer> = [:new, :returning],
+) -> Request {
+  segment = Segment { regions: region_ids, devices, customers }
+  Request { first: in_march(first), last: in_march(last), percent, segment }
+}
+
+pub fn offer_for(marketer: TestClient, request: Request) -> Offer {
+  marketer.send(Server.requests.offer(request))
+}
+
+pub fn accepting(offer: Offer, name: CampaignName = "Sale") -> ExportCall<Text> {
+  Server.requests.book(Seen.of(offer), Banner { name, headline: "{name} is here" })
+}
+
+// Books whatever is offered for a request, and returns the campaign's id.
+pub fn book(marketer: TestClient, name: CampaignName, request: Request) -> Text {
+  marketer.send(accepting(offer_for(marketer, request), name))
+}
+
+// The number of kinds of visitor that a request would be offered.
+pub fn free_kinds(marketer: TestClient, request: Request) -> Int {
+  offer_for(marketer, request).audience.size
+}

@@ -1,0 +1,69 @@
+// Asking for the banner. A marketer is offered the part of their request that fits, and books that.
+import calls { Seen }
+import time
+import server/backend { Now, Tx, User }
+import ../share/audience { Audience, Segment }
+import ../share/banner { Banner }
+import ../share/period { Period, max_days }
+import ./capacity { Booking, Percent }
+import ./state { State }
+
+pub data Request { first: time.Date, last: time.Date, percent: Percent, segment: Segment }
+
+// What a marketer agrees to. `audience` is the part of their request that fits.
+pub data Offer { request: Request, audience: Audience }
+
+export query offer(user: User, now: Now, db: State, request: Request) -> Offer {
+  state.check_may_book(user)
+  wanted = checked(db, now, request)
+  Offer { request, audience: capacity.split(db.bookings_during(wanted.period), wanted).offered }
+}
+
+// Returns the new campaign's id. The offer's audience comes from the browser, so it's only compared
+// with what fits now. A failure undoes the booking.
+export mutation book(
+  user: User,
+  edit db: State,
+  edit tx: Tx,
+  seen: Seen<Offer>,
+  banner: Banner,
+) -> Text {
+  state.check_may_book(user)
+  request = seen.value.request
+  booked = db.book(tx.new_id(), user.id, banner, checked(db, tx.now, request))
+  seen.check_unchanged(Offer { request, audience: booked.booking.audience }, offer_changed)
+  if booked.booking.audience.is_empty() {
+    fail calls.invalid("All of that audience is oversold, so there's nothing to book.")
+  }
+
+  booked.id
+}
+
+const offer_changed =
+  "Nothing was booked, since someone else has just changed what's free. Check the new offer."
+
+// Returns the booking that a request asks for, or says what's wrong with it.
+fn checked(db: State, now: Moment, request: Request) -> Booking {
+  (first, last) = (request.first.day_number(), request.last.day_number())
+  if first < db.today(now) { fail calls.invalid("The first day has already passed.") }
+  if last < first {
+    fail calls.invalid("The last day can't be before the first.")
+  }
+
+  period = Period.between(first, last)
+    else fail calls.invalid("A campaign can run for at most {max_days} days.")
+
+  for id in request.segment.regions {
+    region = db.region(id)
+    if region.is_retired {
+      fail calls.invalid("{region.name} no longer takes bookings.")
+    }
+  }
+
+  audience = request.segment.audience()
+  if audience.is_empty() {
+    fail calls.invalid("Choose at least one region, one device and one kind of customer.")
+  }
+
+  Booking { period, percent: request.percent, audience }
+}

@@ -1,0 +1,108 @@
+// These scenes call the server directly, as anyone could.
+import tasks
+import server/scenarios { anonymous, kill, start, wait }
+import ./account { signed_in }
+import ./helpers { accepting, asia, europe, free_kinds, march, offer_for, open_office }
+import ./main { play }
+import ./people { invited }
+import ./regions
+
+with scenarios
+
+test "five marketers race for 30% each, and exactly three get it" {
+  play(() => {
+    (ann, _) = open_office()
+    marketers = ["cy", "di", "ed", "flo", "gus"].map(name => invited(name, :marketer).0)
+    shown = offer_for(ann, march(8, 14, 30, [europe]))
+    simulate(only: [], () => {
+      replies = tasks.map_index(marketers.size, i => marketers[i].post_call(accepting(shown)))
+      expect replies.count(reply => reply.status() == 200) == 3
+      expect free_kinds(ann, march(8, 14, 10, [europe])) == 6
+      expect free_kinds(ann, march(8, 14, 11, [europe])) == 0
+    })
+  })
+}
+
+test "an offer that has shrunk since it was shown books nothing" {
+  play(() => {
+    (ann, bo) = open_office()
+    shown = offer_for(ann, march(8, 14, 60, [europe, asia]))
+    _ = helpers.book(bo, "App", march(14, 20, 50, [asia], [:phone]))
+    expect ann.send(accepting(shown)) fails e and e.message == offer_changed
+    expect free_kinds(ann, march(8, 14, 100, [europe])) == 6
+  })
+}
+
+test "an offer that the caller made up books nothing" {
+  play(() => {
+    (ann, bo) = open_office()
+    _ = helpers.book(bo, "Takeover", march(8, 14, 100, [asia]))
+    forged = Offer {
+      request: march(8, 14, 10, [each(europe, asia)]),
+      audience: march(8, 14, 10, [asia]).segment.audience(),
+    }
+
+    expect ann.send(accepting(forged)) fails e and e.message == offer_changed
+    expect helpers.book(ann, "Nobody", march(8, 14, 10, [asia])) fails e
+      and e.message == "All of that audience is oversold, so there's nothing to book."
+  })
+}
+
+test "a request that makes no sense is refused, with the reason" {
+  play(() => {
+    (ann, _) = open_office()
+    signed_in("editor").send(Server.regions.set_retired(asia, true))
+    too_long = Request {
+      ..march(1, 1, 10, [europe]),
+      last: time.Date { year: 2028, month: 3, day: 1 },
+    }
+
+    for (request, reason) in [
+      (march(9, 8, 10, [europe]), "The last day can't be before the first."),
+      (too_long, "A campaign can run for at most 366 days."),
+      (march(8, 9, 10, [europe, 99]), "There's no such region."),
+      (march(8, 9, 10, [europe, asia]), "Asia no longer takes bookings."),
+      (
+        march(8, 9, 10, [europe], []),
+        "Choose at least one region, one device and one kind of customer.",
+      ),
+    ] {
+      expect offer_for(ann, request) fails e and e.message == reason
+      made_up = Offer { request, audience: request.segment.audience() }
+      expect ann.send(accepting(made_up)) fails e and e.message == reason
+    }
+  })
+}
+
+test "an offer for today can't be taken tomorrow" {
+  play(() => {
+    (ann, _) = open_office()
+    shown = offer_for(ann, march(1, 7, 10, [europe]))
+    wait(15h)
+    expect ann.send(accepting(shown)) fails e and e.message == "The first day has already passed."
+  })
+}
+
+test "neither a viewer nor a stranger can book" {
+  play(() => {
+    ((ann, _), (viewer, _)) = (open_office(), invited("vi"))
+    shown = offer_for(ann, march(8, 14, 10, [europe]))
+    expect viewer.send(accepting(shown)) fails e and e.message.starts_with("Only marketers")
+    expect anonymous().send(accepting(shown)) fails e and e.kind is :signed_out
+    expect offer_for(anonymous(), shown.request) fails e and e.kind is :signed_out
+  })
+}
+
+test "a campaign is booked once, even if the server crashes or its disk fails" {
+  play(() => {
+    (ann, bo) = open_office()
+    shown = offer_for(ann, march(8, 14, 30, [europe]))
+    same_call = ann.with_header("idempotency-key", "first-booking")
+    _ = simulate(() => same_call.post_call(accepting(shown)))
+    _ = same_call.send(accepting(shown))
+    kill()
+    start([])
+    expect free_kinds(bo, march(8, 14, 70, [europe])) == 6
+    expect free_kinds(bo, march(8, 14, 71, [europe])) == 0
+  })
+}

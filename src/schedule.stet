@@ -1,0 +1,65 @@
+// Reading what's booked, and adding to it without overselling anyone.
+part of state
+
+// What all of the saved campaigns take from one kind of visitor on one day.
+pub spec fn State.booked(self, visitor: Visitor, day: Int) -> Int {
+  @campaigns.entries().sum(((_, saved)) => saved.share(visitor, day))
+}
+
+// The calendar's main rule.
+pub spec fn State.is_never_oversold(self) -> Bool {
+  every visitor: Visitor {
+    every day: Int { @booked(visitor, day) <= 100 }
+  }
+}
+
+pub proof fn new_calendar_is_never_oversold() { claim State {}.is_never_oversold() }
+
+// Returns every booking that's held on any day of a period.
+pub fn State.bookings_during(self, period: Period) -> List<Booking> {
+  claim every visitor: Visitor {
+    every day in period.first..=period.last {
+      capacity.booked(result, visitor, day) == @booked(visitor, day)
+    }
+  }
+
+  rows = @campaigns.all().to_list()
+  var found = List<Booking>()
+  for done, (_, saved) in rows {
+    invariant every visitor: Visitor {
+      every day in period.first..=period.last {
+        capacity.booked(found, visitor, day)
+          == rows[..done].sum(((_, it)) => it.share(visitor, day))
+      }
+    }
+
+    if saved.held() is some(held) and held.period.overlap(period) is not none { found.push(held) }
+  }
+
+  found
+}
+
+// Returns whether anyone in a saved booking's audience is beyond 100% on one of its days.
+fn State.is_oversold(self, booking: Booking) -> Bool {
+  bookings = @bookings_during(booking.period)
+  booking.audience.any(visitor => {
+    capacity.daily_loads(bookings, visitor, booking.period).any(load => load > 100)
+  })
+}
+
+// Saves a campaign for the part of `wanted` that fits, and returns it.
+pub fn State.book(edit self, id: Str, owner_id: Str, banner: Banner, wanted: Booking) -> Campaign {
+  claim if (old self).is_never_oversold() { @is_never_oversold() }
+
+  Split { offered, refused } = capacity.split(@bookings_during(wanted.period), wanted)
+  booked = Campaign {
+    id,
+    owner_id,
+    banner,
+    booking: Booking { ..wanted, audience: offered },
+    refused,
+  }
+
+  @campaigns.insert(id, booked)
+  booked
+}
