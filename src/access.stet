@@ -20,3 +20,37 @@ pub fn State.all_regions(self) -> List<Region> { @regions.all().values() }
 pub fn State.region(self, id: RegionId) -> Region {
   @regions.get(id) else fail calls.not_found("There's no such region.")
 }
+
+// ## Campaigns
+// Everyone on staff sees them all. Reading one takes a User, so a query for strangers can't.
+
+pub fn State.all_campaigns(self, _user: User) -> List<Campaign> { @campaigns.all().values() }
+
+pub fn State.campaign(self, _user: User, id: Str) -> Campaign {
+  @campaigns.get(id) else fail calls.not_found("There's no such campaign.")
+}
+
+// Returns why `user` may not reword or cancel a campaign, or none if they may. The page is sent
+// this answer too, so it offers only what the server would allow.
+pub fn refusal_to_change(user: User, saved: Campaign, today: Day) -> Str? {
+  // The rules would all hold if everyone were refused, so this says exactly who isn't.
+  claim (result is none)
+    == ((saved.owner_id == user.id or user.role >= Role.editor.rank())
+      and saved.cancellation is none
+      and today <= saved.booking.period.last)
+
+  refusal_for(saved.owner_id == user.id or is_editor(user), saved.status(today))
+}
+
+table refusal_for(is_owner_or_editor: Bool, status: Status) -> Str? {
+  false | _                     => "Only its owner or an editor can change or cancel a campaign."
+  true  | :canceled             => "That campaign has already been canceled."
+  true  | :ended                => "That campaign has already ended."
+  true  | :upcoming or :running => none
+}
+
+pub fn State.campaign_to_change(self, user: User, id: Str, today: Day) -> Campaign {
+  saved = @campaign(user, id)
+  if refusal_to_change(user, saved, today) is some(reason) { fail calls.forbidden(reason) }
+  saved
+}

@@ -2,10 +2,11 @@ import server/access_test { Customer }
 import server/scenarios { anonymous }
 import server/two_worlds
 import ./account { joined, signed_in }
-import ./helpers { book, march }
+import ./helpers { book, cancel_as, march, reword_as }
 import ./main { play }
 import ./people { invited }
 import ./regions
+import ./campaigns
 
 // This finds each export by itself, and fails if a user can change what's another's, or use what's
 // above their role. What everyone on staff may see is listed as shared.
@@ -14,6 +15,8 @@ test "each route keeps users apart" with scenarios {
   access_test.run(play, set_up_users, [
     :shared("/_calls/account/join"),
     :shared("/_calls/reset/*"),
+    :shared("/_calls/campaigns/details"),
+    :shared("/_calls/campaigns/list"),
     :shared("/_calls/regions/list"),
     :shared("/_calls/requests/offer"),
   ])
@@ -41,6 +44,9 @@ fn set_up_users(name: Str) -> Customer {
   ((marketer, _), (leaver, leaver_id)) = (invited(name, :marketer), invited("left-{name}", :editor))
   editor.send(Server.regions.add("Region {editor.send(Server.regions.list()).size + 1}"))
   _ = book(marketer, "Sale by {name}", march(8, 9, 1, [1]))
+  dropped = book(marketer, "Launch by {name}", march(8, 9, 1, [1]))
+  reword_as(marketer, dropped, marketer.send(Server.campaigns.details(dropped)).summary.banner)
+  cancel_as(marketer, dropped)
   Customer {
     people: [marketer],
     staff: [copy editor],

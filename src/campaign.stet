@@ -38,3 +38,16 @@ pub spec fn Campaign.share(self, visitor: Visitor, day: Int) -> Int {
   is_canceled = @cancellation is some(canceled) and canceled.day <= day
   if is_canceled { 0 } else { share_of(@booking, visitor, day) }
 }
+
+pub table Status | label: Str {
+  running        | "Running"
+  upcoming       | "Upcoming"
+  ended          | "Ended"
+  canceled       | "Canceled"
+}
+
+pub fn Campaign.status(self, today: Day) -> Status {
+  if @cancellation is not none { return :canceled }
+  if today < @booking.period.first { return :upcoming }
+  if today <= @booking.period.last { :running } else { :ended }
+}

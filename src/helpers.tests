@@ -1,5 +1,5 @@
 // What the scenes share. Each scene starts on Monday, March 1, 2027.
-import calls { ExportCall, Seen }
+import calls { Edit, ExportCall, Seen }
 import time
 import server/scenarios { TestClient }
 import ../share/audience { Customer, Device, Segment }
@@ -10,6 +10,7 @@ import ./capacity { Percent }
 import ./people { invited }
 import ./regions
 import ./requests { Offer, Request }
+import ./campaigns
 
 pub const europe = 1
 pub const asia = 2
@@ -53,4 +54,13 @@ pub fn book(marketer: TestClient, name: CampaignName, request: Request) -> Text 
 // The number of kinds of visitor that a request would be offered.
 pub fn free_kinds(marketer: TestClient, request: Request) -> Int {
   offer_for(marketer, request).audience.size
+}
+
+pub fn cancel_as(user: TestClient, id: Str) {
+  shown = copy user.send(Server.campaigns.details(id)).summary.banner
+  user.send(Server.campaigns.cancel(id, Seen.of(shown), ""))
+}
+
+pub fn reword_as(user: TestClient, id: Str, was: Banner) {
+  _ = user.send(Server.campaigns.reword(id, Edit.of(was, Banner { ..was, headline: "New words" })))
 }

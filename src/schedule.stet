@@ -1,4 +1,4 @@
-// Reading what's booked, and adding to it without overselling anyone.
+// Reading what's booked, and changing it without overselling anyone.
 part of state
 
 // What all of the saved campaigns take from one kind of visitor on one day.
@@ -62,4 +62,14 @@ pub fn State.book(edit self, id: Str, owner_id: Str, banner: Banner, wanted: Boo
 
   @campaigns.insert(id, booked)
   booked
+}
+
+pub fn State.set_banner(edit self, id: Str, banner: Banner) {
+  saved = @campaigns.get(id) else panic("the caller has just found it")
+  @campaigns.put(id, Campaign { ..saved, banner })
+}
+
+pub fn State.cancel(edit self, id: Str, cancellation: Cancellation) {
+  saved = @campaigns.get(id) else panic("the caller has just found it")
+  @campaigns.put(id, Campaign { ..saved, cancellation })
 }

@@ -13,7 +13,7 @@ import ../share/audience { Visitor }
 import ../share/banner { Banner }
 import ../share/period { Day, Period }
 import ../share/region { Region, RegionId }
-import ./campaign { Campaign }
+import ./campaign { Campaign, Cancellation, Status }
 import ./capacity { Booking, Split }
 import ./roles { Role }
 
@@ -70,6 +70,29 @@ pub State is saved_state.Stored {
     kept_owners = tx.keeps_rule("only a marketer books, and in their own name", books_as_self)
     proved require kept_owners
 
+    may_change =
+      campaigns.all_old_rows(before.campaigns, it => it.owner_id == tx.user_id or is_editor)
+    kept_control = tx.keeps_rule("only its owner or an editor changes a campaign", may_change)
+    proved require kept_control
+
+    has_same_terms = campaigns.all_changes(before.campaigns, (_, was, now) => keeps_terms(was, now))
+    kept_terms = tx.keeps_rule("a campaign can only be reworded, or canceled once", has_same_terms)
+    proved require kept_terms
+
+    today = before.today(tx.now)
+    is_from_today = campaigns.all_new_values(
+      before.campaigns,
+      it => it.booking.period.first,
+      day => day >= today,
+    )
+      and campaigns.all_new_values(
+        before.campaigns,
+        it => it.cancellation?.day,
+        day => (day else today) == today,
+      )
+    kept_past = tx.keeps_rule("days that have passed are never booked or freed", is_from_today)
+    proved require kept_past
+
     // The guard tests the campaigns that have changed, and the proof is about all of them.
     has_room = campaigns.all_new_values(
       before.campaigns,
@@ -81,6 +104,16 @@ pub State is saved_state.Stored {
       proved require if before.is_never_oversold() { after.is_never_oversold() }
     }
   }
+}
+
+// `was` is none for a campaign that's being added, and `now` for one that's being removed.
+fn keeps_terms(was: Campaign?, now: Campaign?) -> Bool {
+  earlier = was else return true
+  later = now else return false
+  later.owner_id == earlier.owner_id
+    and later.booking == earlier.booking
+    and later.refused == earlier.refused
+    and (earlier.cancellation is none or later.cancellation == earlier.cancellation)
 }
 
 pub fn State.today(self, now: Moment) -> Day { time.date(now).day_number() }

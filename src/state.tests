@@ -2,10 +2,13 @@
 // rule were weakened or removed.
 import ./capacity { Percent }
 
-// Ann has 60% of one kind of visitor, from five days ago until five days from now.
+// Ann has 60% of one kind of visitor, from five days ago until five days from now. She
+// canceled another campaign yesterday.
 fn sample_state() -> State {
   var sample = State {}
   sample.campaigns.insert("sale", campaign_of("ann", 60, first: -5))
+  sample.campaigns.insert("dropped", campaign_of("ann", 10))
+  sample.cancel("dropped", canceled_on(-1))
   sample.regions.insert(1, Region { id: 1, name: "Europe" })
   sample
 }
@@ -52,4 +55,30 @@ test "only a marketer books, and in their own name" {
 test "no kind of visitor is booked beyond 100% on any day" {
   expect is_allowed("bo", :marketer, db => db.campaigns.put("new", campaign_of("bo", 40)))
   expect not is_allowed("bo", :marketer, db => db.campaigns.put("new", campaign_of("bo", 41)))
+}
+
+fn canceled_on(day: Day) -> Cancellation { Cancellation { by_id: "ann", day, reason: "" } }
+
+test "only its owner or an editor changes a campaign" {
+  expect is_allowed("ann", :marketer, db => db.cancel("sale", canceled_on(0)))
+  expect is_allowed("ed", :editor, db => db.cancel("sale", canceled_on(0)))
+  expect not is_allowed("bo", :marketer, db => db.cancel("sale", canceled_on(0)))
+  defaced = Banner { name: "Sale", headline: "Full price" }
+  expect not is_allowed("bo", :marketer, db => db.set_banner("sale", defaced))
+}
+
+test "a campaign can only be reworded, or canceled once" {
+  expect not is_allowed("ed", :editor, db => db.campaigns.remove("sale"))
+  changed = each(campaign_of("ed", 60, first: -5), campaign_of("ann", 61, first: -5))
+  expect not is_allowed("ed", :editor, db => db.campaigns.put("sale", changed))
+  revived = campaign_of("ann", 10)
+  expect not is_allowed("ed", :editor, db => db.campaigns.put("dropped", revived))
+  expect not is_allowed("ed", :editor, db => db.cancel("dropped", canceled_on(0)))
+}
+
+test "days that have passed are never booked or freed" {
+  expect is_allowed("bo", :marketer, db => db.campaigns.put("new", campaign_of("bo", 1, first: 0)))
+  backdated = campaign_of("bo", 1, first: -1)
+  expect not is_allowed("bo", :marketer, db => db.campaigns.put("new", backdated))
+  expect not is_allowed("ann", :marketer, db => db.cancel("sale", canceled_on(-1)))
 }

@@ -1,0 +1,97 @@
+// The campaigns that have been booked, and what their owners and editors can do to them.
+import calls { Edit, Seen }
+import fields
+import time
+import server/backend { Now, Tx, User }
+import ../share/audience { Audience }
+import ../share/banner { Banner }
+import ../share/period { Day, date_of }
+import ../share/region { Region }
+import ../share/wording
+import ./account
+import ./campaign { Campaign, Cancellation, Reason, Status }
+import ./state { State }
+
+// A campaign, as a list shows it. `reaches` is its audience in words.
+pub data Summary {
+  key id: Text,
+  banner: Banner,
+  owner: Text,
+  first: time.Date,
+  last: time.Date,
+  percent: Int,
+  reaches: Text,
+  status: Status,
+}
+
+pub Summary is fields.Fields
+
+pub data Canceled { by: Text, date: time.Date, reason: Text }
+
+pub data Details {
+  summary: Summary,
+  audience: Audience,
+  refused: Audience,
+  canceled: Canceled?,
+  may_change: Bool,
+}
+
+pub fn summarize(db: State, saved: Campaign, regions: [Region], today: Day) -> Summary {
+  Summary {
+    id: saved.id,
+    banner: saved.banner,
+    owner: account.name_of(db, saved.owner_id),
+    first: date_of(saved.booking.period.first),
+    last: date_of(saved.booking.period.last),
+    percent: saved.booking.percent,
+    reaches: wording.describe(saved.booking.audience, regions).join("; "),
+    status: saved.status(today),
+  }
+}
+
+export query list(user: User, now: Now, db: State) -> List<Summary> {
+  (regions, today) = (db.all_regions(), db.today(now))
+  db.all_campaigns(user).map(saved => summarize(db, saved, regions, today))
+}
+
+export query details(user: User, now: Now, db: State, id: Text) -> Details {
+  (saved, today) = (db.campaign(user, id), db.today(now))
+  Details {
+    summary: summarize(db, saved, db.all_regions(), today),
+    audience: saved.booking.audience,
+    refused: saved.refused,
+    canceled: saved.cancellation.map(it => Canceled {
+      by: account.name_of(db, it.by_id),
+      date: date_of(it.day),
+      reason: it.reason,
+    }),
+    may_change: state.refusal_to_change(user, saved, today) is none,
+  }
+}
+
+export mutation reword(
+  user: User,
+  edit db: State,
+  edit tx: Tx,
+  id: Text,
+  change: Edit<Banner>,
+) -> Banner {
+  reworded = change.over(db.campaign_to_change(user, id, db.today(tx.now)).banner)
+  db.set_banner(id, reworded)
+  reworded
+}
+
+// A campaign may be canceled for its wording, so this refuses if that has changed since it was
+// seen.
+export mutation cancel(
+  user: User,
+  edit db: State,
+  edit tx: Tx,
+  id: Text,
+  seen: Seen<Banner>,
+  reason: Reason,
+) {
+  today = db.today(tx.now)
+  seen.check_unchanged(db.campaign_to_change(user, id, today).banner)
+  db.cancel(id, Cancellation { by_id: user.id, day: today, reason })
+}
