@@ -1,6 +1,7 @@
+import test_tabs { css }
 import server/scenarios { anonymous, wait }
 import ./account { signed_in }
-import ./helpers { book, cancel_as, europe, free_kinds, march, open_office, reword_as }
+import ./helpers { asia, book, cancel_as, europe, free_kinds, march, open_office, reword_as }
 import ./main { play }
 import ./people { invited }
 
@@ -68,5 +69,73 @@ test "a campaign isn't canceled or reworded from a screen that shows its old wor
     expect editor.send(Server.campaigns.cancel(id, Seen.of(shown), "")) fails e
       and e.code == "changed_elsewhere"
     expect reword_as(editor, id, shown) fails e and e.code == "changed_elsewhere"
+  })
+}
+
+// ## Through the page
+
+test "the table has each campaign, with the running ones first" with test_tabs {
+  play(() => {
+    (ann, bo) = open_office()
+    tab = invited("vi").0.open_tab("/campaigns")
+    expect tab.is_visible("Nobody has booked the banner yet.")
+    cancel_as(ann, book(ann, "Dropped", march(1, 1, 5, [asia])))
+    _ = book(ann, "Sale", march(8, 14, 60, [europe, asia], customers: [:new]))
+    _ = book(bo, "App", march(1, 9, 50, [europe], [:phone]))
+    wait(5s)
+    expect tab.texts(css("tbody td")) == [
+      "App",
+      "Running",
+      "Mar 1 – Mar 9, 2027",
+      "50%",
+      "Returning customers on phone in Europe",
+      "bo",
+      "Sale",
+      "Upcoming",
+      "Mar 8 – Mar 14, 2027",
+      "60%",
+      "New customers in Europe and Asia",
+      "ann",
+      "Dropped",
+      "Canceled",
+      "Mar 1, 2027",
+      "5%",
+      "Everyone in Asia",
+      "ann",
+    ]
+  })
+}
+
+test "a campaign's screen shows its terms, who it reaches and who was refused" with test_tabs {
+  play(() => {
+    (ann, bo) = open_office()
+    _ = book(bo, "App", march(1, 9, 50, [asia], [:phone]))
+    id = book(ann, "Sale", march(8, 14, 60, [asia], customers: [:new]))
+    tab = bo.open_tab("/campaigns/{id}")
+    expect tab.texts(css(".stats dd")) == ["60%", "Mar 8, 2027", "Mar 14, 2027", "7 days"]
+    expect tab.texts(css(".offered li")) == ["New customers on desktop or tablet in Asia"]
+    expect tab.texts(css(".refused li")) == ["New customers on phone in Asia"]
+    expect tab.texts(css(".square")) == ["60%", "·", "60%", "·", "✕", "·"]
+    expect not tab.is_visible("Cancel campaign") and not tab.is_visible("Edit wording")
+  })
+}
+
+test "an owner rewords a campaign, and then sees why the editor canceled it" with test_tabs {
+  play(() => {
+    (ann, _) = open_office()
+    address = "/campaigns/{book(ann, "Sale", march(8, 14, 60, [asia]))}"
+    tab = ann.open_tab(address)
+    tab.click("Edit wording")
+    tab.type("Headline", "Everything is free")
+    tab.click("Save")
+    expect tab.texts(css(".banner-art")) == ["Everything is free"]
+
+    office = signed_in("editor").open_tab(address)
+    office.click("Cancel campaign")
+    office.type("Reason (optional)", "It isn't.")
+    office.click("Yes, cancel it")
+    wait(5s)
+    expect tab.is_visible("Editor canceled this on Mar 1, 2027. “It isn't.”")
+    expect not tab.is_visible("Cancel campaign")
   })
 }

@@ -4,6 +4,8 @@ import calls { CallError }
 import site
 import ./layout { Lobby }
 import ./account_screen
+import ./campaign_screen
+import ./campaigns_screen
 import ./people_screen
 import ./regions_screen
 import ./reset_screens

@@ -36,6 +36,7 @@ pub view Shell(children: view()) in Layout {
     <header>
       <Brand/>
       <nav>
+        <NavLink section="campaigns"><Icon name={icons.megaphone}/>"Campaigns"</NavLink>
         if @me.is_editor {
           <NavLink section=""><Icon name={icons.globe}/>"Regions"</NavLink>
           <NavLink section="people"><Icon name={icons.users}/>"People"</NavLink>

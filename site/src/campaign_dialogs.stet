@@ -1,0 +1,50 @@
+// The dialogs in which an owner or an editor changes a campaign.
+import calls { Seen }
+import editing { Draft }
+import widgets/dialog
+import ../../share/banner { Banner }
+import ../../src/campaigns { Summary }
+import ./banner_fields { BannerFields }
+import ./layout { Field }
+
+pub view RewordDialog(summary: Summary, on.close) {
+  var draft = Draft.of(summary.banner)
+
+  <dialog.Dialog aria-label="Wording" on.close={on.close()}>
+    <form
+      edits={edit @draft}
+      key={summary.id}
+      on.submit={
+        await Server.campaigns.reword(summary.id, form)
+        on.close()
+      }
+    >
+      <h2>"Edit the wording"</h2>
+      <BannerFields draft={edit @draft}/>
+      <small class="muted">
+        "For other dates, another share or another audience, cancel and book again."
+      </small>
+      <footer>
+        <button type="button" on.click={on.close()}>"Close"</button>
+        <button class="primary">"Save"</button>
+      </footer>
+    </form>
+  </dialog.Dialog>
+}
+
+pub view CancelDialog(summary: Summary, seen: Seen<Banner>, on.close) {
+  <dialog.AlertDialog aria-label="Cancel this campaign?" on.close={on.close()}>
+    <form on.submit={await Server.campaigns.cancel(summary.id, seen, form)}>
+      <h2>"Cancel {summary.banner.name}?"</h2>
+      <p>
+        if summary.status is :running { "It comes off the homepage today. " }
+        "Anyone can then book its share, and this can't be undone."
+      </p>
+      <Field label="Reason (optional)" name="reason" autocomplete="off"/>
+      <footer>
+        <button type="button" on.click={on.close()}>"Keep it"</button>
+        <button class="danger">"Yes, cancel it"</button>
+      </footer>
+    </form>
+  </dialog.AlertDialog>
+}

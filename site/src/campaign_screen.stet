@@ -1,0 +1,92 @@
+// One campaign: its banner, who it reaches, and who it was refused.
+import calls
+import locale
+import time
+import ../../share/audience { regions_of }
+import ../../share/region { Region }
+import ../../share/wording
+import ../../src/campaigns { Details }
+import ../../src/regions
+import ./audience_grid { AudienceGrid, UnaskedSquare }
+import ./campaign_dialogs { CancelDialog, RewordDialog }
+import ./layout { Shell }
+import ./parts { BannerArt, StatusBadge }
+
+view CampaignScreen(id: Text) at "/campaigns/{id}" in Shell {
+  live details = await Server.campaigns.details(id)
+  live listed = await Server.regions.list()
+  live summary = @details.summary
+
+  <title>{@summary.banner.name}</title>
+  <header>
+    <hgroup>
+      <h1>{@summary.banner.name}</h1>
+      <p><StatusBadge status={@summary.status}/>" Booked by {@summary.owner}"</p>
+    </hgroup>
+    if @details.may_change { <Actions summary={@summary}/> }
+  </header>
+  if @details.canceled is some(canceled) {
+    <p class="alert danger">
+      "{canceled.by} canceled this on {locale.date(canceled.date)}."
+      if not canceled.reason.is_blank() { " “{canceled.reason}”" }
+    </p>
+  }
+  <BannerArt headline={@summary.banner.headline} color={@summary.banner.color}/>
+  <dl class="stats">
+    <div><dt>"Share of appearances"</dt><dd>"{@summary.percent}%"</dd></div>
+    <div><dt>"First day"</dt><dd>{locale.date(@summary.first)}</dd></div>
+    <div><dt>"Last day"</dt><dd>{locale.date(@summary.last)}</dd></div>
+    days = time.days_between(@summary.first, @summary.last) + 1
+    <div><dt>"Booked for"</dt><dd>{days.with_noun("day", "days")}</dd></div>
+  </dl>
+  <Reach details={@details} listed={@listed}/>
+}
+
+view Actions(summary: campaigns.Summary) {
+  live decision = calls.deciding_on(summary.banner)
+  var is_rewording = false
+  var is_canceling = false
+
+  <div class="row">
+    <button on.click={@is_rewording = true}>"Edit wording"</button>
+    <button on.click={@is_canceling = true}>"Cancel campaign"</button>
+  </div>
+  if @is_rewording {
+    <RewordDialog summary={summary} on.close={@is_rewording = false}/>
+  }
+  if @is_canceling {
+    <CancelDialog summary={summary} seen={@decision.seen} on.close={@is_canceling = false}/>
+  }
+}
+
+view Reach(details: Details, listed: [Region]) {
+  live asked = regions_of(details.audience) + regions_of(details.refused)
+
+  <div class="card columns">
+    <div class="stack">
+      <h2>"Audience"</h2>
+      <ul class="phrases offered">
+        for phrase in wording.describe(details.audience, listed) { <li>{phrase}</li> }
+      </ul>
+      if not details.refused.is_empty() {
+        <h3>"Requested too, but oversold"</h3>
+        <ul class="phrases refused">
+          for phrase in wording.describe(details.refused, listed) { <li>{phrase}</li> }
+        </ul>
+      }
+    </div>
+    <div class="wide">
+      <AudienceGrid label="Audience" regions={listed.filter(it => @asked.has(it.id))}>
+        view square(visitor) {
+          if details.audience.has(visitor) {
+            <span class="square offered">"{details.summary.percent}%"</span>
+          } else if details.refused.has(visitor) {
+            <span class="square refused" role="img" aria-label="Oversold">"✕"</span>
+          } else {
+            <UnaskedSquare/>
+          }
+        }
+      </AudienceGrid>
+    </div>
+  </div>
+}

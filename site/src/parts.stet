@@ -1,0 +1,32 @@
+// Small pieces that several screens use to show a campaign.
+import locale
+import time
+import ../../share/banner { Color }
+import ../../src/campaign { Status }
+
+// A banner, as a visitor would see it.
+pub view BannerArt(headline: Str, color: Color) {
+  <div class="banner-art" style.background-color={color.fill}>{headline}</div>
+}
+
+pub view Swatch(color: Color) {
+  <span class="swatch" style.background-color={color.fill}></span>
+}
+
+pub view StatusBadge(status: Status) {
+  <span
+    class="badge"
+    class.success={status is :running}
+    class.primary={status is :upcoming}
+    class.danger={status is :canceled}
+  >
+    {status.label}
+  </span>
+}
+
+// Writes "Mar 8 – Mar 14, 2027", and gives both years only if they differ.
+pub fn date_range(first: time.Date, last: time.Date) -> Text {
+  if first == last { return locale.date(first) }
+  start = locale.date(first, if first.year == last.year { :month_and_day } else { :medium })
+  "{start} – {locale.date(last)}"
+}
