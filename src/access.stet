@@ -26,6 +26,12 @@ pub fn State.region(self, id: RegionId) -> Region {
 
 pub fn State.all_campaigns(self, _user: User) -> List<Campaign> { @campaigns.all().values() }
 
+// Returns the campaigns that hold any day of a period, in the order that they were booked.
+pub fn State.campaigns_during(self, user: User, period: Period) -> List<Campaign> {
+  @all_campaigns(user)
+    .filter(it => it.held() is some(held) and held.period.overlap(period) is not none)
+}
+
 pub fn State.campaign(self, _user: User, id: Str) -> Campaign {
   @campaigns.get(id) else fail calls.not_found("There's no such campaign.")
 }

@@ -49,9 +49,13 @@ pub fn summarize(db: State, saved: Campaign, regions: [Region], today: Day) -> S
   }
 }
 
-export query list(user: User, now: Now, db: State) -> List<Summary> {
+pub fn summarize_all(db: State, campaigns: [Campaign], now: Moment) -> List<Summary> {
   (regions, today) = (db.all_regions(), db.today(now))
-  db.all_campaigns(user).map(saved => summarize(db, saved, regions, today))
+  campaigns.map(saved => summarize(db, saved, regions, today))
+}
+
+export query list(user: User, now: Now, db: State) -> List<Summary> {
+  summarize_all(db, db.all_campaigns(user), now)
 }
 
 export query details(user: User, now: Now, db: State, id: Text) -> Details {

@@ -1,9 +1,9 @@
 import ../share/audience { Customer, Device }
 
-const phone = Visitor { region: 1, device: :phone, customer: :new }
-const tablet = Visitor { region: 1, device: :tablet, customer: :new }
+pub const phone = Visitor { region: 1, device: :phone, customer: :new }
+pub const tablet = Visitor { region: 1, device: :tablet, customer: :new }
 
-fn booking(first: Int, last: Int, percent: Percent, visitors: [Visitor]) -> Booking {
+pub fn booking(first: Int, last: Int, percent: Percent, visitors: [Visitor]) -> Booking {
   Booking { period: Period { first, last }, percent, audience: Set.of(visitors) }
 }
 

@@ -11,6 +11,7 @@ import ./people { invited }
 import ./regions
 import ./requests { Offer, Request }
 import ./campaigns
+import ./quote
 
 pub const europe = 1
 pub const asia = 2
@@ -39,7 +40,7 @@ pub fn march(
 }
 
 pub fn offer_for(marketer: TestClient, request: Request) -> Offer {
-  marketer.send(Server.requests.offer(request))
+  marketer.send(Server.quote.for_request(request)).offer
 }
 
 pub fn accepting(offer: Offer, name: CampaignName = "Sale") -> ExportCall<Text> {

@@ -1,7 +1,8 @@
-// Asking for the banner. A marketer is offered the part of their request that fits, and books that.
+// Booking the banner. A marketer is offered the part of their request that fits (quote.stet), and
+// accepts that here.
 import calls { Seen }
 import time
-import server/backend { Now, Tx, User }
+import server/backend { Tx, User }
 import ../share/audience { Audience, Segment }
 import ../share/banner { Banner }
 import ../share/period { Period, max_days }
@@ -12,12 +13,6 @@ pub data Request { first: time.Date, last: time.Date, percent: Percent, segment:
 
 // What a marketer agrees to. `audience` is the part of their request that fits.
 pub data Offer { request: Request, audience: Audience }
-
-export query offer(user: User, now: Now, db: State, request: Request) -> Offer {
-  state.check_may_book(user)
-  wanted = checked(db, now, request)
-  Offer { request, audience: capacity.split(db.bookings_during(wanted.period), wanted).offered }
-}
 
 // Returns the new campaign's id. The offer's audience comes from the browser, so it's only compared
 // with what fits now. A failure undoes the booking.
@@ -43,7 +38,7 @@ const offer_changed =
   "Nothing was booked, since someone else has just changed what's free. Check the new offer."
 
 // Returns the booking that a request asks for, or says what's wrong with it.
-fn checked(db: State, now: Moment, request: Request) -> Booking {
+pub fn checked(db: State, now: Moment, request: Request) -> Booking {
   (first, last) = (request.first.day_number(), request.last.day_number())
   if first < db.today(now) { fail calls.invalid("The first day has already passed.") }
   if last < first {

@@ -1,0 +1,70 @@
+// Why a request doesn't fit, and what would. This only explains, and capacity.stet decides.
+import ../share/audience { Audience, Visitor }
+import ../share/period { Day, Period, max_days }
+import ./capacity { Booking, daily_loads }
+
+// Returns, for each day of a period, the most that anyone in an audience has booked.
+pub fn peak_loads(bookings: [Booking], audience: Audience, period: Period) -> List<Int> {
+  var peaks = List.filled(period.day_count(), 0)
+  for visitor in audience {
+    for i, load in daily_loads(bookings, visitor, period) { peaks[i] = max(peaks[i], load) }
+  }
+
+  peaks
+}
+
+// Returns the largest share that one kind of visitor has free on every day of a period.
+pub fn room_for(bookings: [Booking], visitor: Visitor, period: Period) -> Int {
+  100 - (daily_loads(bookings, visitor, period).max() else panic("a period has a day"))
+}
+
+// Returns the runs of days on which `wanted` would oversell anyone in its audience.
+pub fn oversold_days(bookings: [Booking], wanted: Booking) -> List<Period> {
+  var runs = List<Period>()
+  for i, load in peak_loads(bookings, wanted.audience, wanted.period) {
+    if load + wanted.percent <= 100 { continue }
+    day = wanted.period.first + i
+    if runs.last()?.last == day - 1 {
+      runs[runs.size - 1].last = day
+    } else {
+      runs.push(Period { first: day, last: day })
+    }
+  }
+
+  runs
+}
+
+// The days on which each refused kind of visitor would be oversold.
+pub type Shortage { days: Map<Visitor, List<Period>> }
+
+pub fn Shortage.new(bookings: [Booking], wanted: Booking, refused: Audience) -> Shortage {
+  var days = Map<Visitor, List<Period>>()
+  for visitor in refused {
+    days[visitor] = oversold_days(bookings, Booking { ..wanted, audience: Set.of([visitor]) })
+  }
+
+  Shortage { days }
+}
+
+// A booking is only in the way if it reaches someone on a day when they would be oversold.
+pub fn Shortage.involves(self, booking: Booking) -> Bool {
+  booking.audience.any(visitor => {
+    @days.get(visitor) is some(runs) and runs.any(run => run.overlap(booking.period) is not none)
+  })
+}
+
+// The days that are searched for another time to run, which are the year from a request's first.
+pub fn year_from(first: Day) -> Period? { Period.between(first, try Day.of(first + max_days - 1)) }
+
+// Returns the earliest dates within `horizon`, for as many days, on which all of `wanted` fits.
+pub fn earliest_fit(bookings: [Booking], wanted: Booking, horizon: Period) -> Period? {
+  var free_days = 0
+  for i, load in peak_loads(bookings, wanted.audience, horizon) {
+    free_days = if load + wanted.percent <= 100 { free_days + 1 } else { 0 }
+    if free_days == wanted.period.day_count() {
+      return Period { first: horizon.first + i + 1 - free_days, last: horizon.first + i }
+    }
+  }
+
+  none
+}

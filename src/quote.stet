@@ -1,0 +1,54 @@
+// The answer to a request: what's offered, what's oversold and why, and what else would fit.
+import server/backend { Now, User }
+import ../share/audience { Audience, Segment, Visitor, segments_of }
+import ../share/period { Period }
+import ./campaigns { Summary }
+import ./capacity { Booking, Split }
+import ./clashes { Shortage }
+import ./requests { Offer, Request }
+import ./state { State }
+
+// The largest share that one kind of visitor has free on all of the requested days.
+pub data Room { visitor: Visitor, percent: Int }
+
+// One part of the refused audience, with the days on which any of it would be oversold.
+pub data Clash { segment: Segment, days: List<Period> }
+
+pub data Quote {
+  offer: Offer,
+  refused: Audience,
+  rooms: List<Room>,
+  clashes: List<Clash>,
+  rivals: List<Summary>,  // the campaigns that are in the way
+  later_fit: Period?,     // the next dates on which nobody would be refused
+}
+
+export query for_request(user: User, now: Now, db: State, request: Request) -> Quote {
+  state.check_may_book(user)
+  wanted = requests.checked(db, now, request)
+  bookings = db.bookings_during(wanted.period)
+  Split { offered, refused } = capacity.split(bookings, wanted)
+  shortage = Shortage(bookings, wanted, refused)
+  rivals = db.campaigns_during(user, wanted.period)
+    .filter(it => it.held() is some(held) and shortage.involves(held))
+
+  Quote {
+    offer: Offer { request, audience: offered },
+    rooms: wanted.audience.map(visitor => Room {
+      visitor,
+      percent: clashes.room_for(bookings, visitor, wanted.period),
+    }),
+    clashes: segments_of(refused).map(segment => Clash {
+      days: clashes.oversold_days(bookings, Booking { ..wanted, audience: segment.audience() }),
+      segment,
+    }),
+    rivals: campaigns.summarize_all(db, rivals, now),
+    later_fit: if refused.is_empty() { none } else { later_fit(db, wanted) },
+    refused,
+  }
+}
+
+fn later_fit(db: State, wanted: Booking) -> Period? {
+  horizon = try clashes.year_from(wanted.period.first)
+  clashes.earliest_fit(db.bookings_during(horizon), wanted, horizon)
+}
