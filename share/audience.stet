@@ -36,6 +36,19 @@ pub type Audience = Set<Visitor>
 // A marketer asks for one segment, but what's left once a part is refused may take several.
 pub data Segment { regions: List<RegionId>, devices: List<Device>, customers: List<Customer> }
 
+pub fn Segment.everyone_in(regions: [RegionId]) -> Segment {
+  Segment { regions, devices: Device.all, customers: Customer.all }
+}
+
+// Keeps only one region, device or customer, for each that's given.
+pub fn Segment.narrowed(self, region: RegionId?, device: Device?, customer: Customer?) -> Segment {
+  Segment {
+    regions: @regions.filter(it => region is none or it == region),
+    devices: @devices.filter(it => device is none or it == device),
+    customers: @customers.filter(it => customer is none or it == customer),
+  }
+}
+
 pub fn Segment.has(self, visitor: Visitor) -> Bool {
   @regions.has(visitor.region) and @devices.has(visitor.device) and @customers.has(visitor.customer)
 }

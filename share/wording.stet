@@ -4,9 +4,11 @@ import ./region { Region, RegionId }
 
 // Gives one phrase for each of the audience's segments. `listed` is all of the editor's regions.
 pub fn describe(audience: Audience, listed: [Region]) -> List<Text> {
-  segments_of(audience).map(segment => {
-    "{who(segment)}{on_devices(segment)} in {places(segment.regions, listed)}"
-  })
+  segments_of(audience).map(segment => phrase(segment, listed))
+}
+
+pub fn phrase(segment: Segment, listed: [Region]) -> Text {
+  "{who(segment)}{on_devices(segment)} in {places(segment.regions, listed)}"
 }
 
 fn who(segment: Segment) -> Text {

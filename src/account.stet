@@ -1,7 +1,9 @@
 // Joining, signing in, and a user's own account.
 import calls
-import server/backend { Password, Session, User }
+import time
+import server/backend { Now, Password, Session, User }
 import ../share/joining { anyone_may_join }
+import ../share/period { date_of }
 import ./account_mail
 import ./roles { Role }
 import ./state { database, State }
@@ -10,13 +12,15 @@ pub type UserName = state.UserName
 
 pub fn name_of(db: State, user_id: Str) -> Text { db.names.get(user_id) else "" }
 
-pub data Me { name: Text, role: Role, is_editor: Bool }
+pub data Me { name: Text, role: Role, may_book: Bool, is_editor: Bool, today: time.Date }
 
-export query me(user: User, db: State) -> Me {
+export query me(user: User, now: Now, db: State) -> Me {
   Me {
     name: name_of(db, user.id),
     role: roles.with_rank(user.role),
+    may_book: state.may_book(user),
     is_editor: state.is_editor(user),
+    today: date_of(db.today(now)),
   }
 }
 

@@ -4,6 +4,7 @@ import calls { CallError }
 import site
 import ./layout { Lobby }
 import ./account_screen
+import ./booking_screen
 import ./campaign_screen
 import ./campaigns_screen
 import ./people_screen

@@ -37,6 +37,9 @@ pub view Shell(children: view()) in Layout {
       <Brand/>
       <nav>
         <NavLink section="campaigns"><Icon name={icons.megaphone}/>"Campaigns"</NavLink>
+        if @me.may_book {
+          <NavLink section="book"><Icon name={icons.circle_plus}/>"Book"</NavLink>
+        }
         if @me.is_editor {
           <NavLink section=""><Icon name={icons.globe}/>"Regions"</NavLink>
           <NavLink section="people"><Icon name={icons.users}/>"People"</NavLink>

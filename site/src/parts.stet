@@ -2,6 +2,7 @@
 import locale
 import time
 import ../../share/banner { Color }
+import ../../share/period { Period, date_of }
 import ../../src/campaign { Status }
 
 // A banner, as a visitor would see it.
@@ -30,3 +31,5 @@ pub fn date_range(first: time.Date, last: time.Date) -> Text {
   start = locale.date(first, if first.year == last.year { :month_and_day } else { :medium })
   "{start} – {locale.date(last)}"
 }
+
+pub fn period_text(days: Period) -> Text { date_range(date_of(days.first), date_of(days.last)) }

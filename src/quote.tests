@@ -1,0 +1,88 @@
+// These scenes use the screen where a marketer requests the banner.
+import test_tabs { BrowserTab, css }
+import server/scenarios { TestClient }
+import ./helpers { americas, asia, book, europe, march, open_office }
+import ./main { play }
+import ./people { invited }
+
+with scenarios, test_tabs
+
+// Asks for everyone from March 8 to 14.
+fn asking_for(marketer: TestClient, percent: Int) -> BrowserTab {
+  tab = marketer.open_tab("/book?day=2027-03-08")
+  tab.type("Share of appearances", "{percent}")
+  tab
+}
+
+// New customers on phones in Asia have 70% booked on March 10 and 11, and 50% on the 9th and 12th.
+fn crowd(bo: TestClient) {
+  _ = book(bo, "App", march(9, 12, 50, [asia], [:phone]))
+  _ = book(bo, "Welcome", march(10, 11, 20, [asia, americas], customers: [:new]))
+  _ = book(bo, "Weekend", march(13, 14, 5, [asia]))
+}
+
+test "the oversold part is described, and the rest is offered" {
+  play(() => {
+    (ann, bo) = open_office()
+    crowd(bo)
+    tab = asking_for(ann, 50)
+    expect tab.is_visible("There's room for 17 of your 18 kinds of visitor")
+    expect tab.texts(css(".square")).chunks(6).map(row => row.join(" "))
+      == ["100% 100% 100% 100% 100% 100%", "80% 95% 80% 95% 30% 50%", "80% 100% 80% 100% 80% 100%"]
+    expect tab.texts(css(".refused li > *"))
+      == ["New customers on phone in Asia", "Clashes on Mar 10 – Mar 11, 2027"]
+    expect tab.texts(css(".rivals li > *"))
+      == ["App", "50% · Mar 9 – Mar 12, 2027 · bo", "Welcome", "20% · Mar 10 – Mar 11, 2027 · bo"]
+    expect tab.texts(css(".offered li")) == [
+      "Everyone in Europe and Americas",
+      "New customers on desktop or tablet in Asia",
+      "Returning customers in Asia",
+    ]
+  })
+}
+
+test "a lower share or later dates reach the whole audience" {
+  play(() => {
+    (ann, bo) = open_office()
+    crowd(bo)
+    tab = asking_for(ann, 50)
+    tab.click(each("Lower to 30%", "Move to Mar 12 – Mar 18, 2027"))
+    expect tab.is_visible("There's room for your whole audience")
+  })
+}
+
+test "the audience is chosen by region, device and customer" {
+  play(() => {
+    tab = asking_for(open_office().0, 50)
+    tab.click("Clear")
+    expect tab.is_visible("Choose at least one region, one device and one kind of customer.")
+    tab.type(css("#regions"), "asi")
+    tab.click(css("[role=option]", text: "Asia"))
+    tab.click(css("label", text: "Tablet"))
+    tab.click(css("label", text: "New"))
+    expect tab.texts(css(".offered li")) == ["Returning customers on desktop or phone in Asia"]
+  })
+}
+
+test "an audience that's sold out has no offer, and no lower share" {
+  play(() => {
+    (ann, bo) = open_office()
+    _ = book(bo, "Takeover", march(14, 14, 100, [europe, asia, americas]))
+    tab = asking_for(ann, 1)
+    expect tab.is_visible("There's no room for any of this audience")
+    expect tab.texts(css(".part button")) == ["Move to Mar 15 – Mar 21, 2027"]
+  })
+}
+
+test "each mistake in a request is explained" {
+  play(() => {
+    tab = asking_for(open_office().0, 101)
+    expect tab.is_visible("Enter both dates, and a share from 1 to 100, to see what's free.")
+    tab.type("Share of appearances", "100")
+    tab.type("Last day", "2027-03-07")
+    expect tab.is_visible("The last day can't be before the first.")
+    tab.type("First day", "2027-02-28")
+    expect tab.is_visible("The first day has already passed.")
+    expect invited("vi").0.open_tab("/book").has_text(css("main"), "Only marketers can book")
+  })
+}
