@@ -1,6 +1,6 @@
 // These scenes use the screen where a marketer requests the banner.
 import test_tabs { BrowserTab, css }
-import server/scenarios { TestClient }
+import server/scenarios { TestClient, wait }
 import ./helpers { americas, asia, book, europe, march, open_office }
 import ./main { play }
 import ./people { invited }
@@ -84,5 +84,77 @@ test "each mistake in a request is explained" {
     tab.type("First day", "2027-02-28")
     expect tab.is_visible("The first day has already passed.")
     expect invited("vi").0.open_tab("/book").has_text(css("main"), "Only marketers can book")
+  })
+}
+
+// ## Accepting an offer
+
+fn name_it(tab: BrowserTab, button: Str) {
+  tab.click(button)
+  tab.type("Campaign name", "Sale")
+  tab.type("Headline", "Half price")
+}
+
+test "a marketer books the smaller audience" {
+  play(() => {
+    (ann, bo) = open_office()
+    _ = book(bo, "Takeover", march(14, 14, 100, [asia]))
+    tab = asking_for(ann, 50)
+    name_it(tab, "Book the smaller audience")
+    tab.click("teal")
+    expect tab.is_visible("50% of appearances, Mar 8 – Mar 14, 2027")
+    tab.click("Book it")
+    expect tab.is_visible("Sale is booked.") and tab.address().starts_with("/campaigns/")
+    expect tab.texts(css(".offered li")) == ["Everyone in Europe and Americas"]
+    expect tab.texts(css(".refused li")) == ["Everyone in Asia"]
+    expect ann.send(Server.campaigns.list())[1].banner.color is :teal
+  })
+}
+
+test "of two marketers who book together, the slower is shown a new offer" {
+  play(() => {
+    (ann, bo) = open_office()
+    tab = asking_for(ann, 60)
+    name_it(tab, "Book this audience")
+    tab.set_network(:late_request(2s))
+    tab.click("Book it")
+    _ = book(bo, "App", march(9, 12, 50, [asia]))
+    wait(10s)
+    tab.set_network(:ok)
+    expect tab.has_text(css("dialog"), "Nothing was booked") and tab.is_disabled("Book it")
+    expect ann.send(Server.campaigns.list()).size == 1
+
+    tab.click("Show the new offer")
+    expect tab.texts(css("dialog .offered li")) == ["Everyone in Europe and Americas"]
+    tab.click("Book it")
+    expect ann.send(Server.campaigns.list())[1].reaches == "Everyone in Europe and Americas"
+  })
+}
+
+test "a marketer is told if the rest is taken while they name their campaign" {
+  play(() => {
+    (ann, bo) = open_office()
+    tab = asking_for(ann, 60)
+    name_it(tab, "Book this audience")
+    _ = book(bo, "App", march(9, 12, 50, [europe, asia, americas]))
+    wait(5s)
+    expect tab.is_visible("Someone else has just taken the rest of this audience.")
+    expect tab.is_disabled("Book it")
+  })
+}
+
+test "a campaign is booked once, whatever the network does" {
+  play(() => {
+    (ann, _) = open_office()
+    tab = asking_for(ann, 10)
+    name_it(tab, "Book this audience")
+    tab.set_network(each(:lost_request(1), :lost_reply(1), :repeat(5s)))
+    tab.click("Book it")
+    wait(45s)
+    expect ann.send(Server.campaigns.list()).size == 1 and tab.address().starts_with("/campaigns/")
+
+    tab.click("Book")
+    tab.click("Book this audience")
+    expect tab.value("Campaign name") == ""
   })
 }

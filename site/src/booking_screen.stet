@@ -9,6 +9,7 @@ import ../../src/capacity { Percent }
 import ../../src/quote
 import ../../src/regions
 import ../../src/requests { Request }
+import ./accept_offer { AcceptOffer }
 import ./layout { Field, Shell }
 import ./quote_panel { QuotePanel }
 import ./segment_fields { SegmentFields }
@@ -106,6 +107,7 @@ view Answer(request: Request, listed: [Region], on.lower: Percent, on.move: Peri
         on.lower={on.lower(value)}
         on.move={on.move(value)}
       />
+      <AcceptOffer answer={answer} listed={listed}/>
     </div>
   } else {
     <p class="empty">"Checking the calendar…"</p>
