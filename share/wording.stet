@@ -1,5 +1,5 @@
 // Puts an audience into words, as in "New customers on phone in Europe and Asia".
-import ./audience { Audience, Device, Segment, segments_of }
+import ./audience { Audience, Device, Segment, Visitor, segments_of }
 import ./region { Region, RegionId }
 
 // Gives one phrase for each of the audience's segments. `listed` is all of the editor's regions.
@@ -9,6 +9,11 @@ pub fn describe(audience: Audience, listed: [Region]) -> List<Text> {
 
 pub fn phrase(segment: Segment, listed: [Region]) -> Text {
   "{who(segment)}{on_devices(segment)} in {places(segment.regions, listed)}"
+}
+
+pub fn one_visitor(visitor: Visitor, listed: [Region]) -> Text {
+  place = places([visitor.region], listed)
+  "A {visitor.customer.name} customer on a {visitor.device.name} in {place}"
 }
 
 fn who(segment: Segment) -> Text {

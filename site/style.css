@@ -27,3 +27,10 @@ fieldset[name=code] { display: contents }
 .square { display: block; border-radius: 0.3rem; background: var(--muted); color: var(--muted-foreground); line-height: 1.9rem; font-variant-numeric: tabular-nums; white-space: nowrap }
 .square.offered { background: var(--success-soft); color: var(--success) }
 .square.refused { background: var(--destructive-soft); color: var(--destructive); font-weight: 650; box-shadow: inset 0 0 0 1px currentColor }
+
+/* How fully a day or a kind of visitor is booked, from not at all to sold out. */
+:root .heat-0 { background: var(--muted); color: var(--muted-foreground) }
+:root .heat-1 { background: light-dark(#e6e9ff, #24264d); color: var(--foreground) }
+:root .heat-2 { background: light-dark(#c9cffd, #343679); color: var(--foreground) }
+:root .heat-3 { background: light-dark(#a3abf8, #4b4bb5); color: var(--foreground) }
+:root .heat-4 { background: light-dark(#3730a3, #c3c8ff); color: var(--background) }

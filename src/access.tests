@@ -17,6 +17,7 @@ test "each route keeps users apart" with scenarios {
     :shared("/_calls/reset/*"),
     :shared("/_calls/campaigns/details"),
     :shared("/_calls/campaigns/list"),
+    :shared("/_calls/preview/mix"),
     :shared("/_calls/quote/for_request"),
     :shared("/_calls/regions/list"),
   ])

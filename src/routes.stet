@@ -5,6 +5,7 @@ import ./account
 import ./account_mail
 import ./campaigns
 import ./people
+import ./preview
 import ./quote
 import ./regions
 import ./requests
@@ -22,6 +23,7 @@ pub fn add(edit router: backend.Router) {
   account.add_routes(edit router)
   campaigns.add_routes(edit router)
   people.add_routes(edit router)
+  preview.add_routes(edit router)
   quote.add_routes(edit router)
   regions.add_routes(edit router)
   requests.add_routes(edit router)

@@ -8,6 +8,7 @@ import ./booking_screen
 import ./campaign_screen
 import ./campaigns_screen
 import ./people_screen
+import ./preview_screen
 import ./regions_screen
 import ./reset_screens
 import ./sign_in { SignInForm }

@@ -38,6 +38,7 @@ pub view Shell(children: view()) in Layout {
       <Brand/>
       <nav>
         <NavLink section="campaigns"><Icon name={icons.megaphone}/>"Campaigns"</NavLink>
+        <NavLink section="preview"><Icon name={icons.eye}/>"Preview"</NavLink>
         if @me.may_book {
           <NavLink section="book"><Icon name={icons.circle_plus}/>"Book"</NavLink>
         }

@@ -33,3 +33,12 @@ pub fn date_range(first: time.Date, last: time.Date) -> Text {
 }
 
 pub fn period_text(days: Period) -> Text { date_range(date_of(days.first), date_of(days.last)) }
+
+// Chooses one of the classes heat-0 to heat-4 for a booked share.
+pub table heat(percent: Int) -> Int {
+  0       => 0
+  1..=33  => 1
+  34..=66 => 2
+  67..=99 => 3
+  else    => 4
+}

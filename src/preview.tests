@@ -1,0 +1,69 @@
+import test_tabs { BrowserTab, css }
+import server/scenarios { anonymous, wait }
+import ./helpers { asia, book, cancel_as, europe, march, open_office }
+import ./main { play }
+import ./people { invited }
+
+with scenarios, test_tabs
+
+fn mix_on(tab: BrowserTab) -> Text { tab.texts(css(".list .named, .list strong")).join(" ") }
+
+test "a viewer previews the mix for each kind of visitor and date" {
+  play(() => {
+    (ann, bo) = open_office()
+    _ = book(ann, "Sale", march(1, 9, 30, [europe]))
+    _ = book(bo, "App", march(9, 12, 70, [europe, asia], [:phone], [:returning]))
+    tab = invited("vi").0.open_tab("/preview")
+    expect mix_on(tab) == "Sale 30% Default banner 70%" and not tab.is_visible("Book this visitor")
+
+    tab.type("Date", "2027-03-09")
+    tab.click(css("button", text: "Phone"))
+    expect mix_on(tab) == "Sale 30% Default banner 70%"
+    tab.click(css("button", text: "Returning"))
+    expect tab.is_visible("A returning customer on a phone in Europe")
+    expect mix_on(tab) == "App 70% Sale 30%"
+    second = css(".mix-bar rect:last-child")
+    expect tab.attribute(second, "x") == "70" and tab.attribute(second, "width") == "30"
+    expect tab.texts(css(".square")).chunks(6).map(row => row.join(" "))
+      == ["30% 30% 30% 30% 30% 100%", "0% 0% 0% 0% 0% 70%", "0% 0% 0% 0% 0% 0%"]
+    expect tab.texts(css(".on-phone .banner-art")) == ["App is here"]
+    tab.click("Show Sale")
+    expect tab.texts(css(".on-phone .banner-art")) == ["Sale is here"]
+
+    tab.click("Next day")
+    expect mix_on(tab) == "App 70% Default banner 30%"
+    tab.type("Region", "Americas")
+    expect mix_on(tab) == "Default banner 100%"
+  })
+}
+
+test "a canceled campaign stays in the days that it ran, and leaves today" {
+  play(() => {
+    (ann, _) = open_office()
+    id = book(ann, "Sale", march(1, 9, 30, [europe]))
+    wait(48h)
+    cancel_as(ann, id)
+    tab = ann.open_tab("/preview")
+    expect tab.value("Date") == "2027-03-03" and mix_on(tab) == "Default banner 100%"
+    tab.click("Previous day")
+    expect mix_on(tab) == "Sale 30% Default banner 70%" and not tab.is_visible("Book this visitor")
+  })
+}
+
+test "a marketer goes from a preview to booking that visitor" {
+  play(() => {
+    tab = open_office().0.open_tab("/preview?day=2027-03-20")
+    tab.click("A returning customer on a tablet in Asia: 0% booked")
+    tab.click("Book this visitor")
+    expect tab.value("First day") == "2027-03-20"
+    expect tab.texts(css(".offered li")) == ["Returning customers on tablet in Asia"]
+  })
+}
+
+test "there's no preview before a region is listed, or for a stranger" {
+  play(() => {
+    expect invited("vi").0.open_tab("/preview").has_text(css("main"), "nobody to preview")
+    expect anonymous().send(Server.preview.mix(none, none, :phone, :new)) fails e
+      and e.kind is :signed_out
+  })
+}
