@@ -70,7 +70,7 @@ test "an audience that's sold out has no offer, and no lower share" {
     _ = book(bo, "Takeover", march(14, 14, 100, [europe, asia, americas]))
     tab = asking_for(ann, 1)
     expect tab.is_visible("There's no room for any of this audience")
-    expect tab.texts(css(".part button")) == ["Move to Mar 15 – Mar 21, 2027"]
+    expect tab.texts(css(".verdict button, .part button")) == ["Move to Mar 15 – Mar 21, 2027"]
   })
 }
 

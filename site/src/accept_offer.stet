@@ -16,11 +16,9 @@ pub view AcceptOffer(answer: Quote, listed: [Region]) {
   var is_open = false
 
   if not answer.offer.audience.is_empty() {
-    <div>
-      <button class="primary" on.click={@is_open = true}>
-        if answer.refused.is_empty() { "Book this audience" } else { "Book the smaller audience" }
-      </button>
-    </div>
+    <button class="primary" on.click={@is_open = true}>
+      if answer.refused.is_empty() { "Book this audience" } else { "Book the smaller audience" }
+    </button>
   }
   if @is_open {
     <OfferDialog latest={answer.offer} listed={listed} on.close={@is_open = false}/>

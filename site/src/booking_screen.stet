@@ -88,7 +88,9 @@ view ShareField(edit percent: Percent?) {
       value={Int(@percent else 1)}
       on.input={@percent = Percent.of(value)}
     />
-    <span class="input"><input id="share" inputmode="numeric" value={edit @percent}/>"%"</span>
+    <span class="input">
+      <input id="share" inputmode="numeric" value={edit @percent}/><span>"%"</span>
+    </span>
   </div>
 }
 
@@ -106,8 +108,9 @@ view Answer(request: Request, listed: [Region], on.lower: Percent, on.move: Peri
         listed={listed}
         on.lower={on.lower(value)}
         on.move={on.move(value)}
-      />
-      <AcceptOffer answer={answer} listed={listed}/>
+      >
+        <AcceptOffer answer={answer} listed={listed}/>
+      </QuotePanel>
     </div>
   } else {
     <p class="empty">"Checking the calendar…"</p>

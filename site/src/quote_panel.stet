@@ -7,8 +7,17 @@ import ../../src/quote { Quote }
 import ./audience_grid { AudienceGrid, UnaskedSquare }
 import ./parts { Swatch, date_range, period_text }
 
-pub view QuotePanel(answer: Quote, listed: [Region], on.lower: Percent, on.move: Period) {
-  <h2 role="status">{verdict(answer)}</h2>
+pub view QuotePanel(
+  answer: Quote,
+  listed: [Region],
+  on.lower: Percent,
+  on.move: Period,
+  children: view(),
+) {
+  <div class="row verdict">
+    <h2 role="status">{verdict(answer)}</h2>
+    children()
+  </div>
   <RoomGrid answer={answer} listed={listed}/>
   if not answer.refused.is_empty() {
     <div class="part stack">
@@ -63,7 +72,8 @@ view Clashes(answer: Quote, listed: [Region]) {
       </li>
     }
   </ul>
-  <ul class="rivals" aria-label="Campaigns in the way">
+  <span class="muted">"These campaigns already reach them on those days:"</span>
+  <ul class="rivals">
     for rival in answer.rivals {
       <li>
         // A new tab leaves the request as it is.

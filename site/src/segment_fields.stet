@@ -8,7 +8,7 @@ pub view SegmentFields(edit segment: Segment, listed: [Region]) {
   <RegionPicker ids={edit @segment.regions} listed={listed}/>
   <fieldset>
     <legend>"Devices"</legend>
-    <div class="row">
+    <div class="row" style.gap="1.25rem">
       for device in Device.all {
         <label>
           <input
@@ -23,7 +23,7 @@ pub view SegmentFields(edit segment: Segment, listed: [Region]) {
   </fieldset>
   <fieldset>
     <legend>"Customers"</legend>
-    <div class="row">
+    <div class="row" style.gap="1.25rem">
       for customer in Customer.all {
         <label>
           <input
