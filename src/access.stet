@@ -28,8 +28,7 @@ pub fn State.all_campaigns(self, _user: User) -> List<Campaign> { @campaigns.all
 
 // Returns the campaigns that hold any day of a period, in the order that they were booked.
 pub fn State.campaigns_during(self, user: User, period: Period) -> List<Campaign> {
-  @all_campaigns(user)
-    .filter(it => it.held() is some(held) and held.period.overlap(period) is not none)
+  @all_campaigns(user).filter(it => it.days_within(period) is not none)
 }
 
 pub fn State.campaign(self, _user: User, id: Str) -> Campaign {

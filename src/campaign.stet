@@ -33,6 +33,9 @@ pub fn Campaign.held(self) -> Booking? {
   Booking { ..@booking, period: Period { first, last: min(last, canceled.day - 1) } }
 }
 
+// Returns the days of a period on which a campaign runs, if there are any.
+pub fn Campaign.days_within(self, period: Period) -> Period? { @held()?.period.overlap(period) }
+
 // The percentage that a campaign takes from one kind of visitor on one day.
 pub spec fn Campaign.share(self, visitor: Visitor, day: Int) -> Int {
   is_canceled = @cancellation is some(canceled) and canceled.day <= day

@@ -8,7 +8,7 @@ with scenarios
 
 test "the editor lists, renames, retires and restores regions" with test_tabs {
   play(() => {
-    tab = signed_in("editor").open_tab("/")
+    tab = signed_in("editor").open_tab("/regions")
     expect tab.has_text(css("main"), "No regions yet")
     for name in ["Europe", " Aisa "] {
       tab.type("New region", name)

@@ -5,6 +5,7 @@ import site
 import ./layout { Lobby }
 import ./account_screen
 import ./booking_screen
+import ./calendar_screen
 import ./campaign_screen
 import ./campaigns_screen
 import ./people_screen

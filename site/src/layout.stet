@@ -3,6 +3,7 @@ import avatar { Avatar }
 import icons { Icon }
 import router
 import widgets/toasts
+import widgets/tooltips
 import ../../src/account
 import ./sign_in { SignInAgain }
 
@@ -37,13 +38,14 @@ pub view Shell(children: view()) in Layout {
     <header>
       <Brand/>
       <nav>
+        <NavLink section=""><Icon name={icons.calendar_range}/>"Calendar"</NavLink>
         <NavLink section="campaigns"><Icon name={icons.megaphone}/>"Campaigns"</NavLink>
         <NavLink section="preview"><Icon name={icons.eye}/>"Preview"</NavLink>
         if @me.may_book {
           <NavLink section="book"><Icon name={icons.circle_plus}/>"Book"</NavLink>
         }
         if @me.is_editor {
-          <NavLink section=""><Icon name={icons.globe}/>"Regions"</NavLink>
+          <NavLink section="regions"><Icon name={icons.globe}/>"Regions"</NavLink>
           <NavLink section="people"><Icon name={icons.users}/>"People"</NavLink>
         }
       </nav>
@@ -60,6 +62,7 @@ pub view Shell(children: view()) in Layout {
     <main class="flow">children()</main>
   </div>
   <toasts.ToastList/>
+  <tooltips.Tooltips/>
 }
 
 view Brand() {

@@ -5,7 +5,7 @@ import ../../src/account
 import ../../src/regions
 import ./layout { Shell }
 
-view RegionsScreen() at "/" in Shell {
+view RegionsScreen() at "/regions" in Shell {
   live me = await Server.account.me()
   live listed = await Server.regions.list()
 

@@ -1,0 +1,32 @@
+.scroller { overflow-x: auto }
+table { width: 100%; min-width: 62rem; table-layout: fixed; border-collapse: collapse }
+tr { background: none }
+th, td { height: auto; padding: 1px; border: 0; background: none }
+small { color: var(--muted-foreground); font-weight: 400 }
+
+thead th { color: var(--foreground); text-align: center }
+thead small { display: block; font-size: 0.62rem }
+thead b { display: block; border-radius: 1rem; line-height: 1.5rem }
+.weekend b { color: var(--muted-foreground); font-weight: 400 }
+[aria-current] b { background: var(--primary); color: var(--primary-foreground) }
+
+/* The names and headings stay in view while a narrow screen scrolls through the days. */
+.label, .heading > span { position: sticky; inset-inline-start: 0 }
+.label { width: 12.5rem; padding-inline-end: 0.5rem; background: var(--background); color: var(--foreground); font-size: 0.85rem; white-space: normal; overflow-wrap: anywhere }
+.label a { color: inherit; font-weight: 600; text-decoration: none }
+.label small { display: block }
+.heading { padding-block: 0.75rem 0.5rem; color: var(--foreground); font-size: 0.95rem; font-weight: 650 }
+
+.square { height: 1.9rem; font-size: 0.68rem; text-align: center; text-decoration: none }
+.square:hover { box-shadow: inset 0 0 0 2px var(--foreground) }
+
+.campaigns .heading { padding-top: 1.75rem }
+.campaigns tr { height: 3rem; border-bottom: 1px solid var(--border) }
+.bar { display: flex; gap: 0.5rem; justify-content: center; border-radius: 0.4rem; color: white; font-size: 0.7rem; line-height: 1.9rem; text-decoration: none; white-space: nowrap }
+.bar:has(span) { justify-content: start; padding-inline: 0.6rem; font-size: 0.8rem }
+.bar:hover { filter: brightness(1.15) }
+.bar span { overflow: hidden; text-overflow: ellipsis }
+
+@media (width < 40rem) {
+  .label { width: 7.5rem; font-size: 0.75rem }
+}

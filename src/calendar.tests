@@ -1,0 +1,99 @@
+import test_tabs { BrowserTab, css }
+import server/scenarios { anonymous, wait }
+import ./account { signed_in }
+import ./helpers { americas, asia, book, cancel_as, europe, march, open_office }
+import ./main { play }
+import ./regions
+import ./requests { Request }
+
+with scenarios, test_tabs
+
+// The figures in the first week of a region's row, with a dot for an empty square.
+fn first_week(tab: BrowserTab, row: Int) -> Text {
+  squares = tab.texts(css(".regions tr:nth-child({row + 1}) .square"))
+  squares[..7].map(it => if it.is_empty() { Text(".") } else { copy it }).join(" ")
+}
+
+// Each campaign's name, with the days that its bar covers.
+fn bars(tab: BrowserTab) -> List<Text> {
+  var found = List<Text>()
+  for i, name in tab.texts(css(".campaigns .label a")) {
+    (skipped, covered) = (span(tab, i, "before"), span(tab, i, "during"))
+    found.push("{name} {skipped + 1}-{skipped + covered}")
+  }
+
+  found
+}
+
+fn span(tab: BrowserTab, bar: Int, class: Str) -> Int {
+  cell = css(".campaigns tr:nth-child({bar + 2}) .{class}")
+  if tab.count(cell) == 0 { return 0 }
+  tab.attribute(cell, "colspan")?.to_int() else panic("it has no colspan")
+}
+
+test "the squares add up only what reaches the same kind of visitor, and follow the filters" {
+  play(() => {
+    (ann, bo) = open_office()
+    _ = book(bo, "App", march(3, 6, 70, [europe], [:phone]))
+    _ = book(ann, "Sale", march(2, 4, 60, [europe], [:desktop]))
+    _ = book(ann, "Points", march(4, 5, 25, [europe, asia], customers: [:returning]))
+    tab = bo.open_tab("/")
+    expect tab.is_visible("March 2027") and tab.texts(css("th[aria-current] b")) == ["1"]
+    expect first_week(tab, 1) == ". 60 70 95 95 70 ." and first_week(tab, 2) == ". . . 25 25 . ."
+    expect bars(tab) == ["Sale 2-4", "App 3-6", "Points 4-5"]
+    expect tab.texts(css(".bar b")) == ["60%", "70%", "25%"]
+
+    tab.type("Device", "Desktop")
+    expect first_week(tab, 1) == ". 60 60 85 25 . ." and bars(tab) == ["Sale 2-4", "Points 4-5"]
+    tab.type("Region", "Asia")
+    expect tab.texts(css(".regions .label")) == ["Asia"] and bars(tab) == ["Points 4-5"]
+    tab.type("Customer", "New")
+    expect tab.is_visible("None reaches these visitors this month.")
+
+    tab.visit("/")
+    tab.click("Europe, Mar 4: 95% booked")
+    expect tab.is_visible("A returning customer on a phone in Europe")
+    expect tab.value("Date") == "2027-03-04"
+  })
+}
+
+test "a bar is cut at the end of the month, and on the day that it was canceled" {
+  play(() => {
+    (ann, _) = open_office()
+    april_2 = time.Date { year: 2027, month: 4, day: 2 }
+    _ = book(ann, "Easter", Request { ..march(29, 29, 40, [europe]), last: april_2 })
+    id = book(ann, "Sale", march(1, 9, 30, [europe]))
+    wait(48h)
+    cancel_as(ann, id)
+    tab = ann.open_tab("/")
+    expect bars(tab) == ["Sale 1-2", "Easter 29-31"] and first_week(tab, 1) == "30 30 . . . . ."
+    tab.click("Next month")
+    expect tab.is_visible("April 2027") and tab.count(css("thead th")) == 30
+    expect bars(tab) == ["Easter 1-2"] and first_week(tab, 1) == "40 40 . . . . ."
+    tab.click("This month")
+    tab.click("Previous month")
+    expect tab.is_visible("February 2027") and bars(tab).is_empty()
+  })
+}
+
+test "a retired region stays on the calendar only while a campaign reaches it" {
+  play(() => {
+    (ann, _) = open_office()
+    _ = book(ann, "Sale", march(1, 9, 30, [asia]))
+    for id in [asia, americas] {
+      signed_in("editor").send(Server.regions.set_retired(id, true))
+    }
+
+    expect ann.open_tab("/").texts(css(".regions .label")) == ["Europe", "Asia"]
+  })
+}
+
+test "a new calendar sends the editor to the regions, and shows a stranger nothing" {
+  play(() => {
+    tab = signed_in("editor").open_tab("/")
+    tab.click("List the regions")
+    expect tab.address() == "/regions"
+    expect anonymous().send(Server.calendar.month(none, none, none, none)) fails e
+      and e.kind is :signed_out
+  })
+}
