@@ -1,3 +1,4 @@
+import calls { Edit }
 import server/access_test { Customer }
 import server/scenarios { anonymous }
 import server/two_worlds
@@ -7,6 +8,7 @@ import ./main { play }
 import ./people { invited }
 import ./regions
 import ./campaigns
+import ./time_zone
 
 // This finds each export by itself, and fails if a user can change what's another's, or use what's
 // above their role. What everyone on staff may see is listed as shared.
@@ -21,6 +23,7 @@ test "each route keeps users apart" with scenarios {
     :shared("/_calls/preview/mix"),
     :shared("/_calls/quote/for_request"),
     :shared("/_calls/regions/list"),
+    :shared("/_calls/time_zone/choices"),
   ])
 }
 
@@ -36,6 +39,8 @@ test "only an editor can tell what someone's email address is" with scenarios {
       () => editor.post_call(Server.people.invite("Ann", "ann@example.com", :viewer)),
       () => editor.post_call(Server.people.invite("Ann", "amy@example.com", :viewer)),
     )
+
+    expect bo.send(Server.time_zone.set(Edit.of("UTC", "Asia/Tokyo"))) fails _
   })
 }
 
@@ -52,7 +57,11 @@ fn set_up_users(name: Str) -> Customer {
   Customer {
     people: [marketer],
     staff: [copy editor],
-    staff_only: ["/_calls/people/*", "/_calls/regions/* except /_calls/regions/list"],
+    staff_only: [
+      "/_calls/people/*",
+      "/_calls/regions/* except /_calls/regions/list",
+      "/_calls/time_zone/set",
+    ],
     refused: [(signed_out, "/_calls/account/me")],
     leavers: [(leaver, editor.new_call(Server.people.set_disabled(leaver_id, true)))],
   }

@@ -12,6 +12,7 @@ import ./regions
 import ./requests
 import ./reset
 import ./state { database }
+import ./time_zone
 
 pub fn config() -> http.Config {
   http.Config {
@@ -30,6 +31,7 @@ pub fn add(edit router: backend.Router) {
   regions.add_routes(edit router)
   requests.add_routes(edit router)
   reset.add_routes(edit router)
+  time_zone.add_routes(edit router)
   backend.add_sign_out(edit router, database)
   router.background(() => account_mail.send_codes(database))
   router.background(() => account_mail.send_links(database))

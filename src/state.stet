@@ -4,7 +4,7 @@ part access
 part schedule
 
 import calls
-import time
+import tzdata
 import server/backend { User }
 import server/members
 import server/saved_state
@@ -24,6 +24,7 @@ pub type State {
   // By user id. Colleagues are shown these, and not email addresses.
   pub names: store.Table<Text, UserName> = store.Table(),
   pub regions: store.Table<RegionId, Region> = store.Table(),
+  pub time_zone: Text = "UTC",
 
   // By id. It's private, so only access.stet and schedule.stet can read or change it.
   campaigns: store.Table<Text, Campaign> = store.Table(),
@@ -50,7 +51,7 @@ pub State is saved_state.Stored {
   // This runs after every change, and nothing is saved if a rule is broken. Each `proved require`
   // also shows that no mutation can break its rule, including any that's added later.
   fn rules(before: State, after: State, edit tx: saved_state.Tx) {
-    State { names, regions, campaigns } = after
+    State { names, regions, time_zone, campaigns } = after
     is_editor = tx.role >= Role.editor.rank()
 
     only_own_name = names.all_changes(before.names, (member_id, _, _) => member_id == tx.user_id)
@@ -61,6 +62,10 @@ pub State is saved_state.Stored {
 
     kept_regions = tx.keeps_rule("only an editor lists regions, and none is removed", editor_lists)
     proved require kept_regions
+
+    kept_zone =
+      tx.keeps_rule("only an editor sets the time zone", is_editor or time_zone == before.time_zone)
+    proved require kept_zone
 
     books_as_self = campaigns.all_new_values(
       before.campaigns,
@@ -116,4 +121,7 @@ fn keeps_terms(was: Campaign?, now: Campaign?) -> Bool {
     and (earlier.cancellation is none or later.cancellation == earlier.cancellation)
 }
 
-pub fn State.today(self, now: Moment) -> Day { time.date(now).day_number() }
+pub fn State.today(self, now: Moment) -> Day {
+  zone = tzdata.load(@time_zone) else panic("only a known time zone is saved")
+  zone.to_local(now).date.day_number()
+}

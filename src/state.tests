@@ -82,3 +82,8 @@ test "days that have passed are never booked or freed" {
   expect not is_allowed("bo", :marketer, db => db.campaigns.put("new", backdated))
   expect not is_allowed("ann", :marketer, db => db.cancel("sale", canceled_on(-1)))
 }
+
+test "only an editor sets the time zone" {
+  expect is_allowed("ed", :editor, db => { db.time_zone = "Asia/Tokyo" })
+  expect not is_allowed("ann", :marketer, db => { db.time_zone = "Asia/Tokyo" })
+}

@@ -3,11 +3,14 @@ import editing { Draft }
 import ../../share/region { Region }
 import ../../src/account
 import ../../src/regions
+import ../../src/time_zone
 import ./layout { Shell }
+import ./time_zone_form { TimeZoneForm }
 
 view RegionsScreen() at "/regions" in Shell {
   live me = await Server.account.me()
   live listed = await Server.regions.list()
+  live zone = await Server.time_zone.current()
 
   <title>"Regions"</title>
   <header>
@@ -16,13 +19,20 @@ view RegionsScreen() at "/regions" in Shell {
       <p>"Each visitor belongs to exactly one region, so list ones that don't overlap."</p>
     </hgroup>
   </header>
-  <div class="card stack">
-    if @me.is_editor { <NewRegionForm/> }
-    if @listed.is_empty() {
+  <div class="columns">
+    <RegionList listed={@listed} may_change={@me.is_editor}/>
+    if @me.is_editor { <div><TimeZoneForm current={@zone}/></div> }
+  </div>
+}
+
+view RegionList(listed: [Region], may_change: Bool) {
+  <div class="card stack wide">
+    if may_change { <NewRegionForm/> }
+    if listed.is_empty() {
       <p class="empty">"No regions yet. Marketers can book as soon as there's one."</p>
     } else {
       <ul class="list">
-        for place in @listed { <RegionRow place={place} may_change={@me.is_editor}/> }
+        for place in listed { <RegionRow place={place} may_change={may_change}/> }
       </ul>
       <small class="muted">
         "A retired region takes no new bookings. Campaigns that already reach it run on."
