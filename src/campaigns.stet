@@ -10,6 +10,7 @@ import ../share/region { Region }
 import ../share/wording
 import ./account
 import ./campaign { Campaign, Cancellation, Reason, Status }
+import ./cancellation_mail
 import ./state { State }
 
 // A campaign, as a list shows it. `reaches` is its audience in words.
@@ -96,6 +97,10 @@ export mutation cancel(
   reason: Reason,
 ) {
   today = db.today(tx.now)
-  seen.check_unchanged(db.campaign_to_change(user, id, today).banner)
+  saved = db.campaign_to_change(user, id, today)
+  seen.check_unchanged(saved.banner)
   db.cancel(id, Cancellation { by_id: user.id, day: today, reason })
+  if saved.owner_id != user.id {
+    cancellation_mail.add(edit tx, saved, account.name_of(db, user.id), reason)
+  }
 }

@@ -5,6 +5,7 @@ import ./account
 import ./account_mail
 import ./calendar
 import ./campaigns
+import ./cancellation_mail
 import ./people
 import ./preview
 import ./quote
@@ -35,6 +36,7 @@ pub fn add(edit router: backend.Router) {
   backend.add_sign_out(edit router, database)
   router.background(() => account_mail.send_codes(database))
   router.background(() => account_mail.send_links(database))
+  router.background(() => cancellation_mail.send_all())
 }
 
 // Says who sent each request.
