@@ -3,12 +3,18 @@ import ../../src/account
 import ./layout { Field, Shell }
 
 view AccountScreen() at "/account" in Shell {
+  live me = await Server.account.me()
   var is_changed = false
 
   <title>"Your account"</title>
-  <h1>"Your account"</h1>
+  <header>
+    <hgroup>
+      <h1>"Your account"</h1><p>"You're {@me.name}, and your role is {@me.role.name}."</p>
+    </hgroup>
+  </header>
   <form
     class="card"
+    style.max-width="28rem"
     on.submit={
       @is_changed = false
       await Server.account.change_password(form)
