@@ -5,10 +5,10 @@
 
 :root { --radius: 0.6rem }
 
-.lobby { max-width: 28rem; padding-top: 12vh }
-.lobby > .brand { display: flex; gap: 0.5rem; align-items: center; justify-content: center; font-size: 1.4rem; font-weight: 650; text-decoration: none }
+.entrance { max-width: 28rem; margin-inline: auto; padding: 8vh 1rem 2rem }
+.entrance > .brand { display: flex; gap: 0.5rem; align-items: center; justify-content: center; font-size: 1.4rem; font-weight: 650; text-decoration: none }
 
-.sign-in { width: 100%; max-width: 24rem; margin-inline: auto }
+.sign-in { width: 100% }
 .signed-out { visibility: hidden }
 .sign-in-again { width: 26rem; border: 0; background: none; box-shadow: none }
 .sign-in-again[open] { display: grid; gap: 1rem }

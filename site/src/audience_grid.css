@@ -9,3 +9,8 @@ th[scope=row] { color: var(--foreground); text-align: start; white-space: normal
 
 /* A gap sets each device's pair of squares apart. */
 tbody td:nth-child(even) { padding-inline-start: 6px }
+
+@media (width < 40rem) {
+  table { font-size: 0.7rem }
+  th[scope=col] { overflow: visible; padding-inline: 0; font-size: 0.58rem }
+}

@@ -5,6 +5,7 @@ import router
 import widgets/toasts
 import widgets/tooltips
 import ../../src/account
+import ./parts { BannerArt }
 import ./sign_in { SignInAgain }
 
 // Goes around every screen.
@@ -21,8 +22,13 @@ pub view Layout(children: view()) {
 
 // Goes around the screens that need no account.
 pub view Lobby(children: view()) in Layout {
-  <main class="flow narrow lobby">
+  <Entrance>children()</Entrance>
+}
+
+pub view Entrance(children: view()) {
+  <main class="flow entrance">
     <Brand/>
+    <BannerArt headline="One homepage banner, with room for every team" color={:indigo}/>
     children()
   </main>
 }

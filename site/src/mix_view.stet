@@ -65,7 +65,7 @@ view UnbookedRow(mix: Mix, may_book: Bool) {
 
   <li>
     <div>
-      <span class="named">"Default banner"</span><small>"Nobody has booked this share."</small>
+      <span class="named">"Default banner"</span><small>"Not booked"</small>
     </div>
     if may_book {
       <a

@@ -12,7 +12,7 @@ thead b { display: block; border-radius: 1rem; line-height: 1.5rem }
 
 /* The names and headings stay in view while a narrow screen scrolls through the days. */
 .label, .heading > span { position: sticky; inset-inline-start: 0 }
-.label { width: 12.5rem; padding-inline-end: 0.5rem; background: var(--background); color: var(--foreground); font-size: 0.85rem; white-space: normal; overflow-wrap: anywhere }
+.label { width: 12.5rem; padding: 0.25rem 0.5rem 0.25rem 0; background: var(--background); color: var(--foreground); font-size: 0.85rem; white-space: normal; overflow-wrap: anywhere }
 .label a { color: inherit; font-weight: 600; text-decoration: none }
 .label small { display: block }
 .heading { padding-block: 0.75rem 0.5rem; color: var(--foreground); font-size: 0.95rem; font-weight: 650 }
@@ -29,4 +29,5 @@ thead b { display: block; border-radius: 1rem; line-height: 1.5rem }
 
 @media (width < 40rem) {
   .label { width: 7.5rem; font-size: 0.75rem }
+  .heading > span { display: inline-grid }
 }
