@@ -67,3 +67,17 @@ test "there's no preview before a region is listed, or for a stranger" {
       and e.kind is :signed_out
   })
 }
+
+test "quick presses on a slow network all count" {
+  play(() => {
+    tab = open_office().0.open_tab("/preview")
+    for target in ["Next day", "Next day", "Phone", "Returning"] {
+      tab.set_network(:late_reply(2s), only: "preview/mix")
+      tab.click(target)
+    }
+
+    wait(20s)
+    expect tab.is_visible("Wednesday, March 3, 2027")
+    expect tab.is_visible("A returning customer on a phone in Europe")
+  })
+}

@@ -35,9 +35,15 @@ view PreviewScreen(
     </hgroup>
   </header>
   if @found is some(mix) {
+    // The controls show what's been asked for, which on a slow network is ahead of the mix.
+    asked = Visitor {
+      region: @region else mix.visitor.region,
+      device: @device,
+      customer: @customer,
+    }
     <div class="row">
-      <DayPicker date={mix.date} on.pick={@day = value}/>
-      <VisitorPicker visitor={mix.visitor} listed={@listed} on.pick={show(value)}/>
+      <DayPicker date={@day else mix.date} on.pick={@day = value}/>
+      <VisitorPicker visitor={asked} listed={@listed} on.pick={show(value)}/>
     </div>
     is_open = @listed.any(it => it.id == mix.visitor.region and not it.is_retired)
     <MixView
