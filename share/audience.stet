@@ -53,6 +53,12 @@ pub fn Segment.has(self, visitor: Visitor) -> Bool {
   @regions.has(visitor.region) and @devices.has(visitor.device) and @customers.has(visitor.customer)
 }
 
+pub fn Segment.has_repeats(self) -> Bool {
+  Set.of(@regions).size < @regions.size
+    or Set.of(@devices).size < @devices.size
+    or Set.of(@customers).size < @customers.size
+}
+
 pub fn Segment.audience(self) -> Audience {
   claim every visitor: Visitor { result.has(visitor) == @has(visitor) }
 

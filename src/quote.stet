@@ -24,6 +24,14 @@ pub data Quote {
 }
 
 export query for_request(user: User, now: Now, db: State, request: Request) -> Quote {
+  // Each kind of visitor in the request is either offered or refused, and nobody else is.
+  claim if succeeds {
+    every it: Visitor {
+      (result.offer.audience.has(it) or result.refused.has(it)) == request.segment.has(it)
+        and not (result.offer.audience.has(it) and result.refused.has(it))
+    }
+  }
+
   state.check_may_book(user)
   wanted = requests.checked(db, now, request)
   bookings = db.bookings_during(wanted.period)

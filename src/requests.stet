@@ -3,7 +3,7 @@
 import calls { Seen }
 import time
 import server/backend { Tx, User }
-import ../share/audience { Audience, Segment }
+import ../share/audience { Audience, Segment, Visitor }
 import ../share/banner { Banner }
 import ../share/period { Period, max_days }
 import ./capacity { Booking, Percent }
@@ -39,6 +39,11 @@ const offer_changed =
 
 // Returns the booking that a request asks for, or says what's wrong with it.
 pub fn checked(db: State, now: Moment, request: Request) -> Booking {
+  claim if succeeds {
+    result.percent == request.percent
+      and every it: Visitor { result.audience.has(it) == request.segment.has(it) }
+  }
+
   (first, last) = (request.first.day_number(), request.last.day_number())
   if first < db.today(now) { fail calls.invalid("The first day has already passed.") }
   if last < first {
@@ -48,6 +53,8 @@ pub fn checked(db: State, now: Moment, request: Request) -> Booking {
   period = Period.between(first, last)
     else fail calls.invalid("A campaign can run for at most {max_days} days.")
 
+  // Without this, a caller could keep the server busy with very long lists.
+  if request.segment.has_repeats() { fail calls.invalid("A request can't name a choice twice.") }
   for id in request.segment.regions {
     region = db.region(id)
     if region.is_retired {

@@ -60,6 +60,7 @@ test "a request that makes no sense is refused, with the reason" {
     for (request, reason) in [
       (march(9, 8, 10, [europe]), "The last day can't be before the first."),
       (too_long, "A campaign can run for at most 366 days."),
+      (march(8, 9, 10, [europe, europe]), "A request can't name a choice twice."),
       (march(8, 9, 10, [europe, 99]), "There's no such region."),
       (march(8, 9, 10, [europe, asia]), "Asia no longer takes bookings."),
       (

@@ -47,9 +47,26 @@ fn State.is_oversold(self, booking: Booking) -> Bool {
   })
 }
 
+spec fn State.has_room(self, wanted: Booking, visitor: Visitor) -> Bool {
+  every day in wanted.period.first..=wanted.period.last {
+    @booked(visitor, day) + wanted.percent <= 100
+  }
+}
+
 // Saves a campaign for the part of `wanted` that fits, and returns it.
 pub fn State.book(edit self, id: Str, owner_id: Str, banner: Banner, wanted: Booking) -> Campaign {
   claim if (old self).is_never_oversold() { @is_never_oversold() }
+  claim identical(@campaigns.row(id), some(result))
+  claim result.booking.period == wanted.period and result.booking.percent == wanted.percent
+
+  // It reaches exactly those in the request who had room, and records the rest as refused.
+  claim every it: Visitor {
+    result.booking.audience.has(it) == (wanted.audience.has(it) and (old self).has_room(wanted, it))
+  }
+
+  claim every it: Visitor {
+    result.refused.has(it) == (wanted.audience.has(it) and not result.booking.audience.has(it))
+  }
 
   Split { offered, refused } = capacity.split(@bookings_during(wanted.period), wanted)
   booked = Campaign {

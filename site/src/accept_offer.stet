@@ -38,6 +38,7 @@ view OfferDialog(latest: Offer, listed: [Region], on.close) {
   action book(banner: Banner) {
     skip if running
 
+    // allow(unchecked-edit): No refresh changes `agreed`, and only the marketer's own press does.
     id = await Server.requests.book(Seen.of(@agreed), banner)
     @is_booked = true
     toasts.show("{banner.name} is booked.", kind: :success)
