@@ -42,6 +42,7 @@ test "the squares add up only what reaches the same kind of visitor, and follow 
     expect first_week(tab, 1) == ". 60 70 95 95 70 ." and first_week(tab, 2) == ". . . 25 25 . ."
     expect bars(tab) == ["Sale 2-4", "App 3-6", "Points 4-5"]
     expect tab.texts(css(".bar b")) == ["60%", "70%", "25%"]
+    expect tab.texts(css(".bar span")) == ["Everyone on phone in Europe"]
 
     tab.type("Device", "Desktop")
     expect first_week(tab, 1) == ". 60 60 85 25 . ." and bars(tab) == ["Sale 2-4", "Points 4-5"]
@@ -54,6 +55,16 @@ test "the squares add up only what reaches the same kind of visitor, and follow 
     tab.click("Europe, Mar 4: 95% booked")
     expect tab.is_visible("A returning customer on a phone in Europe")
     expect tab.value("Date") == "2027-03-04"
+  })
+}
+
+test "only a day that's sold out gets the strongest shade" {
+  play(() => {
+    (ann, _) = open_office()
+    _ = book(ann, "Sale", march(1, 2, 99, [europe]))
+    _ = book(ann, "App", march(2, 3, 1, [europe]))
+    tab = ann.open_tab("/")
+    expect [1, 3, 4].map(shade => tab.texts(css(".heat-{shade}")).join(" ")) == ["1", "99", "100"]
   })
 }
 

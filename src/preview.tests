@@ -1,8 +1,10 @@
 import test_tabs { BrowserTab, css }
 import server/scenarios { anonymous, wait }
+import ./account { signed_in }
 import ./helpers { asia, book, cancel_as, europe, march, open_office }
 import ./main { play }
 import ./people { invited }
+import ./regions
 
 with scenarios, test_tabs
 
@@ -57,6 +59,14 @@ test "a marketer goes from a preview to booking that visitor" {
     tab.click("Book this visitor")
     expect tab.value("First day") == "2027-03-20"
     expect tab.texts(css(".offered li")) == ["Returning customers on tablet in Asia"]
+  })
+}
+
+test "the preview opens on a region that isn't retired" {
+  play(() => {
+    (ann, _) = open_office()
+    signed_in("editor").send(Server.regions.set_retired(europe, true))
+    expect ann.open_tab("/preview").is_visible("A new customer on a desktop in Asia")
   })
 }
 

@@ -1,9 +1,11 @@
 // These scenes use the screen where a marketer requests the banner.
 import test_tabs { BrowserTab, css }
 import server/scenarios { TestClient, wait }
+import ./account { signed_in }
 import ./helpers { americas, asia, book, europe, march, open_office }
 import ./main { play }
 import ./people { invited }
+import ./regions
 
 with scenarios, test_tabs
 
@@ -29,6 +31,7 @@ test "the oversold part is described, and the rest is offered" {
     expect tab.is_visible("There's room for 17 of your 18 kinds of visitor")
     expect tab.texts(css(".square")).chunks(6).map(row => row.join(" "))
       == ["100% 100% 100% 100% 100% 100%", "80% 95% 80% 95% 30% 50%", "80% 100% 80% 100% 80% 100%"]
+    expect tab.texts(css(".square.refused")) == ["30%"] and tab.count(css(".square.offered")) == 17
     expect tab.texts(css(".refused li > *"))
       == ["New customers on phone in Asia", "Clashes on Mar 10 – Mar 11, 2027"]
     expect tab.texts(css(".rivals li > *"))
@@ -46,8 +49,14 @@ test "a lower share or later dates reach the whole audience" {
     (ann, bo) = open_office()
     crowd(bo)
     tab = asking_for(ann, 50)
-    tab.click(each("Lower to 30%", "Move to Mar 12 – Mar 18, 2027"))
+    (button, terms) = each(
+      ("Lower to 30%", "30% of appearances, Mar 8 – Mar 14, 2027"),
+      ("Move to Mar 12 – Mar 18, 2027", "50% of appearances, Mar 12 – Mar 18, 2027"),
+    )
+    tab.click(button)
     expect tab.is_visible("There's room for your whole audience")
+    tab.click("Book this audience")
+    expect tab.is_visible(terms)
   })
 }
 
@@ -61,6 +70,23 @@ test "the audience is chosen by region, device and customer" {
     tab.click(css("label", text: "Tablet"))
     tab.click(css("label", text: "New"))
     expect tab.texts(css(".offered li")) == ["Returning customers on desktop or phone in Asia"]
+  })
+}
+
+test "the slider sets the share, and dates that cross New Year show both years" {
+  play(() => {
+    tab = open_office().0.open_tab("/book?day=2027-12-28")
+    tab.type("Share", "35")
+    tab.click("Book this audience")
+    expect tab.is_visible("35% of appearances, Dec 28, 2027 – Jan 3, 2028")
+  })
+}
+
+test "a new request leaves out a retired region" {
+  play(() => {
+    (ann, _) = open_office()
+    signed_in("editor").send(Server.regions.set_retired(asia, true))
+    expect asking_for(ann, 50).texts(css("th[scope=row]")) == ["Europe", "Americas"]
   })
 }
 
