@@ -30,6 +30,10 @@ A *kind of visitor* is one region, one device (desktop, tablet or phone), and ei
 - A booking includes its first and last days, starts today or later, and lasts at most 366 days.
 - The whole company has one "today", in the time zone that an editor chooses. It's UTC until they do.
 - Canceling frees today and every later day. The days that a campaign has already run stay on the calendar. One that has ended can't be canceled.
+- When an editor cancels someone else's campaign, its owner is mailed the reason, unless their account is disabled. Everyone on staff can read that reason.
+- An offer holds nothing. If it has shrunk or grown by the time it's accepted, the marketer is shown the new one.
+- The days listed under an oversold group are those on which any of that group is oversold. Later dates are suggested only if they end within 366 days of the requested start.
+- The calendar's figure for a region is that of its most booked kind of visitor, among those that the filters leave.
 - An owner who has been made a viewer can still reword and cancel their campaigns.
 - There are at most 50 regions, and no two have the same name, whatever its capitals or spacing.
 - A region is retired and never deleted. It then takes no new bookings, and the campaigns that already reach it run on.
