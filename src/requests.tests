@@ -23,6 +23,23 @@ test "five marketers race for 30% each, and exactly three get it" {
   })
 }
 
+test "of two requests that race for one kind of visitor, exactly one is booked" {
+  play(() => {
+    (ann, bo) = open_office()
+    offers = [
+      offer_for(ann, march(8, 14, 60, [europe], [:phone])),
+      offer_for(bo, march(14, 20, 60, [europe], customers: [:new])),
+    ]
+    marketers = [ann, bo]
+    replies = simulate(
+      only: [],
+      () => tasks.map_index(2, i => marketers[i].post_call(accepting(offers[i]))),
+    )
+    expect replies.count(reply => reply.status() == 200) == 1
+    expect replies.count(reply => reply.contains("Nothing was booked")) == 1
+  })
+}
+
 test "an offer that has shrunk since it was shown books nothing" {
   play(() => {
     (ann, bo) = open_office()
