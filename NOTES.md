@@ -5,6 +5,7 @@ The brief leaves these open. Each says what the app does until the owner decides
 - **Should a kind of visitor who is oversold on only some days be offered for the other days?** No. The brief splits the audience and not the dates, so they're refused for the whole booking.
 - **Does "all regions" include a region that's listed later?** No. A campaign reaches the regions that were listed when it was booked.
 - **Can there be more than one editor?** Yes, so that one who leaves can be replaced. Editors also manage the accounts, and there's nobody above them.
+- **Should anyone be able to turn the date back?** No, since that would break rule 7. So an editor who chooses a zone where it's already tomorrow ends today for good. And if a campaign or the zone is changed while the server's clock is days ahead, that date stays until the real one catches up, or an earlier backup is restored.
 
 ## Rules that always hold
 A *kind of visitor* is one region, one device (desktop, tablet or phone), and either a new or a returning customer.
@@ -15,7 +16,7 @@ A *kind of visitor* is one region, one device (desktop, tablet or phone), and ei
 4. A marketer gets exactly the audience that they were offered, or else nothing is booked.
 5. Only its owner or an editor may cancel a campaign, or change its wording.
 6. Nobody books in someone else's name. A campaign's owner, dates, share and audience never change, and a canceled one stays canceled.
-7. Days that have passed are never booked or freed.
+7. Days that have passed are never booked or freed, and no change of time zone brings one back.
 8. Each person may do only what their role allows:
 
 | Who | May |
@@ -28,7 +29,8 @@ A *kind of visitor* is one region, one device (desktop, tablet or phone), and ei
 ## Other rules
 - A share is a whole number from 1 to 100. What nobody has booked goes to the company's default banner.
 - A booking includes its first and last days, starts today or later, and lasts at most 366 days.
-- The whole company has one "today", in the time zone that an editor chooses. It's UTC until they do.
+- The whole company has one "today", in the time zone that an editor chooses. It's UTC until they do. If they choose one where it's still an earlier date, today lasts until it ends there.
+- If the server's clock is set back, today goes back no further than the day on which a campaign or the time zone last changed.
 - Canceling frees today and every later day. The days that a campaign has already run stay on the calendar. One that has ended can't be canceled.
 - When an editor cancels someone else's campaign, its owner is mailed the reason, unless their account is disabled. Everyone on staff can read that reason.
 - An offer holds nothing. If it has shrunk or grown by the time it's accepted, the marketer is shown the new one.

@@ -2,6 +2,7 @@
 // see and do what.
 part access
 part schedule
+part today
 
 import calls
 import tzdata
@@ -26,6 +27,9 @@ pub type State {
   pub regions: store.Table<RegionId, Region> = store.Table(),
   pub time_zone: Text = "UTC",
 
+  // Today is never earlier than this (today.stet).
+  reached_day: Day = 0,
+
   // By id. It's private, so only access.stet and schedule.stet can read or change it.
   campaigns: store.Table<Text, Campaign> = store.Table(),
 }
@@ -48,10 +52,14 @@ pub State is saved_state.Stored {
   keeps_jobs = true
   staff_role = Role.editor.rank()  // The lowest rank for an export that takes `Staff`.
 
+  fn add_to_change(before: State, edit after: State, edit tx: saved_state.Tx) {
+    if saves_date(before, after) { after.reached_day = before.today(tx.now) }
+  }
+
   // This runs after every change, and nothing is saved if a rule is broken. Each `proved require`
   // also shows that no mutation can break its rule, including any that's added later.
   fn rules(before: State, after: State, edit tx: saved_state.Tx) {
-    State { names, regions, time_zone, campaigns } = after
+    State { names, regions, time_zone, reached_day, campaigns } = after
     is_editor = tx.role >= Role.editor.rank()
 
     only_own_name = names.all_changes(before.names, (member_id, _, _) => member_id == tx.user_id)
@@ -98,6 +106,24 @@ pub State is saved_state.Stored {
     kept_past = tx.keeps_rule("days that have passed are never booked or freed", is_from_today)
     proved require kept_past
 
+    is_in_order = before.reached_day <= reached_day <= today
+    kept_date =
+      tx.keeps_rule("the saved date never goes back, or skips ahead of today", is_in_order)
+    proved require kept_date
+
+    // What those two rules are for: nobody's past changes, and no time zone brings a day back.
+    if not tx.skips_proof {
+      proved require every visitor: Visitor {
+        every day: Int {
+          if day < today { after.booked(visitor, day) == before.booked(visitor, day) }
+        }
+      }
+
+      proved require after.has_reached(today)
+        or (time_zone == before.time_zone
+          and every id: Text { campaigns.row(id) == before.campaigns.row(id) })
+    }
+
     // The guard tests the campaigns that have changed, and the proof is about all of them.
     has_room = campaigns.all_new_values(
       before.campaigns,
@@ -119,9 +145,4 @@ fn keeps_terms(was: Campaign?, now: Campaign?) -> Bool {
     and later.booking == earlier.booking
     and later.refused == earlier.refused
     and (earlier.cancellation is none or later.cancellation == earlier.cancellation)
-}
-
-pub fn State.today(self, now: Moment) -> Day {
-  zone = tzdata.load(@time_zone) else panic("only a known time zone is saved")
-  zone.to_local(now).date.day_number()
 }

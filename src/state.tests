@@ -5,7 +5,7 @@ import ./capacity { Percent }
 // Ann has 60% of one kind of visitor, from five days ago until five days from now. She
 // canceled another campaign yesterday.
 fn sample_state() -> State {
-  var sample = State {}
+  var sample = State { reached_day: -1 }
   sample.campaigns.insert("sale", campaign_of("ann", 60, first: -5))
   sample.campaigns.insert("dropped", campaign_of("ann", 10))
   sample.cancel("dropped", canceled_on(-1))
@@ -81,6 +81,12 @@ test "days that have passed are never booked or freed" {
   backdated = campaign_of("bo", 1, first: -1)
   expect not is_allowed("bo", :marketer, db => db.campaigns.put("new", backdated))
   expect not is_allowed("ann", :marketer, db => db.cancel("sale", canceled_on(-1)))
+}
+
+test "the saved date never goes back, or skips ahead of today" {
+  expect is_allowed("ann", :marketer, db => { db.reached_day = 0 })
+  expect not is_allowed("ed", :editor, db => { db.reached_day = -2 })
+  expect not is_allowed("ed", :editor, db => { db.reached_day = 1 })
 }
 
 test "only an editor sets the time zone" {

@@ -20,7 +20,10 @@ pub view TimeZoneForm(current: Text) {
     }
   >
     <h2>"When a day begins"</h2>
-    <p class="muted">"Campaigns start and end at midnight in this time zone, in every region."</p>
+    <p class="muted">
+      "Campaigns start and end at midnight in this time zone, in every region. "
+      "Changing it can move today's date forward, but never back."
+    </p>
     <div>
       <SelectField
         aria-label="Time zone"
