@@ -5,11 +5,15 @@ import time
 import server/backend { Tx, User }
 import ../share/audience { Audience, Segment, Visitor }
 import ../share/banner { Banner }
-import ../share/period { Period, max_days }
+import ../share/period { Period, date_of, max_days }
 import ./capacity { Booking, Percent }
 import ./state { State }
 
 pub data Request { first: time.Date, last: time.Date, percent: Percent, segment: Segment }
+
+pub spec fn Request.has_dates_of(self, period: Period) -> Bool {
+  date_of(period.first) == @first and date_of(period.last) == @last
+}
 
 // What a marketer agrees to. `audience` is the part of their request that fits.
 pub data Offer { request: Request, audience: Audience }
@@ -23,6 +27,25 @@ export mutation book(
   seen: Seen<Offer>,
   banner: Banner,
 ) -> Text {
+  // What's saved is the offer that was agreed to: its dates, its share and exactly its audience.
+  claim if succeeds {
+    db.saved(result) is some(saved)
+      and saved.id == result
+      and saved.owner_id == user.id
+      and saved.banner == banner
+      and saved.cancellation is none
+      and seen.value.request.has_dates_of(saved.booking.period)
+      and saved.booking.percent == seen.value.request.percent
+      and every it: Visitor {
+        saved.booking.audience.has(it) == seen.value.audience.has(it)
+      }
+  }
+
+  // That campaign is new, and no other changes.
+  claim if succeeds {
+    (old db).saved(result) is none and db.differs_only_at(old db, result)
+  }
+
   state.check_may_book(user)
   request = seen.value.request
   booked = db.book(tx.new_id(), user.id, banner, checked(db, tx.now, request))
@@ -40,7 +63,8 @@ const offer_changed =
 // Returns the booking that a request asks for, or says what's wrong with it.
 pub fn checked(db: State, now: Moment, request: Request) -> Booking {
   claim if succeeds {
-    result.percent == request.percent
+    request.has_dates_of(result.period)
+      and result.percent == request.percent
       and every it: Visitor { result.audience.has(it) == request.segment.has(it) }
   }
 

@@ -50,6 +50,19 @@ test "an offer that has shrunk since it was shown books nothing" {
   })
 }
 
+test "nor does one that has grown, or that has the same size but other visitors" {
+  play(() => {
+    (ann, bo) = open_office()
+    in_the_way = helpers.book(bo, "App", march(14, 20, 50, [asia]))
+    shown = offer_for(ann, march(8, 14, 60, [europe, asia]))
+    helpers.cancel_as(bo, in_the_way)
+    expect ann.send(accepting(shown)) fails e and e.message == offer_changed
+    _ = helpers.book(bo, "App", march(14, 20, 50, [europe]))
+    expect ann.send(accepting(shown)) fails e and e.message == offer_changed
+    expect free_kinds(ann, march(8, 13, 100, [europe, asia])) == 12
+  })
+}
+
 test "an offer that the caller made up books nothing" {
   play(() => {
     (ann, bo) = open_office()

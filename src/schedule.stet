@@ -1,6 +1,16 @@
 // Reading what's booked, and changing it without overselling anyone.
 part of state
 
+// The campaign that's saved under an id, for other modules' claims.
+pub spec fn State.saved(self, id: Str) -> Campaign? { @campaigns.row(id) }
+
+// No campaign but this one has been added, changed or removed.
+pub spec fn State.differs_only_at(self, earlier: State, id: Str) -> Bool {
+  every other: Text {
+    other == id or identical(@saved(other), earlier.saved(other))
+  }
+}
+
 // What all of the saved campaigns take from one kind of visitor on one day.
 pub spec fn State.booked(self, visitor: Visitor, day: Int) -> Int {
   @campaigns.entries().sum(((_, saved)) => saved.share(visitor, day))
