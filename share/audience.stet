@@ -54,9 +54,17 @@ pub fn Segment.has(self, visitor: Visitor) -> Bool {
 }
 
 pub fn Segment.has_repeats(self) -> Bool {
+  claim result == (repeats(@regions) or repeats(@devices) or repeats(@customers))
+
   Set.of(@regions).size < @regions.size
     or Set.of(@devices).size < @devices.size
     or Set.of(@customers).size < @customers.size
+}
+
+spec fn repeats<T: Equal>(choices: [T]) -> Bool {
+  any later in 0..choices.size {
+    any earlier in 0..later { choices[earlier] == choices[later] }
+  }
 }
 
 pub fn Segment.audience(self) -> Audience {

@@ -6,6 +6,7 @@ import ./campaigns { Summary }
 import ./capacity { Booking, Split }
 import ./clashes { Shortage }
 import ./requests { Offer, Request }
+import ./roles { Role }
 import ./state { State }
 
 // The largest share that one kind of visitor has free on all of the requested days.
@@ -31,6 +32,15 @@ export query for_request(user: User, now: Now, db: State, request: Request) -> Q
         and not (result.offer.audience.has(it) and result.refused.has(it))
     }
   }
+
+  // Those who would be oversold are refused, and the rest are offered on the terms asked for.
+  claim if succeeds {
+    identical(result.offer.request, request)
+      and result.offer.is_current(db)
+      and every it in result.refused { request.oversells(db, it) }
+  }
+
+  claim succeeds == (user.role >= Role.marketer.rank() and request.is_sensible(db, now))
 
   state.check_may_book(user)
   wanted = requests.checked(db, now, request)

@@ -7,6 +7,7 @@ import ../share/audience { Audience, Segment, Visitor }
 import ../share/banner { Banner }
 import ../share/period { Period, date_of, max_days }
 import ./capacity { Booking, Percent }
+import ./roles { Role }
 import ./state { State }
 
 pub data Request { first: time.Date, last: time.Date, percent: Percent, segment: Segment }
@@ -15,8 +16,29 @@ pub spec fn Request.has_dates_of(self, period: Period) -> Bool {
   date_of(period.first) == @first and date_of(period.last) == @last
 }
 
+// Whether a request gets an answer, even if that's to say that all of it is oversold.
+pub spec fn Request.is_sensible(self, db: State, now: Moment) -> Bool {
+  (first, last) = (@first.day_number(), @last.day_number())
+  db.today(now) <= first <= last
+    and last - first + 1 <= 366
+    and not @segment.has_repeats()
+    and (every id in @segment.regions { db.regions.row(id) is some(it) and not it.is_retired })
+    and (any it: Visitor { @segment.has(it) })
+}
+
+// Whether a request would take one kind of visitor past 100% on one of its days.
+pub spec fn Request.oversells(self, db: State, visitor: Visitor) -> Bool {
+  any day in @first.day_number()..=@last.day_number() { db.booked(visitor, day) + @percent > 100 }
+}
+
 // What a marketer agrees to. `audience` is the part of their request that fits.
 pub data Offer { request: Request, audience: Audience }
+
+pub spec fn Offer.is_current(self, db: State) -> Bool {
+  every it: Visitor {
+    @audience.has(it) == (@request.segment.has(it) and not @request.oversells(db, it))
+  }
+}
 
 // Returns the new campaign's id. The offer's audience comes from the browser, so it's only compared
 // with what fits now. A failure undoes the booking.
@@ -46,9 +68,22 @@ export mutation book(
     (old db).saved(result) is none and db.differs_only_at(old db, result)
   }
 
+  // The rules would all hold if every booking were refused, so this says exactly which aren't.
+  claim succeeds
+    == (user.role >= Role.marketer.rank()
+      and seen.value.request.is_sensible(old db, tx.now)
+      and seen.value.is_current(old db)
+      and not seen.value.audience.is_empty())
+
   state.check_may_book(user)
   request = seen.value.request
   booked = db.book(tx.new_id(), user.id, banner, checked(db, tx.now, request))
+  prove every it: Visitor {
+    booked.booking.audience.has(it)
+      == (request.segment.has(it) and not request.oversells(old db, it))
+  }
+
+  prove if seen.value.is_current(old db) { seen.value.audience == booked.booking.audience }
   seen.check_unchanged(Offer { request, audience: booked.booking.audience }, offer_changed)
   if booked.booking.audience.is_empty() {
     fail calls.invalid("All of that audience is oversold, so there's nothing to book.")
@@ -62,8 +97,11 @@ const offer_changed =
 
 // Returns the booking that a request asks for, or says what's wrong with it.
 pub fn checked(db: State, now: Moment, request: Request) -> Booking {
+  claim succeeds == request.is_sensible(db, now)
   claim if succeeds {
     request.has_dates_of(result.period)
+      and result.period.first == request.first.day_number()
+      and result.period.last == request.last.day_number()
       and result.percent == request.percent
       and every it: Visitor { result.audience.has(it) == request.segment.has(it) }
   }

@@ -57,7 +57,7 @@ fn State.is_oversold(self, booking: Booking) -> Bool {
   })
 }
 
-spec fn State.has_room(self, wanted: Booking, visitor: Visitor) -> Bool {
+pub spec fn State.has_room(self, wanted: Booking, visitor: Visitor) -> Bool {
   every day in wanted.period.first..=wanted.period.last {
     @booked(visitor, day) + wanted.percent <= 100
   }
