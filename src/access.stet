@@ -31,6 +31,14 @@ pub fn State.campaigns_during(self, user: User, period: Period) -> List<Campaign
   @all_campaigns(user).filter(it => it.days_within(period) is not none)
 }
 
+// Returns the campaigns that one kind of visitor is shown on one day.
+pub fn State.campaigns_for(self, user: User, visitor: Visitor, day: Day) -> List<Campaign> {
+  claim identical(result, @reaching(visitor, day))
+  claim result.sum(it => Int(it.booking.percent)) == @booked(visitor, day)
+
+  @all_campaigns(user).filter(it => it.reaches(visitor, day))
+}
+
 pub fn State.campaign(self, _user: User, id: Str) -> Campaign {
   @campaigns.get(id) else fail calls.not_found("There's no such campaign.")
 }

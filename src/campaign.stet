@@ -36,6 +36,12 @@ pub fn Campaign.held(self) -> Booking? {
 // Returns the days of a period on which a campaign runs, if there are any.
 pub fn Campaign.days_within(self, period: Period) -> Period? { @held()?.period.overlap(period) }
 
+pub fn Campaign.reaches(self, visitor: Visitor, day: Day) -> Bool {
+  claim result == (@share(visitor, day) > 0)
+
+  @booking.audience.has(visitor) and @held() is some(it) and it.period.has(day)
+}
+
 // The percentage that a campaign takes from one kind of visitor on one day.
 pub spec fn Campaign.share(self, visitor: Visitor, day: Int) -> Int {
   is_canceled = @cancellation is some(canceled) and canceled.day <= day

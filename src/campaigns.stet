@@ -27,6 +27,14 @@ pub data Summary {
 
 pub Summary is fields.Fields
 
+pub spec fn Summary.describes(self, saved: Campaign) -> Bool {
+  @id == saved.id
+    and @banner == saved.banner
+    and @percent == saved.booking.percent
+    and @first == date_of(saved.booking.period.first)
+    and @last == date_of(saved.booking.period.last)
+}
+
 pub data Canceled { by: Text, date: time.Date, reason: Text }
 
 pub data Details {
@@ -38,6 +46,8 @@ pub data Details {
 }
 
 pub fn summarize(db: State, saved: Campaign, regions: [Region], today: Day) -> Summary {
+  claim result.describes(saved)
+
   Summary {
     id: saved.id,
     banner: saved.banner,
@@ -51,6 +61,9 @@ pub fn summarize(db: State, saved: Campaign, regions: [Region], today: Day) -> S
 }
 
 pub fn summarize_all(db: State, campaigns: [Campaign], now: Moment) -> List<Summary> {
+  claim result.size == campaigns.size
+  claim every i in 0..result.size { result[i].describes(campaigns[i]) }
+
   (regions, today) = (db.all_regions(), db.today(now))
   campaigns.map(saved => summarize(db, saved, regions, today))
 }

@@ -16,6 +16,11 @@ pub spec fn State.booked(self, visitor: Visitor, day: Int) -> Int {
   @campaigns.entries().sum(((_, saved)) => saved.share(visitor, day))
 }
 
+// The campaigns that take any of that.
+pub spec fn State.reaching(self, visitor: Visitor, day: Int) -> [Campaign] {
+  @campaigns.entries().map(((_, saved)) => saved).filter(it => it.share(visitor, day) > 0)
+}
+
 // The calendar's main rule.
 pub spec fn State.is_never_oversold(self) -> Bool {
   every visitor: Visitor {
