@@ -15,7 +15,7 @@ A *kind of visitor* is one region, one device (desktop, tablet or phone), and ei
 3. A kind of visitor is refused only if the request would take them past 100% on one of its days.
 4. A marketer gets exactly the audience that they were offered, or else nothing is booked.
 5. Only its owner or an editor may cancel a campaign, or change its wording.
-6. Nobody books in someone else's name. A campaign's owner, dates, share and audience never change, and a canceled one stays canceled.
+6. Nobody books or cancels in someone else's name. A campaign's owner, dates, share and audience never change, and a canceled one stays canceled.
 7. Days that have passed are never booked or freed, and no change of time zone brings one back.
 8. Each person may do only what their role allows:
 

@@ -3,7 +3,7 @@ import calls { Edit, Seen }
 import fields
 import time
 import server/backend { Now, Tx, User }
-import ../share/audience { Audience }
+import ../share/audience { Audience, Visitor }
 import ../share/banner { Banner }
 import ../share/period { Day, date_of }
 import ../share/region { Region }
@@ -11,6 +11,7 @@ import ../share/wording
 import ./account
 import ./campaign { Campaign, Cancellation, Reason, Status }
 import ./cancellation_mail
+import ./roles { Role }
 import ./state { State }
 
 // A campaign, as a list shows it. `reaches` is its audience in words.
@@ -109,6 +110,28 @@ export mutation cancel(
   seen: Seen<Banner>,
   reason: Reason,
 ) {
+  claim if succeeds {
+    (old db).saved(id) is some(it) and (it.owner_id == user.id or user.role >= Role.editor.rank())
+  }
+
+  // It frees this campaign's share from today on, and no other campaign changes.
+  claim if succeeds {
+    db.differs_only_at(old db, id) and db.saved(id) is some(it) and every visitor: Visitor {
+      every day: Int {
+        if day >= (old db).today(tx.now) { it.share(visitor, day) == 0 }
+      }
+    }
+  }
+
+  // Its owner is never refused while it has days left.
+  claim if (old db).saved(id) is some(it)
+      and it.owner_id == user.id
+      and it.banner == seen.value
+      and it.cancellation is none
+      and (old db).today(tx.now) <= it.booking.period.last {
+    succeeds
+  }
+
   today = db.today(tx.now)
   saved = db.campaign_to_change(user, id, today)
   seen.check_unchanged(saved.banner)

@@ -92,6 +92,22 @@ pub State is saved_state.Stored {
     kept_terms = tx.keeps_rule("a campaign can only be reworded, or canceled once", has_same_terms)
     proved require kept_terms
 
+    cancels_as_self = campaigns.all_new_values(
+      before.campaigns,
+      it => it.cancellation,
+      canceled => not (canceled is some(it) and it.by_id != tx.user_id),
+    )
+    kept_blame = tx.keeps_rule("nobody cancels in someone else's name", cancels_as_self)
+    proved require kept_blame
+
+    // The page acts on the id that it was shown, so a wrong one would cancel another campaign.
+    has_own_id = campaigns.all_changes(
+      before.campaigns,
+      (id, was, now) => now?.id == (was?.id else id),
+    ) and regions.all_changes(before.regions, (id, was, now) => now?.id == (was?.id else id))
+    kept_ids = tx.keeps_rule("a row is saved under its id, which never changes", has_own_id)
+    proved require kept_ids
+
     today = before.today(tx.now)
     is_from_today = campaigns.all_new_values(
       before.campaigns,

@@ -6,17 +6,17 @@ import ./capacity { Percent }
 // canceled another campaign yesterday.
 fn sample_state() -> State {
   var sample = State { reached_day: -1 }
-  sample.campaigns.insert("sale", campaign_of("ann", 60, first: -5))
-  sample.campaigns.insert("dropped", campaign_of("ann", 10))
+  sample.campaigns.insert("sale", campaign_of("ann", 60, first: -5, id: "sale"))
+  sample.campaigns.insert("dropped", campaign_of("ann", 10, id: "dropped"))
   sample.cancel("dropped", canceled_on(-1))
   sample.regions.insert(1, Region { id: 1, name: "Europe" })
   sample
 }
 
-fn campaign_of(owner_id: Str, percent: Percent, first: Int = 5) -> Campaign {
+fn campaign_of(owner_id: Str, percent: Percent, first: Int = 5, id: Str = "new") -> Campaign {
   audience = Set.of([Visitor { region: 1, device: :phone, customer: :new }])
   Campaign {
-    id: "sale",
+    id,
     owner_id,
     banner: Banner { name: "Sale", headline: "Half price" },
     booking: Booking { period: Period { first, last: first + 10 }, percent, audience },
@@ -24,72 +24,101 @@ fn campaign_of(owner_id: Str, percent: Percent, first: Int = 5) -> Campaign {
   }
 }
 
-// Returns whether the rules let this user make this edit to the sample, on day 0.
-fn is_allowed(user_id: Str, role: Role, make_edit: fn(edit State)) -> Bool {
+// Returns the first rule that this user would break by making this edit to the sample, on day 0.
+fn broken_rule(user_id: Str, role: Role, make_edit: fn(edit State)) -> Text? {
   before = sample_state()
   var after = copy before, tx = saved_state.fake_tx(user_id, Moment.epoch(), role.rank())
   make_edit(edit after)
   saved_state.run_rules(before, after, edit tx)
-  tx.broken_rule is none
+  tx.broken_rule.map(it => Text("{it.text()}"))
 }
 
 test "only an editor can set someone else's name" {
-  expect is_allowed("ann", :viewer, db => db.names.put("ann", "Ann"))
-  expect not is_allowed("bo", :marketer, db => db.names.put("ann", "Ann"))
-  expect is_allowed("bo", :editor, db => db.names.put("ann", "Ann"))
+  rule = "only an editor can set someone else's name"
+  expect broken_rule("ann", :viewer, db => db.names.put("ann", "Ann")) is none
+  expect broken_rule("bo", :marketer, db => db.names.put("ann", "Ann")) == rule
+  expect broken_rule("bo", :editor, db => db.names.put("ann", "Ann")) is none
 }
 
 test "only an editor lists regions, and none is removed" {
+  rule = "only an editor lists regions, and none is removed"
   asia = Region { id: each(1, 2), name: "Asia" }
-  expect is_allowed("ed", :editor, db => db.regions.put(asia.id, asia))
-  expect not is_allowed("ann", :marketer, db => db.regions.put(asia.id, asia))
-  expect not is_allowed("ed", :editor, db => db.regions.remove(1))
+  expect broken_rule("ed", :editor, db => db.regions.put(asia.id, asia)) is none
+  expect broken_rule("ann", :marketer, db => db.regions.put(asia.id, asia)) == rule
+  expect broken_rule("ed", :editor, db => db.regions.remove(1)) == rule
 }
 
 test "only a marketer books, and in their own name" {
-  expect is_allowed("bo", :marketer, db => db.campaigns.put("new", campaign_of("bo", 1)))
-  expect not is_allowed("bo", :viewer, db => db.campaigns.put("new", campaign_of("bo", 1)))
-  expect not is_allowed("ed", :editor, db => db.campaigns.put("new", campaign_of("bo", 1)))
+  rule = "only a marketer books, and in their own name"
+  expect broken_rule("bo", :marketer, db => db.campaigns.put("new", campaign_of("bo", 1))) is none
+  expect broken_rule("bo", :viewer, db => db.campaigns.put("new", campaign_of("bo", 1))) == rule
+  expect broken_rule("ed", :editor, db => db.campaigns.put("new", campaign_of("bo", 1))) == rule
 }
 
 test "no kind of visitor is booked beyond 100% on any day" {
-  expect is_allowed("bo", :marketer, db => db.campaigns.put("new", campaign_of("bo", 40)))
-  expect not is_allowed("bo", :marketer, db => db.campaigns.put("new", campaign_of("bo", 41)))
+  rule = "no kind of visitor is booked beyond 100% on any day"
+  expect broken_rule("bo", :marketer, db => db.campaigns.put("new", campaign_of("bo", 40))) is none
+  expect broken_rule("bo", :marketer, db => db.campaigns.put("new", campaign_of("bo", 41))) == rule
 }
 
-fn canceled_on(day: Day) -> Cancellation { Cancellation { by_id: "ann", day, reason: "" } }
+fn canceled_on(day: Day, by_id: Str = "ann") -> Cancellation {
+  Cancellation { by_id, day, reason: "" }
+}
 
 test "only its owner or an editor changes a campaign" {
-  expect is_allowed("ann", :marketer, db => db.cancel("sale", canceled_on(0)))
-  expect is_allowed("ed", :editor, db => db.cancel("sale", canceled_on(0)))
-  expect not is_allowed("bo", :marketer, db => db.cancel("sale", canceled_on(0)))
+  rule = "only its owner or an editor changes a campaign"
+  expect broken_rule("ann", :marketer, db => db.cancel("sale", canceled_on(0))) is none
+  expect broken_rule("ed", :editor, db => db.cancel("sale", canceled_on(0, "ed"))) is none
+  expect broken_rule("bo", :marketer, db => db.cancel("sale", canceled_on(0, "bo"))) == rule
   defaced = Banner { name: "Sale", headline: "Full price" }
-  expect not is_allowed("bo", :marketer, db => db.set_banner("sale", defaced))
+  expect broken_rule("bo", :marketer, db => db.set_banner("sale", defaced)) == rule
 }
 
 test "a campaign can only be reworded, or canceled once" {
-  expect not is_allowed("ed", :editor, db => db.campaigns.remove("sale"))
-  changed = each(campaign_of("ed", 60, first: -5), campaign_of("ann", 61, first: -5))
-  expect not is_allowed("ed", :editor, db => db.campaigns.put("sale", changed))
-  revived = campaign_of("ann", 10)
-  expect not is_allowed("ed", :editor, db => db.campaigns.put("dropped", revived))
-  expect not is_allowed("ed", :editor, db => db.cancel("dropped", canceled_on(0)))
+  rule = "a campaign can only be reworded, or canceled once"
+  expect broken_rule("ed", :editor, db => db.campaigns.remove("sale")) == rule
+  changed = each(
+    campaign_of("ed", 60, first: -5, id: "sale"),
+    campaign_of("ann", 61, first: -5, id: "sale"),
+  )
+  expect broken_rule("ed", :editor, db => db.campaigns.put("sale", changed)) == rule
+  revived = campaign_of("ann", 10, id: "dropped")
+  expect broken_rule("ed", :editor, db => db.campaigns.put("dropped", revived)) == rule
+  expect broken_rule("ed", :editor, db => db.cancel("dropped", canceled_on(0, "ed"))) == rule
+}
+
+test "nobody cancels in someone else's name" {
+  rule = "nobody cancels in someone else's name"
+  expect broken_rule("ed", :editor, db => db.cancel("sale", canceled_on(0, "ann"))) == rule
+}
+
+test "a row is saved under its id, which never changes" {
+  rule = "a row is saved under its id, which never changes"
+  expect broken_rule("bo", :marketer, db => db.campaigns.put("other", campaign_of("bo", 1))) == rule
+  renamed = campaign_of("ann", 60, first: -5)
+  expect broken_rule("ann", :marketer, db => db.campaigns.put("sale", renamed)) == rule
+  (key, asia) = (each(1, 2), Region { id: 3, name: "Asia" })
+  expect broken_rule("ed", :editor, db => db.regions.put(key, asia)) == rule
 }
 
 test "days that have passed are never booked or freed" {
-  expect is_allowed("bo", :marketer, db => db.campaigns.put("new", campaign_of("bo", 1, first: 0)))
+  rule = "days that have passed are never booked or freed"
+  expect broken_rule("bo", :marketer, db => db.campaigns.put("new", campaign_of("bo", 1, first: 0)))
+    is none
   backdated = campaign_of("bo", 1, first: -1)
-  expect not is_allowed("bo", :marketer, db => db.campaigns.put("new", backdated))
-  expect not is_allowed("ann", :marketer, db => db.cancel("sale", canceled_on(-1)))
+  expect broken_rule("bo", :marketer, db => db.campaigns.put("new", backdated)) == rule
+  expect broken_rule("ann", :marketer, db => db.cancel("sale", canceled_on(-1))) == rule
 }
 
 test "the saved date never goes back, or skips ahead of today" {
-  expect is_allowed("ann", :marketer, db => { db.reached_day = 0 })
-  expect not is_allowed("ed", :editor, db => { db.reached_day = -2 })
-  expect not is_allowed("ed", :editor, db => { db.reached_day = 1 })
+  rule = "the saved date never goes back, or skips ahead of today"
+  expect broken_rule("ann", :marketer, db => { db.reached_day = 0 }) is none
+  expect broken_rule("ed", :editor, db => { db.reached_day = -2 }) == rule
+  expect broken_rule("ed", :editor, db => { db.reached_day = 1 }) == rule
 }
 
 test "only an editor sets the time zone" {
-  expect is_allowed("ed", :editor, db => { db.time_zone = "Asia/Tokyo" })
-  expect not is_allowed("ann", :marketer, db => { db.time_zone = "Asia/Tokyo" })
+  rule = "only an editor sets the time zone"
+  expect broken_rule("ed", :editor, db => { db.time_zone = "Asia/Tokyo" }) is none
+  expect broken_rule("ann", :marketer, db => { db.time_zone = "Asia/Tokyo" }) == rule
 }
