@@ -1,10 +1,15 @@
 // Why a request doesn't fit, and what would. This only explains, and capacity.stet decides.
 import ../share/audience { Audience, Visitor }
 import ../share/period { Day, Period, max_days }
-import ./capacity { Booking, daily_loads }
+import ./capacity { Booking, booked, daily_loads, fits }
 
 // Returns, for each day of a period, the most that anyone in an audience has booked.
 pub fn peak_loads(bookings: [Booking], audience: Audience, period: Period) -> List<Int> {
+  claim result.size == period.day_count()
+  claim every visitor in audience {
+    every i in 0..result.size { booked(bookings, visitor, period.first + i) <= result[i] }
+  }
+
   var peaks = List.filled(period.day_count(), 0)
   for visitor in audience {
     for i, load in daily_loads(bookings, visitor, period) { peaks[i] = max(peaks[i], load) }
@@ -58,6 +63,13 @@ pub fn year_from(first: Day) -> Period? { Period.between(first, try Day.of(first
 
 // Returns the earliest dates within `horizon`, for as many days, on which all of `wanted` fits.
 pub fn earliest_fit(bookings: [Booking], wanted: Booking, horizon: Period) -> Period? {
+  claim if result is some(period) {
+    horizon.has(period.first)
+      and horizon.has(period.last)
+      and period.day_count() == wanted.period.day_count()
+      and every it in wanted.audience { fits(bookings, Booking { ..wanted, period }, it) }
+  }
+
   var free_days = 0
   for i, load in peak_loads(bookings, wanted.audience, horizon) {
     free_days = if load + wanted.percent <= 100 { free_days + 1 } else { 0 }

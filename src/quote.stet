@@ -40,6 +40,23 @@ export query for_request(user: User, now: Now, db: State, request: Request) -> Q
       and every it in result.refused { request.oversells(db, it) }
   }
 
+  // No share that's shown as free, and no dates that are suggested, would oversell anyone.
+  claim if succeeds {
+    every room in result.rooms {
+      every day in request.first.day_number()..=request.last.day_number() {
+        db.booked(room.visitor, day) + room.percent <= 100
+      }
+    }
+  }
+
+  claim if succeeds and result.later_fit is some(period) {
+    every it: Visitor {
+      every day in period.first..=period.last {
+        if request.segment.has(it) { db.booked(it, day) + request.percent <= 100 }
+      }
+    }
+  }
+
   claim succeeds == (user.role >= Role.marketer.rank() and request.is_sensible(db, now))
 
   state.check_may_book(user)
