@@ -42,6 +42,14 @@ pub fn Segment.everyone_in(regions: [RegionId]) -> Segment {
 
 // Keeps only one region, device or customer, for each that's given.
 pub fn Segment.narrowed(self, region: RegionId?, device: Device?, customer: Customer?) -> Segment {
+  claim every it: Visitor {
+    result.has(it)
+      == (@has(it)
+        and (region is none or it.region == region)
+        and (device is none or it.device == device)
+        and (customer is none or it.customer == customer))
+  }
+
   Segment {
     regions: @regions.filter(it => region is none or it == region),
     devices: @devices.filter(it => device is none or it == device),

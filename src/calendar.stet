@@ -5,7 +5,7 @@ import ../share/audience { Customer, Device, Segment, Visitor }
 import ../share/period { Period, date_of }
 import ../share/region { RegionId }
 import ./campaigns { Summary }
-import ./capacity { Booking }
+import ./capacity { Booking, booked }
 import ./preview { Load }
 import ./state { State }
 
@@ -27,6 +27,21 @@ export query month(
   device: Device?,
   customer: Customer?,
 ) -> Month {
+  // Each square has what's booked for the fullest kind of visitor that the filters leave.
+  claim if succeeds {
+    every row in result.regions {
+      every i, load in row.days {
+        load.percent == db.booked(load.visitor, result.days.first + i)
+          and is_in_row(load.visitor, row, device, customer)
+          and every it: Visitor {
+            if is_in_row(it, row, device, customer) {
+              db.booked(it, result.days.first + i) <= load.percent
+            }
+          }
+      }
+    }
+  }
+
   (regions, today) = (db.all_regions(), db.today(now))
   shown = month else date_of(today).year_month()
   days = Period { first: shown.first_day().day_number(), last: shown.last_day().day_number() }
@@ -44,11 +59,23 @@ export query month(
   Month { days, regions: region_rows(db, segment, days), bars }
 }
 
+spec fn is_in_row(visitor: Visitor, row: RegionRow, device: Device?, customer: Customer?) -> Bool {
+  visitor.region == row.id
+    and (device is none or visitor.device == device)
+    and (customer is none or visitor.customer == customer)
+}
+
 // A retired region is left out of a month in which it has nothing booked.
 fn region_rows(db: State, segment: Segment, period: Period) -> List<RegionRow> {
+  claim if succeeds {
+    every row in result { is_right(row, db, segment, period) }
+  }
+
   bookings = db.bookings_during(period)
   var rows = List<RegionRow>()
   for id in segment.regions {
+    invariant every row in rows { is_right(row, db, segment, period) }
+
     (place, days) = (db.region(id), busiest(bookings, segment.narrowed(id, none, none), period))
     if place.is_retired and days.all(load => load.percent == 0) { continue }
     rows.push(RegionRow { id, name: place.name, days })
@@ -57,15 +84,66 @@ fn region_rows(db: State, segment: Segment, period: Period) -> List<RegionRow> {
   rows
 }
 
+spec fn is_right(row: RegionRow, db: State, segment: Segment, period: Period) -> Bool {
+  every i, load in row.days {
+    load.percent == db.booked(load.visitor, period.first + i)
+      and load.visitor.region == row.id
+      and segment.has(load.visitor)
+      and every it: Visitor {
+        if it.region == row.id and segment.has(it) {
+          db.booked(it, period.first + i) <= load.percent
+        }
+      }
+  }
+}
+
 // Returns a segment's most booked kind of visitor on each day. In a tie, that's the first of them.
 fn busiest(bookings: [Booking], segment: Segment, period: Period) -> List<Load> {
-  var days = List<Load>()
-  for visitor in segment.audience() {
-    for i, percent in capacity.daily_loads(bookings, visitor, period) {
-      if i == days.size { days.push(Load { visitor, percent }) }
-      if percent > days[i].percent { days[i] = Load { visitor, percent } }
+  claim result.size <= period.day_count()
+  claim every i, load in result {
+    segment.has(load.visitor) and load.percent == booked(bookings, load.visitor, period.first + i)
+  }
+
+  claim every it: Visitor {
+    every i, load in result {
+      if segment.has(it) { booked(bookings, it, period.first + i) <= load.percent }
     }
   }
 
+  var days = List<Load>()
+  visitors = segment.audience().keys()
+  for done, visitor in visitors {
+    invariant days.size == 0 or days.size == period.day_count()
+    invariant every i, load in days {
+      segment.has(load.visitor) and load.percent == booked(bookings, load.visitor, period.first + i)
+    }
+
+    invariant every it: Visitor {
+      if visitors[..done].has(it) {
+        days.size > 0
+          and every i, load in days { booked(bookings, it, period.first + i) <= load.percent }
+      }
+    }
+
+    keep_fuller(edit days, visitor, capacity.daily_loads(bookings, visitor, period))
+  }
+
   days
+}
+
+fn keep_fuller(edit days: List<Load>, visitor: Visitor, loads: [Int]) {
+  require days.size <= loads.size
+  claim days.size == loads.size
+  claim every i, load in days {
+    if i < old days.size and (old days)[i].percent >= loads[i] {
+      load == (old days)[i]
+    } else {
+      load.visitor == visitor and load.percent == loads[i]
+    }
+  }
+
+  for i, percent in loads {
+    if i == days.size { days.push(Load { visitor, percent }) }
+    if percent > days[i].percent { days[i] = Load { visitor, percent } }
+  }
 }
