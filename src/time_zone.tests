@@ -35,7 +35,7 @@ test "only an editor sets the time zone, and only to one that exists" {
 
 // ## Today doesn't go back
 
-fn move_to(zone: Text) {
+pub fn move_to(zone: Text) {
   editor = signed_in("editor")
   _ = editor.send(Server.time_zone.set(Edit.of(editor.send(Server.time_zone.current()), zone)))
 }
