@@ -35,7 +35,8 @@ export mutation set_retired(_: Staff, edit db: State, id: RegionId, is_retired: 
   db.regions.put(id, Region { ..db.region(id), is_retired })
 }
 
-// Tidies a name for the region `id`, and refuses one that could be mistaken for another region's.
+// Removes extra spaces from a name for the region `id`, and refuses one that then differs from
+// another region's only in its capitals.
 fn checked_name(db: State, id: RegionId, typed: Str) -> RegionName {
   name = RegionName.of(unicode.trim(typed).words().list().join(" "))
     else fail calls.invalid("Enter a name.")

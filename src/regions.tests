@@ -25,7 +25,7 @@ test "the editor lists, renames, retires and restores regions" with test_tabs {
   })
 }
 
-test "no two regions have the same name, however it's typed" {
+test "a name that differs from another only in its capitals or extra spaces is refused" {
   play(() => {
     editor = signed_in("editor")
     for name in ["North America", "Asia"] { editor.send(Server.regions.add(name)) }
@@ -34,6 +34,21 @@ test "no two regions have the same name, however it's typed" {
     expect editor.send(Server.regions.rename(2, Edit.of("Asia", "North America"))) fails e
       and e.message == taken
     expect editor.send(Server.regions.rename(2, Edit.of("Asia", "ASIA"))) == "ASIA"
+  })
+}
+
+test "a name with other words is accepted, but a retired region's is still taken" {
+  play(() => {
+    editor = signed_in("editor")
+    for name in [" North  America", "NorthAmerica", "Réunion", "Reunion"] {
+      editor.send(Server.regions.add(name))
+    }
+
+    editor.send(Server.regions.set_retired(3, true))
+    expect editor.send(Server.regions.add("RÉUNION")) fails e
+      and e.message == "There's already a region called Réunion."
+    expect editor.send(Server.regions.list()).map(it => Text(it.name))
+      == ["North America", "NorthAmerica", "Réunion", "Reunion"]
   })
 }
 
