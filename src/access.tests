@@ -3,10 +3,11 @@ import server/access_test { Customer }
 import server/scenarios { anonymous }
 import server/two_worlds
 import ./account { joined, signed_in }
-import ./helpers { book, cancel_as, march, reword_as }
+import ./helpers { book, cancel_as, in_march, march, reword_as }
 import ./main { play }
 import ./people { invited }
 import ./regions
+import ./calendar
 import ./campaigns
 import ./time_zone
 
@@ -44,13 +45,24 @@ test "only an editor can tell what someone's email address is" with scenarios {
   })
 }
 
+const all_but_signing_in =
+  "/_calls/* except /_calls/account/join /_calls/account/sign_in /_calls/reset/* /_calls/sign_out"
+
+const beyond_a_viewer = "/_calls/people/* /_calls/quote/* /_calls/requests/* /_calls/time_zone/set "
+  + "/_calls/campaigns/* /_calls/regions/* "
+  + "except /_calls/campaigns/list /_calls/campaigns/details /_calls/regions/list"
+
 // This is called for each of two marketers, on one server.
 fn set_up_users(name: Str) -> Customer {
   (signed_out, editor) = (joined("old-{name}"), signed_in("editor"))
   expect signed_out.post("/_calls/sign_out", "").status() == 204
   ((marketer, _), (leaver, leaver_id)) = (invited(name, :marketer), invited("left-{name}", :editor))
-  editor.send(Server.regions.add("Region {editor.send(Server.regions.list()).size + 1}"))
-  _ = book(marketer, "Sale by {name}", march(8, 9, 1, [1]))
+  for _ in 0..2 {
+    editor.send(Server.regions.add("Region {editor.send(Server.regions.list()).size + 1}"))
+  }
+
+  _ = book(marketer, "Sale by {name}", march(8, 9, 1, [1, 2]))
+  _ = marketer.send(Server.calendar.month(in_march(8).year_month(), none, none, none))
   dropped = book(marketer, "Launch by {name}", march(8, 9, 1, [1]))
   reword_as(marketer, dropped, marketer.send(Server.campaigns.details(dropped)).summary.banner)
   cancel_as(marketer, dropped)
@@ -62,7 +74,11 @@ fn set_up_users(name: Str) -> Customer {
       "/_calls/regions/* except /_calls/regions/list",
       "/_calls/time_zone/set",
     ],
-    refused: [(signed_out, "/_calls/account/me")],
+    refused: [
+      (signed_out, all_but_signing_in),
+      (anonymous(), all_but_signing_in),
+      (joined("viewer-{name}"), beyond_a_viewer),
+    ],
     leavers: [(leaver, editor.new_call(Server.people.set_disabled(leaver_id, true)))],
   }
 }
