@@ -9,6 +9,8 @@ limits src/main.stet
   may edit ($DATA or data) including $MORE_DATA
   // No route may opt out of the proofs in `State.rules`.
   nobody may use saved_state.Tx.skip_proof
+  // A member's row has their email address.
+  only src/people, src/cancellation_mail, deps/server may use members.Members.get, members.Members.list, members.Members.by_name, members.Members.any_by_name
 
 // The sites that the page may load from or send to. It checks each address against this as it runs (stet doc NEEDS, Pages).
 limits site

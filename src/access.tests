@@ -1,14 +1,17 @@
 import calls { Edit }
 import server/access_test { Customer }
-import server/scenarios { anonymous }
+import server/scenarios { Reply, TestClient, anonymous, checkpoint }
 import server/two_worlds
-import ./account { joined, signed_in }
-import ./helpers { book, cancel_as, in_march, march, reword_as }
+import ./account { joined, mailed_code, signed_in }
+import ./helpers { accepting, book, cancel_as, in_march, march, offer_for, reword_as }
 import ./main { play }
 import ./people { invited }
 import ./regions
 import ./calendar
 import ./campaigns
+import ./preview
+import ./quote
+import ./reset
 import ./time_zone
 
 // This finds each export by itself, and fails if a user can change what's another's, or use what's
@@ -43,6 +46,45 @@ test "only an editor can tell what someone's email address is" with scenarios {
 
     expect bo.send(Server.time_zone.set(Edit.of("UTC", "Asia/Tokyo"))) fails _
   })
+}
+
+test "nor does a campaign give away the address of whoever booked or canceled it" with scenarios {
+  set_time_limit(5m)
+  two_worlds.run(
+    play,
+    worlds => {
+      (editor, (bo, _)) = (signed_in("editor"), invited("bo", :marketer))
+      editor.send(Server.regions.add("Europe"))
+      _ = worlds.secretly_either(
+        owner: editor,
+        outsiders: [bo, anonymous()],
+        () => ann_joins_and_books(editor, "ann"),
+        () => ann_joins_and_books(editor, "amy"),
+      )
+
+      expect bo.send(Server.quote.for_request(march(1, 9, 60, [1]))).rivals.size == 1
+      expect bo.send(Server.preview.mix(none, 1, :phone, :new))?.unbooked == 40
+      expect anonymous().send(Server.preview.mix(none, 1, :phone, :new)) fails _
+      expect bo.send(Server.time_zone.set(Edit.of("UTC", "Asia/Tokyo"))) fails _
+      for hers in bo.send(Server.campaigns.list()) {
+        expect cancel_as(bo, hers.id) fails e and e.kind is :forbidden
+        expect reword_as(bo, hers.id, hers.banner) fails e and e.kind is :forbidden
+      }
+
+      // Sign-in is an exception below, since Ann's own password would be replayed. This is a guess.
+      expect anonymous().send(Server.account.sign_in("ann@example.com", "a-wrong-one")) fails _
+    },
+    except: ["POST /_calls/account/sign_in"],
+  )
+}
+
+fn ann_joins_and_books(editor: TestClient, mailbox: Str) -> Reply {
+  since = checkpoint()
+  editor.send(Server.people.invite("Ann", "{mailbox}@example.com", :marketer))
+  anonymous().send(Server.reset.set_password(mailed_code(mailbox, since), "a-password"))
+  ann = signed_in(mailbox)
+  cancel_as(ann, book(ann, "Launch", march(1, 9, 60, [1])))
+  ann.post_call(accepting(offer_for(ann, march(1, 9, 60, [1]))))
 }
 
 const all_but_signing_in =
