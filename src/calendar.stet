@@ -74,8 +74,6 @@ fn region_rows(db: State, segment: Segment, period: Period) -> List<RegionRow> {
   bookings = db.bookings_during(period)
   var rows = List<RegionRow>()
   for id in segment.regions {
-    invariant every row in rows { is_right(row, db, segment, period) }
-
     (place, days) = (db.region(id), busiest(bookings, segment.narrowed(id, none, none), period))
     if place.is_retired and days.all(load => load.percent == 0) { continue }
     rows.push(RegionRow { id, name: place.name, days })
@@ -114,10 +112,6 @@ fn busiest(bookings: [Booking], segment: Segment, period: Period) -> List<Load> 
   visitors = segment.audience().keys()
   for done, visitor in visitors {
     invariant days.size == 0 or days.size == period.day_count()
-    invariant every i, load in days {
-      segment.has(load.visitor) and load.percent == booked(bookings, load.visitor, period.first + i)
-    }
-
     invariant every it: Visitor {
       if visitors[..done].has(it) {
         days.size > 0

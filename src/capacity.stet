@@ -26,7 +26,6 @@ pub fn daily_loads(bookings: [Booking], visitor: Visitor, period: Period) -> Lis
 
   var loads = List.filled(period.day_count(), 0)
   for done, booking in bookings {
-    invariant loads.size == period.day_count()
     invariant every i in 0..loads.size {
       loads[i] == booked(bookings[..done], visitor, period.first + i)
     }

@@ -63,16 +63,14 @@ export query for_request(user: User, now: Now, db: State, request: Request) -> Q
   wanted = requests.checked(db, now, request)
   bookings = db.bookings_during(wanted.period)
   Split { offered, refused } = capacity.split(bookings, wanted)
+  prove Offer { request, audience: offered }.is_current(db)
   shortage = Shortage(bookings, wanted, refused)
   rivals = db.campaigns_during(user, wanted.period)
     .filter(it => it.held() is some(held) and shortage.involves(held))
 
   Quote {
     offer: Offer { request, audience: offered },
-    rooms: wanted.audience.map(visitor => Room {
-      visitor,
-      percent: clashes.room_for(bookings, visitor, wanted.period),
-    }),
+    rooms: rooms_for(bookings, wanted),
     clashes: segments_of(refused).map(segment => Clash {
       days: clashes.oversold_days(bookings, Booking { ..wanted, audience: segment.audience() }),
       segment,
@@ -81,6 +79,19 @@ export query for_request(user: User, now: Now, db: State, request: Request) -> Q
     later_fit: if refused.is_empty() { none } else { later_fit(db, wanted) },
     refused,
   }
+}
+
+fn rooms_for(bookings: [Booking], wanted: Booking) -> List<Room> {
+  claim every room in result {
+    every day in wanted.period.first..=wanted.period.last {
+      capacity.booked(bookings, room.visitor, day) + room.percent <= 100
+    }
+  }
+
+  wanted.audience.map(visitor => Room {
+    visitor,
+    percent: clashes.room_for(bookings, visitor, wanted.period),
+  })
 }
 
 fn later_fit(db: State, wanted: Booking) -> Period? {

@@ -129,5 +129,7 @@ pub fn checked(db: State, now: Moment, request: Request) -> Booking {
     fail calls.invalid("Choose at least one region, one device and one kind of customer.")
   }
 
+  // Naming someone who's in the request saves the prover a long search.
+  prove request.segment.has(audience.keys()[0])
   Booking { period, percent: request.percent, audience }
 }
