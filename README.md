@@ -13,27 +13,39 @@ Open http://127.0.0.1:8081 and sign in with those. You're the editor, so list th
 That command and the tests need Node 22.15 or later. To check a change, run `stet prove --thorough` and `stet test --thorough --scripts`. If it changes a saved type, run `stet accept` too.
 
 ## What's proved
-These hold for every change that the server can make, starting from an empty calendar. The proofs trust Stet's store to apply changes one at a time, and don't cover rows that a different program saved.
+These hold for every change that the server can make, starting from an empty calendar. The proofs trust Stet's store to apply changes one at a time and to discard one that fails, and Stet's sign-in to say who is calling. They don't cover rows that a different program saved.
 - No kind of visitor is ever booked beyond 100% on any day.
-- Only its owner or an editor cancels or rewords a campaign. Its owner, dates, share and audience never change, it's never removed, and a canceled one stays canceled.
+- Only its owner or an editor cancels or rewords a campaign, and a cancellation names whoever made it. A campaign's id, owner, dates, share and audience never change, it's never removed, and a canceled one stays canceled.
 - Only a marketer or an editor books, and in their own name. Only an editor changes the regions or the time zone.
-- No campaign is booked to start before today, and no cancellation is backdated. Working out today's date in the time zone is only tested.
+- Nothing changes what any kind of visitor has booked on a day before today.
+- Once a campaign or the time zone has changed, today is never earlier than the day of that change, whatever the zone or the clock says later. A clock that's set back can still reopen the days since the last such change.
 
-These hold for every request that's answered:
-- The offered and refused audiences never overlap, and together they equal the request.
-- A campaign is saved for exactly those in the request who had room on all of its days. That those days are the dates that were typed is only tested.
-- The groups in which an audience is described cover all of it, and nobody else. Their wording is only tested.
+These hold for what the server answers, unless the call panics. They stop before the page draws it.
+- **A request** from a marketer or an editor gets a quote if it starts today or later, lasts 1 to 366 days, reaches someone, repeats no choice, and names only regions that take bookings. No other does.
+- **A quote's** offered and refused audiences never overlap, and together they equal the request. It refuses exactly those whom the request would take past 100% on one of its days. No share that it shows as free, and no dates that it suggests, would oversell anyone.
+- **Accepting an offer** succeeds exactly when the request would still get that offer, and it isn't empty. That saves one new campaign, with the offer's audience and the dates and share that were asked for, and changes no other.
+- **Canceling** frees that campaign's share from today on, and changes no other. An owner who has seen its current wording can always cancel, unless it has ended or is already canceled.
+- **The preview** is for the visitor and the date that were asked for, in any listed region. It lists exactly the campaigns that reach that visitor on that day, with their shares, and the rest of the 100% is unbooked. Each figure in its grid is what that kind of visitor has booked.
+- **Each figure on the calendar** is what the region's fullest kind of visitor has booked that day, among those that the filters leave.
+- **The groups** in which an audience is described cover all of it, and nobody else.
+
+## What's checked at run time
+Only an editor sets someone else's name. A change that broke that rule wouldn't be saved.
 
 ## What's only tested
-- A sensible request is accepted, and nothing is booked if the offer has changed since it was shown.
-- Someone who isn't signed in sees nothing, and only editors see email addresses or manage accounts.
-- A clash's days, the campaigns in its way, the suggested share and dates, and the mail to an owner.
-- All that the screens show, including the calendar and the preview.
-- Marketers who book at the same moment, lost replies, crashes and restarts. test/largest.py races the largest requests through the built server.
+- The date that it is in the chosen time zone.
+- All that the screens draw, including the words for an audience, and that the page sends back the offer that it showed.
+- Which rows and squares the grids have, the calendar's bars, and the order of the preview's campaigns.
+- A clash's days, the campaigns in its way, and that the suggested share is the largest and the suggested dates are the earliest.
+- Someone who isn't signed in sees nothing, and only editors see email addresses or manage accounts. package.stet also limits which files may look up an account.
+- The limit on regions, their distinct names, and the mail to an owner.
+- Marketers who book at the same moment, lost replies, crashes and restarts.
+
+src/routes.tests compares the whole server with a plain model, over generated bookings, cancellations, time zones and restarts. test/largest.py races the largest requests through the built server.
 
 ## Reading the code
 - **share/** has what both sides use. Start with audience.stet.
-- **src/** is the server. capacity.stet splits a request, schedule.stet saves it, state.stet has the rules, and access.stet says who may do what. Most other files export what a screen calls, and the .tests file beside each one tests that screen too.
+- **src/** is the server. capacity.stet splits a request, schedule.stet saves it, state.stet has the rules, today.stet keeps the date, and access.stet says who may do what. Most other files export what a screen calls, and the .tests file beside each one tests that screen too.
 - **site/** is the page, which starts in site/src/app.stet.
 
 The page uses Stet's look, data table, dialogs, menus, comboboxes, toasts, tooltips and icons. The calendar and the grid of visitors don't use extra/data_table, since they need cells and headers that span columns, and have nothing to sort. The regions are a plain list, since each has only a name. They don't use extra/sortable, since their order decides nothing.
@@ -47,3 +59,5 @@ For a hosting service, run `stet release --verify --target x86_64-linux-gnu` and
 - DATA is the folder that it saves in, which has to be on a disk that lasts. After the first start, set DATA_THERE=1, so that it won't start empty if that disk is missing. Back it up with `out/backup --from FOLDER --to NEW_FOLDER`, and never with cp.
 - ADMIN_EMAIL and ADMIN_PASSWORD add an editor. Use an address that's yours, since its mail can reset the password. If no editor can sign in, a new address adds another.
 - SMTP is the mail relay's HOST:PORT, and SMTP_LOGIN is user:password@HOST if it needs a login. MAIL_FROM is the sender's address, and SITE_URL is where a mail's links lead. Without these the server starts, but nobody can be invited. SMTP=log prints each mail instead.
+
+Keep the server's clock right, since a date that has been saved can't be turned back (NOTES.md). Take a backup before each upgrade, since an earlier release may refuse the newer data.
