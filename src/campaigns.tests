@@ -1,9 +1,12 @@
 import test_tabs { css }
 import server/scenarios { anonymous, wait }
 import ./account { signed_in }
-import ./helpers { asia, book, cancel_as, europe, free_kinds, march, open_office, reword_as }
+import ./helpers {
+  americas, asia, book, cancel_as, europe, free_kinds, march, open_office, reword_as,
+}
 import ./main { play }
 import ./people { invited }
+import ./regions
 
 with scenarios
 
@@ -117,6 +120,18 @@ test "a campaign's screen shows its terms, who it reaches and who was refused" w
     expect tab.texts(css(".refused li")) == ["New customers on phone in Asia"]
     expect tab.texts(css(".square")) == ["60%", "·", "60%", "·", "✕", "·"]
     expect not tab.is_visible("Cancel campaign") and not tab.is_visible("Edit wording")
+  })
+}
+
+test "retiring a region that a campaign was refused doesn't put it in its audience" with test_tabs {
+  play(() => {
+    (ann, bo) = open_office()
+    _ = book(bo, "Takeover", march(8, 14, 100, [asia]))
+    id = book(ann, "Sale", march(8, 14, 50, [europe, asia, americas]))
+    signed_in("editor").send(Server.regions.set_retired(asia, true))
+    tab = ann.open_tab("/campaigns/{id}")
+    expect tab.texts(css(".refused li")) == ["Everyone in Asia"]
+    expect tab.texts(css(".offered li")) == ["Everyone in Europe and Americas"]
   })
 }
 
