@@ -1,4 +1,4 @@
-import ./audience { Customer }
+import ./audience { Customer, visitors_from }
 
 const regions: List<Region> = [
   Region { id: 1, name: "Europe" },
@@ -36,4 +36,44 @@ test "an audience with a corner cut out takes several phrases" {
     "New customers on desktop or tablet in Asia",
     "Returning customers in Asia",
   ]
+}
+
+// ## Reading the words back
+
+// Whether a reader would take a phrase to include this visitor, who is from the region `place`.
+fn speaks_of(words: Str, visitor: Visitor, place: Str) -> Bool {
+  (people, some(area)) = words.cut_text(" in ") else panic("it names no region")
+  is_there = if area.starts_with("all regions") {
+    not area.contains(place)
+  } else {
+    area.contains(place)
+  }
+
+  is_there
+    and (people.starts_with("Everyone") or people.starts_with(visitor.customer.label))
+    and (not people.contains(" on ") or people.contains(visitor.device.name))
+}
+
+// How much of one region an audience has. Whole regions are common, so that they share a phrase.
+type Part = nobody | everyone | only(List<(Device, Customer)>)
+type Parts = List<(Part, Bool)> where it.size <= 9
+
+test "an audience's words speak of each of its visitors once, and of nobody else" (parts: Parts) {
+  var listed = List<Region>(), wanted = Set<Visitor>()
+  for id, (part, is_retired) in parts {
+    listed.push(Region { id, name: "Region {id}", is_retired })
+    wanted.extend(visitors_from(id).filter(it => match part {
+      :nobody => false
+      :everyone => true
+      :only(kinds) => kinds.has((it.device, it.customer))
+    }))
+  }
+
+  phrases = describe(wanted, listed)
+  for place in listed {
+    for visitor in visitors_from(place.id) {
+      expect phrases.count(it => speaks_of(it, visitor, place.name))
+        == if wanted.has(visitor) { 1 } else { 0 }
+    }
+  }
 }
