@@ -25,11 +25,11 @@ fn on_devices(segment: Segment) -> Text {
   " on {segment.devices.map(device => device.name).join(" or ")}"
 }
 
-// "All regions" means those that aren't retired, so a retired one is always named.
+// "All regions" includes the retired ones, since campaigns still run in them.
 fn places(ids: [RegionId], listed: [Region]) -> Text {
   included = listed.filter(it => ids.has(it.id))
-  left_out = listed.filter(it => not it.is_retired and not ids.has(it.id))
-  if included.size == 1 or included.any(it => it.is_retired) { return names_of(included) }
+  left_out = listed.filter(it => not ids.has(it.id))
+  if included.size == 1 { return names_of(included) }
   if left_out.is_empty() { return "all regions" }
   if left_out.size * 2 < included.size { return "all regions except {names_of(left_out)}" }
   names_of(included)

@@ -20,13 +20,14 @@ test "regions are named, unless it's shorter to say which are left out" {
   expect describe(visitors([]), regions).is_empty()
   expect describe(visitors([2]), regions) == ["Everyone in Asia"]
   expect describe(visitors([3, 1]), regions) == ["Everyone in Europe and Africa"]
-  expect describe(visitors([1, 2, 4]), regions) == ["Everyone in all regions except Africa"]
-  expect describe(visitors([1, 2, 3, 4]), regions) == ["Everyone in all regions"]
+  expect describe(visitors([1, 2, 4]), regions[..4]) == ["Everyone in all regions except Africa"]
+  expect describe(visitors([1, 2, 3, 4]), regions[..4]) == ["Everyone in all regions"]
 }
 
-test "a retired region is always named" {
-  expect describe(visitors([1, 2, 3, 4, 5]), regions)
-    == ["Everyone in Europe, Asia, Africa, Americas and Antarctica"]
+test "a retired region counts like any other" {
+  expect describe(visitors([1, 2, 5]), regions) == ["Everyone in Europe, Asia and Antarctica"]
+  expect describe(visitors([1, 2, 3, 4]), regions) == ["Everyone in all regions except Antarctica"]
+  expect describe(visitors([1, 2, 3, 4, 5]), regions) == ["Everyone in all regions"]
 }
 
 test "an audience with a corner cut out takes several phrases" {
