@@ -37,6 +37,15 @@ test "a name that differs from another only in its capitals or extra spaces is r
   })
 }
 
+test "a name that's pasted with a no-break space doesn't list its region again" {
+  play(() => {
+    editor = signed_in("editor")
+    editor.send(Server.regions.add("North America"))
+    expect editor.send(Server.regions.add("North\u{a0}America")) fails e
+      and e.message == "There's already a region called North America."
+  })
+}
+
 test "a name with other words is accepted, but a retired region's is still taken" {
   play(() => {
     editor = signed_in("editor")
