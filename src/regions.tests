@@ -46,6 +46,55 @@ test "a name that's pasted with a no-break space doesn't list its region again" 
   })
 }
 
+// What pasted text can bring that a screen doesn't show.
+table Unseen          | text: Str {
+  nothing             | ""
+  zero_width_space    | "\u{200b}"
+  joiner              | "\u{200d}"
+  word_joiner         | "\u{2060}"
+  byte_order_mark     | "\u{feff}"
+  direction_mark      | "\u{200e}"
+  direction_embedding | "\u{202a}"
+  soft_hyphen         | "\u{ad}"
+  variation_selector  | "\u{fe0f}"
+  control             | "\u{0}"
+}
+
+table Gap         | text: Str {
+  space           | " "
+  tab             | "\t"
+  no_break        | "\u{a0}"
+  narrow_no_break | "\u{202f}"
+  thin            | "\u{2009}"
+  wide            | "\u{3000}"
+  line_separator  | "\u{2028}"
+}
+
+test "no name that reads the same as a region's is accepted, nor one that reads as nothing" (
+  gaps: (Gap, Gap),
+  unseen: (Unseen, Unseen, Unseen),
+) {
+  set_time_limit(2m)
+  (a, b, c) = (unseen.0.text, unseen.1.text, unseen.2.text)
+  blank: Text = "{a}{gaps.0.text}{b}{gaps.1.text}{c}"
+  twins: List<Text> = ["La{blank}Réunion", "{blank}La Réunion{blank}", "L{a}a Re{b}\u{301}uni{c}on"]
+  play(() => {
+    editor = signed_in("editor")
+    for name in ["La Réunion", "Asia"] { editor.send(Server.regions.add(name)) }
+    for twin in twins {
+      taken = "There's already a region called La Réunion."
+      expect editor.send(Server.regions.add(twin)) fails e and e.message == taken
+      expect editor.send(Server.regions.rename(2, Edit.of("Asia", twin))) fails e
+        and e.message == taken
+    }
+
+    // The type refuses some of these by itself.
+    if RegionName.of(blank) is some(name) {
+      expect editor.send(Server.regions.add(name)) fails e and e.message == "Enter a name."
+    }
+  })
+}
+
 test "a name with other words is accepted, but a retired region's is still taken" {
   play(() => {
     editor = signed_in("editor")
