@@ -37,5 +37,5 @@ A *kind of visitor* is one region, one device (desktop, tablet or phone), and ei
 - The days listed under an oversold group are those on which any of that group is oversold. Later dates are suggested only if they end within 366 days of the requested start.
 - The calendar's figure for a region is that of its most booked kind of visitor, among those that the filters leave.
 - An owner who has been made a viewer can still reword and cancel their campaigns.
-- There are at most 50 regions, and no two have the same name, counting retired ones. Names are compared without their capitals or the spaces at their ends, and a run of ordinary spaces counts as one. Any other difference makes another name, so "North America" and "NorthAmerica" can both be listed.
+- There are at most 50 regions, and no two have the same name, counting retired ones. Names are compared without their capitals, their invisible characters or the spaces at their ends, and a run of spaces of any kind counts as one. Any other difference makes another name, so "North America" and "NorthAmerica" can both be listed.
 - A region is retired and never deleted. It then takes no new bookings, and the campaigns that already reach it run on. So an audience is only said to be in "all regions" if it's in the retired ones too.

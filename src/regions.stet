@@ -35,16 +35,28 @@ export mutation set_retired(_: Staff, edit db: State, id: RegionId, is_retired: 
   db.regions.put(id, Region { ..db.region(id), is_retired })
 }
 
-// Removes extra spaces from a name for the region `id`, and refuses one that then differs from
-// another region's only in its capitals.
+// Removes extra spaces from a name for the region `id`, and refuses one that reads the same as
+// another region's. A place that was listed twice could be booked to 200%.
 fn checked_name(db: State, id: RegionId, typed: Str) -> RegionName {
   name = RegionName.of(unicode.trim(typed).words().list().join(" "))
     else fail calls.invalid("Enter a name.")
+  reading = reading_of(name)
+  if reading.is_empty() { fail calls.invalid("Enter a name.") }
   for other in db.all_regions() {
-    if other.id != id and unicode.name_key(other.name) == unicode.name_key(name) {
+    if other.id != id and reading_of(other.name) == reading {
       fail calls.invalid("There's already a region called {other.name}.")
     }
   }
 
   name
+}
+
+// This is only for comparing. A saved name keeps its invisible characters, which some scripts need.
+fn reading_of(name: Str) -> Text {
+  visible = unicode.split_where(name, is_invisible).join("")
+  unicode.name_key(unicode.words(visible).join(" "))
+}
+
+fn is_invisible(c: Char) -> Bool {
+  unicode.is_default_ignorable(c) or (unicode.category(c) is :control and not c.is_space())
 }
