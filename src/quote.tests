@@ -169,6 +169,19 @@ test "a marketer is told if the rest is taken while they name their campaign" {
   })
 }
 
+test "a marketer whose booking was saved with no reply isn't told that someone else took it" {
+  play(() => {
+    (ann, _) = open_office()
+    tab = asking_for(ann, 60)
+    name_it(tab, "Book this audience")
+    tab.set_network(:lost_reply(1000))
+    tab.click("Book it")
+    wait(2m)
+    expect ann.send(Server.campaigns.list()).map(it => it.owner) == ["ann"]
+    expect not tab.has_text(css("dialog"), "Someone else")
+  })
+}
+
 test "a campaign is booked once, whatever the network does" {
   play(() => {
     (ann, _) = open_office()
