@@ -2,7 +2,7 @@
 import test_tabs { BrowserTab, css }
 import server/scenarios { TestClient, wait }
 import ./account { signed_in }
-import ./helpers { americas, asia, book, europe, march, open_office }
+import ./helpers { americas, asia, book, cancel_as, europe, march, open_office }
 import ./main { play }
 import ./people { invited }
 import ./regions
@@ -179,6 +179,38 @@ test "a marketer whose booking was saved with no reply isn't told that someone e
     wait(2m)
     expect ann.send(Server.campaigns.list()).map(it => it.owner) == ["ann"]
     expect not tab.has_text(css("dialog"), "Someone else")
+  })
+}
+
+test "however their own change alters an offer, a marketer is told only what's known" {
+  play(() => {
+    (ann, _) = open_office()
+    earlier = book(ann, "App", march(9, 12, 50, [asia]))
+    tab = asking_for(ann, 60)
+    name_it(tab, "Book the smaller audience")
+    is_sent = each(false, true)
+    if is_sent {
+      tab.set_network(:late_request(2s))
+      tab.click("Book it")
+    }
+
+    taken: List<Int> = each([], [europe], [europe, americas])
+    if taken.is_empty() {
+      cancel_as(ann, earlier)
+    } else {
+      _ = book(ann, "More", march(9, 12, 50, taken))
+    }
+
+    wait(10s)
+    warning = if taken.size == 2 {
+      "The rest of this audience has just been booked. Go back to see by whom."
+    } else {
+      "What's free has just changed."
+    }
+
+    expect not tab.screen().lower_ascii().contains("someone else")
+    expect tab.is_visible(warning) and tab.is_disabled("Book it")
+    expect tab.has_text(css("dialog"), "Nothing was booked") == is_sent
   })
 }
 
