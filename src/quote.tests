@@ -164,7 +164,7 @@ test "a marketer is told if the rest is taken while they name their campaign" {
     name_it(tab, "Book this audience")
     _ = book(bo, "App", march(9, 12, 50, [europe, asia, americas]))
     wait(5s)
-    expect tab.is_visible("Someone else has just taken the rest of this audience.")
+    expect tab.is_visible("The rest of this audience has just been booked. Go back to see by whom.")
     expect tab.is_disabled("Book it")
   })
 }

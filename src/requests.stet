@@ -92,8 +92,7 @@ export mutation book(
   booked.id
 }
 
-const offer_changed =
-  "Nothing was booked, since someone else has just changed what's free. Check the new offer."
+const offer_changed = "Nothing was booked, since what's free has just changed. Check the new offer."
 
 // Returns the booking that a request asks for, or says what's wrong with it.
 pub fn checked(db: State, now: Moment, request: Request) -> Booking {

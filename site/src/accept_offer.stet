@@ -56,10 +56,10 @@ view OfferDialog(latest: Offer, listed: [Region], on.close) {
         <Terms offer={@agreed} listed={listed}/>
       } else if latest.audience.is_empty() {
         <p class="alert danger" role="alert">
-          "Someone else has just taken the rest of this audience."
+          "The rest of this audience has just been booked. Go back to see by whom."
         </p>
       } else {
-        <p class="alert warning" role="alert">"Someone else has just changed what's free."</p>
+        <p class="alert warning" role="alert">"What's free has just changed."</p>
         <button type="button" on.click={@agreed = latest}>"Show the new offer"</button>
       }
       <footer>
