@@ -40,6 +40,20 @@ export query for_request(user: User, now: Now, db: State, request: Request) -> Q
       and every it in result.refused { request.oversells(db, it) }
   }
 
+  // The clashes describe all of those who are refused, and nobody else.
+  claim if succeeds {
+    every it: Visitor {
+      (any clash in result.clashes { clash.segment.has(it) }) == result.refused.has(it)
+    }
+  }
+
+  // The page suggests the smallest free share, so nobody in the request may be left without one.
+  claim if succeeds {
+    every it: Visitor {
+      (any room in result.rooms { room.visitor == it }) == request.segment.has(it)
+    }
+  }
+
   // No share that's shown as free, and no dates that are suggested, would oversell anyone.
   claim if succeeds {
     every room in result.rooms {

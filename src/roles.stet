@@ -10,6 +10,9 @@ pub table Role.rank(self) -> Int {
   :editor   => 5
 }
 
+// The claims about who may do what compare ranks, so they'd still be true if two roles shared one.
+claim Role.viewer.rank() < Role.marketer.rank() < Role.editor.rank()
+
 pub fn with_rank(rank: Int) -> Role {
   Role.all.filter(role => role.rank() <= rank).max_by(role => role.rank()) else :viewer
 }
