@@ -24,7 +24,9 @@ These hold for what the server answers, unless the call panics. They stop before
 - **A request** from a marketer or an editor gets a quote if it starts today or later, lasts 1 to 366 days, reaches someone, repeats no choice, and names only regions that take bookings. No other does.
 - **A quote's** offered and refused audiences never overlap, and together they equal the request. It refuses exactly those whom the request would take past 100% on one of its days, and its clashes cover exactly those. It gives a free share for everyone in the request. No such share, and no dates that it suggests, would oversell anyone.
 - **Accepting an offer** succeeds exactly when the request would still get that offer, and it isn't empty. That saves one new campaign, with the offer's audience and the dates and share that were asked for, and changes no other.
-- **Canceling** frees that campaign's share from today on, and changes no other. An owner who has seen its current wording can always cancel, unless it has ended or is already canceled.
+- **Canceling** frees that campaign's share from today on, and changes no other. Its owner or an editor who has seen its current wording can always cancel, unless it has ended or is already canceled.
+- **Rewording** changes nothing but that campaign's name, headline and color.
+- **A campaign's details** have the wording, dates, share, audience and refused audience that are saved for it.
 - **The preview** is for the visitor and the date that were asked for, in any listed region. It lists exactly the campaigns that reach that visitor on that day, with their shares, and the rest of the 100% is unbooked. Each figure in its grid is what that kind of visitor has booked.
 - **Each figure on the calendar** is what the region's fullest kind of visitor has booked that day, among those that the filters leave.
 - **The groups** in which an audience is described cover all of it, and nobody else.

@@ -74,6 +74,14 @@ export query list(user: User, now: Now, db: State) -> List<Summary> {
 }
 
 export query details(user: User, now: Now, db: State, id: Text) -> Details {
+  claim succeeds == (db.saved(id) is not none)
+  claim if succeeds {
+    db.saved(id) is some(it)
+      and result.summary.describes(it)
+      and identical(result.audience, it.booking.audience)
+      and identical(result.refused, it.refused)
+  }
+
   (saved, today) = (db.campaign(user, id), db.today(now))
   Details {
     summary: summarize(db, saved, db.all_regions(), today),
@@ -95,6 +103,13 @@ export mutation reword(
   id: Text,
   change: Edit<Banner>,
 ) -> Banner {
+  // It saves the wording that it returns, and changes nothing else about any campaign.
+  claim if succeeds {
+    db.differs_only_at(old db, id)
+      and (old db).saved(id) is some(it)
+      and identical(db.saved(id), some(Campaign { ..it, banner: result }))
+  }
+
   reworded = change.over(db.campaign_to_change(user, id, db.today(tx.now)).banner)
   db.set_banner(id, reworded)
   reworded
@@ -123,9 +138,9 @@ export mutation cancel(
     }
   }
 
-  // Its owner is never refused while it has days left.
+  // Neither its owner nor an editor is refused while it has days left.
   claim if (old db).saved(id) is some(it)
-      and it.owner_id == user.id
+      and (it.owner_id == user.id or user.role >= Role.editor.rank())
       and it.banner == seen.value
       and it.cancellation is none
       and (old db).today(tx.now) <= it.booking.period.last {
