@@ -28,7 +28,7 @@ These hold for what the server answers, unless the call panics. They stop before
 - **Rewording** changes nothing but that campaign's name, headline and color.
 - **A campaign's details** have the wording, dates, share, audience and refused audience that are saved for it.
 - **The preview** is for the visitor and the date that were asked for, in any listed region. It lists exactly the campaigns that reach that visitor on that day, with their shares, and the rest of the 100% is unbooked. Each figure in its grid is what that kind of visitor has booked.
-- **Each figure on the calendar** is what the region's fullest kind of visitor has booked that day, among those that the filters leave.
+- **The calendar** is given for any month that's asked for. Each region that takes bookings has a row, unless it's filtered out, with a figure for every day. That is what the region's fullest kind of visitor has booked that day, among those that the filters leave.
 - **The groups** in which an audience is described cover all of it, and nobody else.
 
 ## What's checked at run time
@@ -37,7 +37,7 @@ Only an editor sets someone else's name. A change that broke that rule wouldn't 
 ## What's only tested
 - The date that it is in the chosen time zone.
 - All that the screens draw, including the words for an audience, and that the page sends back the offer that it showed.
-- Which rows and squares the grids have, the calendar's bars, and the order of the preview's campaigns.
+- Which squares the preview's grid has, the month that the calendar opens on, its bars and its rows for retired regions, and the order of the preview's campaigns.
 - A clash's days, the campaigns in its way, and that the suggested share is the largest and the suggested dates are the earliest.
 - Someone who isn't signed in sees nothing, and only editors see email addresses or manage accounts. package.stet also limits which files may look up an account.
 - The limit on regions, their distinct names, and the mail to an owner.

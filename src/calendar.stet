@@ -27,6 +27,33 @@ export query month(
   device: Device?,
   customer: Customer?,
 ) -> Month {
+  // `State.rules` keeps each region under its id.
+  claim if (every id: RegionId { db.regions.row(id) is none or db.regions.row(id)?.id == id }) {
+    succeeds
+  }
+
+  // It's the month that was asked for, and each row has a square for every day of it.
+  claim if succeeds and month is some(asked) {
+    result.days.first == asked.first_day().day_number()
+      and result.days.last == asked.last_day().day_number()
+  }
+
+  claim if succeeds {
+    every row in result.regions { row.days.size == result.days.last - result.days.first + 1 }
+  }
+
+  // Each region that takes bookings has a row, unless it's filtered out.
+  claim if succeeds {
+    every id: RegionId {
+      if db.regions.row(id) is some(it)
+          and it.id == id
+          and not it.is_retired
+          and (region is none or region == id) {
+        any row in result.regions { row.id == id }
+      }
+    }
+  }
+
   // Each square has what's booked for the fullest kind of visitor that the filters leave.
   claim if succeeds {
     every row in result.regions {
@@ -71,10 +98,25 @@ fn region_rows(db: State, segment: Segment, period: Period) -> List<RegionRow> {
     every row in result { is_right(row, db, segment, period) }
   }
 
+  claim if succeeds and not segment.devices.is_empty() and not segment.customers.is_empty() {
+    every row in result { row.days.size == period.day_count() }
+  }
+
+  claim if succeeds {
+    every id in segment.regions {
+      db.regions.row(id)?.is_retired == true or any row in result { row.id == id }
+    }
+  }
+
   bookings = db.bookings_during(period)
   var rows = List<RegionRow>()
   for id in segment.regions {
     (place, days) = (db.region(id), busiest(bookings, segment.narrowed(id, none, none), period))
+    prove if segment.devices.first() is some(device)
+        and segment.customers.first() is some(customer) {
+      segment.has(Visitor { region: id, device, customer }) and days.size == period.day_count()
+    }
+
     if place.is_retired and days.all(load => load.percent == 0) { continue }
     rows.push(RegionRow { id, name: place.name, days })
   }
@@ -98,6 +140,10 @@ spec fn is_right(row: RegionRow, db: State, segment: Segment, period: Period) ->
 // Returns a segment's most booked kind of visitor on each day. In a tie, that's the first of them.
 fn busiest(bookings: [Booking], segment: Segment, period: Period) -> List<Load> {
   claim result.size <= period.day_count()
+  claim every it: Visitor {
+    if segment.has(it) { result.size == period.day_count() }
+  }
+
   claim every i, load in result {
     segment.has(load.visitor) and load.percent == booked(bookings, load.visitor, period.first + i)
   }
