@@ -5,7 +5,11 @@ The brief leaves these open. Each says what the app does until the owner decides
 - **Should a kind of visitor who is oversold on only some days be offered for the other days?** No. The brief splits the audience and not the dates, so they're refused for the whole booking.
 - **Does "all regions" include a region that's listed later?** No. A campaign reaches the regions that were listed when it was booked.
 - **Can there be more than one editor?** Yes, so that one who leaves can be replaced. Editors also manage the accounts, and there's nobody above them.
-- **Should anyone be able to turn the date back?** No, since that would break rule 7. So an editor who chooses a zone where it's already tomorrow ends today for good. And if a campaign or the zone is changed while the server's clock is days ahead, that date stays until the real one catches up, or an earlier backup is restored.
+- **Should anyone be able to turn the date back?** No, since that would break rule 7. So an editor who chooses a zone where it's already tomorrow ends today for good. And if a campaign or the zone is changed while the server's clock is days ahead, that date stays until the real one catches up, or an earlier backup is restored. Until then the skipped days can't be booked, and a campaign that ends in them can't be canceled.
+- **Should the date be saved every day?** No, so a clock that's set back reopens the days since a campaign or the zone last changed, and a cancellation then erases days on which its campaign ran. Saving it daily would close that gap in rule 7, but would make every fast clock final.
+- **Should disabling or demoting an editor withdraw the invitations that they sent?** No. Their links work for a week, so an editor who has invited another address of their own can come back as an editor. Withdrawing them would also cut off the colleagues whom they invited, and wouldn't remove an account that had already accepted.
+- **Should a past day's preview keep the wording that ran on it?** No. It shows each campaign's latest wording, and the dates that were booked even if it was canceled partway. Nothing on a screen says who reworded a campaign, or what it said before.
+- **Should there be a limit on campaigns, or an archive?** No. Every one is kept, even if it's canceled, and each booking and most screens read them all. So a marketer with a script can slow the app for everyone, and in the end fill its memory.
 
 ## Rules that always hold
 A *kind of visitor* is one region, one device (desktop, tablet or phone), and either a new or a returning customer.
@@ -16,7 +20,7 @@ A *kind of visitor* is one region, one device (desktop, tablet or phone), and ei
 4. A marketer gets exactly the audience that they were offered, or else nothing is booked.
 5. Only its owner or an editor may cancel a campaign, or change its wording.
 6. Nobody books or cancels in someone else's name. A campaign's owner, dates, share and audience never change, and a canceled one stays canceled.
-7. Days that have passed are never booked or freed, and no change of time zone brings one back.
+7. Days that have passed are never booked or freed, and no change of time zone brings one back. A clock that's set back can, as the open questions say.
 8. Each person may do only what their role allows:
 
 | Who | May |

@@ -8,16 +8,16 @@ It plans the banner, and doesn't serve it to the homepage. NOTES.md has the rule
 
     ADMIN_EMAIL=you@example.com ADMIN_PASSWORD=… stet run --watch
 
-Open http://127.0.0.1:8081 and sign in with those. You're the editor, so list the regions, and then invite your colleagues under People. `stet run` prints each mail instead of sending it. Any editor can demote or disable another.
+Open http://127.0.0.1:8081 and sign in with those. You're the editor, so list the regions, and then invite your colleagues under People. `stet run` prints each mail instead of sending it. Any editor can demote or disable another. When one leaves, also look there for any account or invitation that you don't recognize.
 
 That command and the tests need Node 22.15 or later. To check a change, run `stet prove --thorough` and `stet test --thorough --scripts`. If it changes a saved type, run `stet accept` too.
 
 ## What's proved
 These hold for every change that the server can make, starting from an empty calendar. The proofs trust Stet's store to apply changes one at a time and to discard one that fails, and Stet's sign-in to say who is calling. They don't cover rows that a different program saved.
-- No kind of visitor is ever booked beyond 100% on any day.
+- No kind of visitor is ever booked beyond 100% on any day. It's up to the editor to list regions that don't overlap.
 - Only its owner or an editor cancels or rewords a campaign, and a cancellation names whoever made it. A campaign's id, owner, dates, share and audience never change, it's never removed, and a canceled one stays canceled.
 - Only a marketer or an editor books, and in their own name. Only an editor changes the regions or the time zone.
-- Nothing changes what any kind of visitor has booked on a day before today.
+- Nothing changes how much any kind of visitor has booked on a day before today.
 - Once a campaign or the time zone has changed, today is never earlier than the day of that change, whatever the zone or the clock says later. A clock that's set back can still reopen the days since the last such change.
 
 These hold for what the server answers, unless the call panics. They stop before the page draws it.
