@@ -108,3 +108,28 @@ test "a new calendar sends the editor to the regions, and shows a stranger nothi
       and e.kind is :signed_out
   })
 }
+
+test "on a phone, a campaign whose bar is out of sight shows its share and dates" {
+  play(() => {
+    (ann, _) = open_office()
+    _ = book(ann, "Sale", march(20, 26, 40, [europe]))
+    tab = ann.open_tab("/")
+    tab.resize(390, 800)
+    terms = tab.bounding_box(css(".terms", text: "40% · Mar 20 – Mar 26, 2027"))
+    expect terms.width > 0.0 and terms.x + terms.width < 390.0 < tab.bounding_box(css(".bar")).x
+  })
+}
+
+test "a one-day bar's share keeps clear of its edges" {
+  play(() => {
+    (ann, _) = open_office()
+    _ = book(ann, "Flash", march(2, 2, 100, [europe]))
+    tab = ann.open_tab("/")
+    for width in [390, 800, 1280] {
+      tab.resize(width, 800)
+      (bar, share) = (tab.bounding_box(css(".bar")), tab.bounding_box(css(".bar b")))
+      expect bar.width - share.width >= 4.0 and bar.height - share.height >= 4.0
+      expect not tab.overflows_horizontally(css(".bar b"))
+    }
+  })
+}

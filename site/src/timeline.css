@@ -1,4 +1,4 @@
-.scroller { overflow-x: auto }
+.scroller { container-type: inline-size; overflow-x: auto }
 table { width: 100%; min-width: 62rem; table-layout: fixed; border-collapse: collapse }
 tr { background: none }
 th, td { height: auto; padding: 1px; border: 0; background: none }
@@ -26,6 +26,15 @@ thead b { display: block; border-radius: 1rem; line-height: 1.5rem }
 .bar:has(span) { justify-content: start; padding-inline: 0.6rem; font-size: 0.8rem }
 .bar:hover { filter: brightness(1.15) }
 .bar span { overflow: hidden; text-overflow: ellipsis }
+
+/* One day is too narrow for "100%", so there the sign goes under the number. */
+.bar.one-day { align-items: center; height: 1.9rem; padding-inline: 2px; font-size: 0.62rem; line-height: 1.1; text-align: center; white-space: normal }
+
+/* Once the days scroll, a bar may be out of sight, so its label has its share and dates. */
+.label .terms { display: none }
+@container (width < 62rem) {
+  .label .terms { display: block }
+}
 
 @media (width < 40rem) {
   .label { width: 7.5rem; font-size: 0.75rem }

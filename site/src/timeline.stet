@@ -86,6 +86,9 @@ view CampaignBar(bar: Bar, month: Period) {
         {@summary.owner}
         if @summary.status is :canceled { " · canceled" }
       </small>
+      <small class="terms">
+        "{@summary.percent}% · {date_range(@summary.first, @summary.last)}"
+      </small>
     </th>
     if bar.days.first > month.first {
       <td class="before" colspan={bar.days.first - month.first}></td>
@@ -93,11 +96,12 @@ view CampaignBar(bar: Bar, month: Period) {
     <td class="during" colspan={bar.days.day_count()}>
       <a
         class="bar"
+        class.one-day={bar.days.day_count() == 1}
         href="/campaigns/{@summary.id}"
         style.background-color={@summary.banner.color.fill}
         data-tip="{date_range(@summary.first, @summary.last)}. {@summary.reaches}."
       >
-        <b>"{@summary.percent}%"</b>
+        <b>"{@summary.percent}"<wbr/>"%"</b>
         if bar.days.day_count() > 3 { <span>{@summary.reaches}</span> }
       </a>
     </td>
