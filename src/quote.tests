@@ -60,6 +60,30 @@ test "a lower share or later dates reach the whole audience" {
   })
 }
 
+test "taking a suggestion keeps the keyboard's focus by the offer" {
+  play(() => {
+    (ann, bo) = open_office()
+    crowd(bo)
+    tab = asking_for(ann, 50)
+    tab.set_network(:late_reply(2s), only: "quote/for_request")
+    tab.press_in(each("Lower to 30%", "Move to Mar 12 – Mar 18, 2027"), "enter")
+    wait(5s)
+    expect tab.is_focused(css("#answer"))
+    tab.press("tab")
+    expect tab.is_focused("Book this audience")
+  })
+}
+
+test "the Regions field has room for its hint" {
+  play(() => {
+    tab = asking_for(open_office().0, 50)
+    for width in [390, 1280] {
+      tab.resize(width, 800)
+      expect tab.bounding_box(css("#regions")).width >= 120.0
+    }
+  })
+}
+
 test "the audience is chosen by region, device and customer" {
   play(() => {
     tab = asking_for(open_office().0, 50)

@@ -2,6 +2,7 @@
 .dates { display: grid; grid-template-columns: repeat(2, minmax(0, 1fr)); gap: 0.75rem }
 .share { display: grid; grid-template-columns: minmax(0, 1fr) 5rem; gap: 0.25rem 0.75rem; align-items: center }
 .share > label { grid-column: 1 / -1 }
+#answer { border-radius: var(--radius) }
 
 /* The delay keeps a quick answer from flickering. */
 .stale { opacity: 0.5; transition: opacity 0.15s 0.2s }

@@ -65,12 +65,15 @@ view Planner(today: time.Date, start: time.Date, suggested: Segment, listed: [Re
       <SegmentFields segment={edit @segment} listed={listed}/>
     </div>
     if @first is some(first) and @last is some(last) and @percent is some(percent) {
-      <Answer
-        request={Request { first, last, percent, segment: @segment }}
-        listed={listed}
-        on.lower={@percent = value}
-        on.move={move_to(value)}
-      />
+      // A suggestion's button goes once it's pressed, so this takes the focus from it.
+      <div id="answer" role="group" aria-label="What's on offer" tabindex="-1">
+        <Answer
+          request={Request { first, last, percent, segment: @segment }}
+          listed={listed}
+          on.lower={@percent = value; Window.focus("answer")}
+          on.move={move_to(value); Window.focus("answer")}
+        />
+      </div>
     } else {
       <p class="empty">"Enter both dates, and a share from 1 to 100, to see what's free."</p>
     }
