@@ -1,11 +1,13 @@
 // Sets of days that needn't be next to each other.
 import bitset { BitSet }
+import bytes { Bytes }
 import json { Json }
 import ./period { Period }
 
 // A campaign can have 300 of these, each with a year of days, so a day takes only a bit.
 pub type Days { within: Period, offsets: BitSet }
 
+pub Days is Bytes
 pub Days is Json
 
 // Returns the days of a period that pass a test.

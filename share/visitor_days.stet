@@ -1,4 +1,5 @@
 // Sets of visitor-days. A visitor-day is one kind of visitor on one day.
+import bytes { Bytes }
 import json { Json }
 import ./audience { Audience, Segment, Visitor, segments_of }
 import ./days { Days }
@@ -6,6 +7,7 @@ import ./period { Period }
 
 pub type VisitorDays { rows: Map<Visitor, Days> }
 
+pub VisitorDays is Bytes
 pub VisitorDays is Json
 
 pub fn VisitorDays.new() -> VisitorDays { VisitorDays { rows: Map() } }

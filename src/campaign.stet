@@ -39,7 +39,7 @@ pub fn Campaign.days_within(self, period: Period) -> Period? { @held()?.period.o
 pub fn Campaign.reaches(self, visitor: Visitor, day: Day) -> Bool {
   claim result == (@share(visitor, day) > 0)
 
-  @booking.audience.has(visitor) and @held() is some(it) and it.period.has(day)
+  @booking.has(visitor, day) and @held() is some(it) and it.period.has(day)
 }
 
 // The percentage that a campaign takes from one kind of visitor on one day.

@@ -1,12 +1,53 @@
 // How much of the banner each kind of visitor has left, and so which part of a request fits.
 import ../share/audience { Audience, Visitor }
+import ../share/days { Days }
 import ../share/period { Period }
+import ../share/visitor_days { VisitorDays }
 
 pub type Percent = Int where 1 <= it <= 100, "Choose a share from 1 to 100."
 
 // A share of the banner's appearances, for each kind of visitor in an audience, on each day of a
-// period.
-pub data Booking { period: Period, percent: Percent, audience: Audience }
+// period, apart from the days that they miss.
+pub data Booking {
+  period: Period,
+  percent: Percent,
+  audience: Audience,
+  missed: VisitorDays = VisitorDays(),
+}
+
+pub fn Booking.has(self, visitor: Visitor, day: Int) -> Bool {
+  claim result == (share_of(self, visitor, day) > 0)
+
+  @period.has(day) and @audience.has(visitor) and not @missed.has(visitor, day)
+}
+
+pub fn Booking.only_for(self, take audience: Audience) -> Booking { Booking { ..self, audience } }
+
+// Returns what's left of a booking once some visitor-days are taken out. Its dates stay as they
+// are.
+pub fn Booking.without(self, gaps: VisitorDays) -> Booking {
+  claim result.period == @period and result.percent == @percent
+  claim every it: Visitor {
+    every day: Int {
+      result.has(it, day) == (@has(it, day) and not gaps.has(it, day))
+    }
+  }
+
+  // Nobody stays in its audience who has no day left.
+  claim every it in result.audience {
+    any day in @period.first..=@period.last { result.has(it, day) }
+  }
+
+  audience = @audience.filter(it => {
+    not Days.among(@period, day => @has(it, day) and not gaps.has(it, day)).is_empty()
+  })
+
+  missed = VisitorDays.of(audience, it => {
+    Days.among(@period, day => @missed.has(it, day) or gaps.has(it, day))
+  })
+
+  Booking { period: @period, percent: @percent, audience, missed }
+}
 
 // The percentage that one kind of visitor has booked on one day. The claims are written in terms of
 // this, and the code works it out for itself.
@@ -16,7 +57,8 @@ pub spec fn booked(bookings: [Booking], visitor: Visitor, day: Int) -> Int {
 
 pub spec fn share_of(booking: Booking, visitor: Visitor, day: Int) -> Int {
   is_running = booking.period.first <= day <= booking.period.last
-  if is_running and booking.audience.has(visitor) { booking.percent } else { 0 }
+  is_reached = booking.audience.has(visitor) and not booking.missed.has(visitor, day)
+  if is_running and is_reached { booking.percent } else { 0 }
 }
 
 // Returns what one kind of visitor has booked on each day of a period.
@@ -31,21 +73,31 @@ pub fn daily_loads(bookings: [Booking], visitor: Visitor, period: Period) -> Lis
     }
 
     if booking.audience.has(visitor) and booking.period.overlap(period) is some(days) {
-      raise(edit loads, days.first - period.first, days.last - period.first, booking.percent)
+      (first, last) = (days.first - period.first, days.last - period.first)
+      missed = booking.missed.days_of(visitor)
+      raise(
+        edit loads,
+        first,
+        last,
+        booking.percent,
+        at => missed is some(it) and it.has(period.first + at),
+      )
     }
   }
 
   loads
 }
 
-fn raise(edit loads: List<Int>, first: Int, last: Int, percent: Int) {
+fn raise(edit loads: List<Int>, first: Int, last: Int, percent: Int, skips: fn(Int) -> Bool) {
   require 0 <= first <= last < loads.size
   claim loads.size == old loads.size
   claim every i in 0..loads.size {
-    loads[i] == (old loads)[i] + (if first <= i <= last { percent } else { 0 })
+    loads[i] == (old loads)[i] + (if first <= i <= last and not skips(i) { percent } else { 0 })
   }
 
-  for at in first..=last { loads[at] += percent }
+  for at in first..=last {
+    if not skips(at) { loads[at] += percent }
+  }
 }
 
 pub spec fn fits(bookings: [Booking], wanted: Booking, visitor: Visitor) -> Bool {
@@ -80,4 +132,28 @@ pub fn split(bookings: [Booking], wanted: Booking) -> Split {
   }
 
   Split { offered, refused }
+}
+
+// Returns the visitor-days on which the share that's wanted doesn't fit.
+pub fn oversold(bookings: [Booking], wanted: Booking) -> VisitorDays {
+  claim every it: Visitor {
+    every day: Int {
+      result.has(it, day)
+        == (wanted.audience.has(it)
+          and wanted.period.has(day)
+          and booked(bookings, it, day) + wanted.percent > 100)
+    }
+  }
+
+  VisitorDays.of(wanted.audience, visitor => full_days(bookings, wanted, visitor))
+}
+
+fn full_days(bookings: [Booking], wanted: Booking, visitor: Visitor) -> Days {
+  claim every day: Int {
+    result.has(day)
+      == (wanted.period.has(day) and booked(bookings, visitor, day) + wanted.percent > 100)
+  }
+
+  loads = daily_loads(bookings, visitor, wanted.period)
+  Days.among(wanted.period, day => loads[day - wanted.period.first] + wanted.percent > 100)
 }

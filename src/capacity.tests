@@ -64,3 +64,20 @@ test "taking each offer in turn agrees with a ledger of every day" (requests: Li
     taken.push(Booking { ..wanted, audience: answer.offered })
   }
 }
+
+test "booking around the clashes in turn agrees with a ledger too" (requests: List<Sketch>) {
+  var taken = List<Booking>(), ledger = Map<(Visitor, Int), Int>()
+  for request in requests {
+    wanted = request.booking()
+    given = wanted.without(oversold(taken, wanted))
+    days = List.filled_by(request.extra_days + 1, i => request.first + i)
+    for visitor in wanted.audience {
+      free = days.filter(day => (ledger.get((visitor, day)) else 0) + request.percent <= 100)
+      expect days.filter(day => given.has(visitor, day)) == free
+      expect given.audience.has(visitor) != free.is_empty()
+      for day in free { ledger.get_or_insert((visitor, day), 0) += request.percent }
+    }
+
+    taken.push(given)
+  }
+}

@@ -1,5 +1,6 @@
 // Why a request doesn't fit, and what would. This only explains, and capacity.stet decides.
 import ../share/audience { Audience, Visitor }
+import ../share/days { Days }
 import ../share/period { Day, Period, max_days }
 import ./capacity { Booking, booked, daily_loads, fits }
 
@@ -25,18 +26,8 @@ pub fn room_for(bookings: [Booking], visitor: Visitor, period: Period) -> Int {
 
 // Returns the runs of days on which `wanted` would oversell anyone in its audience.
 pub fn oversold_days(bookings: [Booking], wanted: Booking) -> List<Period> {
-  var runs = List<Period>()
-  for i, load in peak_loads(bookings, wanted.audience, wanted.period) {
-    if load + wanted.percent <= 100 { continue }
-    day = wanted.period.first + i
-    if runs.last()?.last == day - 1 {
-      runs[runs.size - 1].last = day
-    } else {
-      runs.push(Period { first: day, last: day })
-    }
-  }
-
-  runs
+  peaks = peak_loads(bookings, wanted.audience, wanted.period)
+  Days.among(wanted.period, day => peaks[day - wanted.period.first] + wanted.percent > 100).runs()
 }
 
 // The days on which each refused kind of visitor would be oversold.
@@ -45,7 +36,7 @@ pub type Shortage { days: Map<Visitor, List<Period>> }
 pub fn Shortage.new(bookings: [Booking], wanted: Booking, refused: Audience) -> Shortage {
   var days = Map<Visitor, List<Period>>()
   for visitor in refused {
-    days[visitor] = oversold_days(bookings, Booking { ..wanted, audience: Set.of([visitor]) })
+    days[visitor] = oversold_days(bookings, wanted.only_for(Set.of([visitor])))
   }
 
   Shortage { days }
@@ -54,8 +45,20 @@ pub fn Shortage.new(bookings: [Booking], wanted: Booking, refused: Audience) -> 
 // A booking is only in the way if it reaches someone on a day when they would be oversold.
 pub fn Shortage.involves(self, booking: Booking) -> Bool {
   booking.audience.any(visitor => {
-    @days.get(visitor) is some(runs) and runs.any(run => run.overlap(booking.period) is not none)
+    @days.get(visitor) is some(runs) and reaches_during(booking, visitor, runs)
   })
+}
+
+fn reaches_during(booking: Booking, visitor: Visitor, runs: [Period]) -> Bool {
+  missed = booking.missed.days_of(visitor)
+  for run in runs {
+    shared = run.overlap(booking.period) else continue
+    for day in shared.first..=shared.last {
+      if missed?.has(day) != true { return true }
+    }
+  }
+
+  false
 }
 
 // The days that are searched for another time to run, which are the year from a request's first.

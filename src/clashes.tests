@@ -19,6 +19,14 @@ test "a booking isn't blamed for a visitor or a day that has room" {
   expect taken.map(it => shortage.involves(it)) == [true, false, false]
 }
 
+test "a booking isn't blamed for a day that it misses" {
+  (flash, wanted) = (booking(3, 3, 100, [phone]), booking(1, 5, 40, [phone, tablet]))
+  taken = [copy flash, wanted.without(capacity.oversold([flash], wanted))]
+  (percent, is_blamed) = each((60, false), (61, true))
+  shortage = Shortage(taken, booking(3, 4, percent, [phone]), Set.of([phone]))
+  expect taken.map(it => shortage.involves(it)) == [true, is_blamed]
+}
+
 test "the earliest fit skips a gap that's a day too short" {
   taken = [booking(1, 3, 60, [phone]), booking(6, 7, 60, [tablet]), booking(8, 9, 50, [phone])]
   wanted = booking(1, 3, 50, [phone, tablet])

@@ -86,7 +86,7 @@ export query for_request(user: User, now: Now, db: State, request: Request) -> Q
     offer: Offer { request, audience: offered },
     rooms: rooms_for(bookings, wanted),
     clashes: segments_of(refused).map(segment => Clash {
-      days: clashes.oversold_days(bookings, Booking { ..wanted, audience: segment.audience() }),
+      days: clashes.oversold_days(bookings, wanted.only_for(segment.audience())),
       segment,
     }),
     rivals: campaigns.summarize_all(db, rivals, now),
