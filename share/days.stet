@@ -29,13 +29,11 @@ pub fn Days.among(period: Period, is_chosen: fn(Int) -> Bool) -> Days {
 pub fn Days.has(self, day: Int) -> Bool { @within.has(day) and @offsets.has(day - @within.first) }
 
 pub fn Days.all(self, passes: fn(Int) -> Bool) -> Bool {
-  claim result == every day: Int { if @has(day) { passes(day) } }
-
-  for day in @within.first..=@within.last {
-    if @has(day) and not passes(day) { return false }
+  claim result == every day: Int {
+    if @has(day) { passes(day) }
   }
 
-  true
+  not @within.any(day => @has(day) and not passes(day))
 }
 
 pub fn Days.is_empty(self) -> Bool { @all(_ => false) }

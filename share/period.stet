@@ -17,6 +17,16 @@ pub fn Period.has(self, day: Int) -> Bool { @first <= day <= @last }
 
 pub fn Period.day_count(self) -> Int { @last - @first + 1 }
 
+pub fn Period.any(self, passes: fn(Int) -> Bool) -> Bool {
+  claim result == any day: Int { @has(day) and passes(day) }
+
+  for day in @first..=@last {
+    if passes(day) { return true }
+  }
+
+  false
+}
+
 // Returns the days that are in both, if there are any.
 pub fn Period.overlap(self, other: Period) -> Period? {
   claim every day: Int {

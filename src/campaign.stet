@@ -1,7 +1,9 @@
 // A campaign, as it's saved.
 import ../share/audience { Audience, Visitor }
 import ../share/banner { Banner }
+import ../share/days { Days }
 import ../share/period { Day, Period }
+import ../share/visitor_days { VisitorDays }
 import ./capacity { Booking, share_of }
 
 pub data Campaign {
@@ -9,7 +11,7 @@ pub data Campaign {
   owner_id: Text,
   banner: Banner,
   booking: Booking,
-  refused: Audience,  // the rest of the request, which was oversold
+  refused: Audience,  // the rest of the request, whom it reaches on no day
   cancellation: Cancellation? = none,
 }
 
@@ -46,6 +48,26 @@ pub fn Campaign.reaches(self, visitor: Visitor, day: Day) -> Bool {
 pub spec fn Campaign.share(self, visitor: Visitor, day: Int) -> Int {
   is_canceled = @cancellation is some(canceled) and canceled.day <= day
   if is_canceled { 0 } else { share_of(@booking, visitor, day) }
+}
+
+// Everyone who was asked for.
+pub fn Campaign.requested(self) -> Audience { @booking.audience.union(@refused) }
+
+pub spec fn Campaign.asked_for(self, visitor: Visitor, day: Int) -> Bool {
+  @booking.period.has(day) and (@booking.audience.has(visitor) or @refused.has(visitor))
+}
+
+pub spec fn Campaign.has_gap(self, visitor: Visitor, day: Int) -> Bool {
+  @asked_for(visitor, day) and share_of(@booking, visitor, day) == 0
+}
+
+// Returns the visitor-days that a campaign asked for and didn't get.
+pub fn Campaign.gaps(self) -> VisitorDays {
+  claim every it: Visitor {
+    every day: Int { result.has(it, day) == @has_gap(it, day) }
+  }
+
+  VisitorDays.of(@requested(), it => Days.among(@booking.period, day => not @booking.has(it, day)))
 }
 
 pub table Status | label: Str {

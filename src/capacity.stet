@@ -33,20 +33,26 @@ pub fn Booking.without(self, gaps: VisitorDays) -> Booking {
     }
   }
 
-  // Nobody stays in its audience who has no day left.
-  claim every it in result.audience {
-    any day in @period.first..=@period.last { result.has(it, day) }
+  // Its audience is everyone it reaches on any day.
+  claim every it: Visitor {
+    result.audience.has(it) == any day: Int { result.has(it, day) }
   }
 
-  audience = @audience.filter(it => {
-    not Days.among(@period, day => @has(it, day) and not gaps.has(it, day)).is_empty()
-  })
-
+  audience = @audience_without(gaps)
   missed = VisitorDays.of(audience, it => {
     Days.among(@period, day => @missed.has(it, day) or gaps.has(it, day))
   })
 
   Booking { period: @period, percent: @percent, audience, missed }
+}
+
+// Returns those who would still have a day if some visitor-days were taken out.
+pub fn Booking.audience_without(self, gaps: VisitorDays) -> Audience {
+  claim every it: Visitor {
+    result.has(it) == any day: Int { @has(it, day) and not gaps.has(it, day) }
+  }
+
+  @audience.filter(it => @period.any(day => @has(it, day) and not gaps.has(it, day)))
 }
 
 // The percentage that one kind of visitor has booked on one day. The claims are written in terms of

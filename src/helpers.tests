@@ -10,6 +10,7 @@ import ./capacity { Percent }
 import ./people { invited }
 import ./regions
 import ./requests { Offer, Request }
+import ./calendar
 import ./campaigns
 import ./quote
 
@@ -50,6 +51,25 @@ pub fn accepting(offer: Offer, name: CampaignName = "Sale") -> ExportCall<Text> 
 // Books whatever is offered for a request, and returns the campaign's id.
 pub fn book(marketer: TestClient, name: CampaignName, request: Request) -> Text {
   marketer.send(accepting(offer_for(marketer, request), name))
+}
+
+pub fn second_offer_for(marketer: TestClient, request: Request) -> Offer {
+  marketer.send(Server.quote.for_request(request)).second_offer else panic("there's only one offer")
+}
+
+pub fn book_around(marketer: TestClient, name: CampaignName, request: Request) -> Text {
+  marketer.send(accepting(second_offer_for(marketer, request), name))
+}
+
+// Flash sells out Europe on one day of Spring.
+pub fn flash() -> Request { march(12, 12, 100, [europe]) }
+
+pub fn spring() -> Request { march(10, 16, 40, [europe, asia]) }
+
+// The calendar's figures for Europe on Spring's days.
+pub fn europe_figures(user: TestClient) -> List<Int> {
+  month = user.send(Server.calendar.month(in_march(1).year_month(), europe, none, none))
+  month.regions[0].days[9..16].map(it => it.percent)
 }
 
 // The number of kinds of visitor that a request would be offered.

@@ -17,6 +17,7 @@ pub data Clash { segment: Segment, days: List<Period> }
 
 pub data Quote {
   offer: Offer,
+  second_offer: Offer?,  // which books around the clashes
   refused: Audience,
   rooms: List<Room>,
   clashes: List<Clash>,
@@ -36,8 +37,34 @@ export query for_request(user: User, now: Now, db: State, request: Request) -> Q
   // Those who would be oversold are refused, and the rest are offered on the terms asked for.
   claim if succeeds {
     identical(result.offer.request, request)
+      and result.offer.left_out is none
       and result.offer.is_current(db)
       and every it in result.refused { request.oversells(db, it) }
+  }
+
+  // There's a second offer exactly when someone who is refused has room on some day.
+  claim if succeeds {
+    (result.second_offer is not none) == any it in result.refused {
+      any day: Int { request.fits_on(db, it, day) }
+    }
+  }
+
+  // It has the terms that were asked for, and it can be accepted.
+  claim if succeeds and result.second_offer is some(second) {
+    identical(second.request, request) and second.is_current(db) and not second.audience.is_empty()
+  }
+
+  // On each day, those whom it includes and leaves out never overlap, and together they equal the
+  // request. It leaves out only those who'd be oversold that day, and includes none of them.
+  claim if succeeds and result.second_offer is some(second) {
+    second.left_out is some(gaps) and every it: Visitor {
+      every day: Int {
+        not (second.gives(it, day) and gaps.has(it, day))
+          and (second.gives(it, day) or gaps.has(it, day)) == request.has(it, day)
+          and (if gaps.has(it, day) { db.booked(it, day) + request.percent > 100 })
+          and (if second.gives(it, day) { db.booked(it, day) + request.percent <= 100 })
+      }
+    }
   }
 
   // The clashes describe all of those who are refused, and nobody else.
@@ -84,6 +111,7 @@ export query for_request(user: User, now: Now, db: State, request: Request) -> Q
 
   Quote {
     offer: Offer { request, audience: offered },
+    second_offer: second_offer(bookings, request, wanted, refused),
     rooms: rooms_for(bookings, wanted),
     clashes: segments_of(refused).map(segment => Clash {
       days: clashes.oversold_days(bookings, wanted.only_for(segment.audience())),
@@ -93,6 +121,18 @@ export query for_request(user: User, now: Now, db: State, request: Request) -> Q
     later_fit: if refused.is_empty() { none } else { later_fit(db, wanted) },
     refused,
   }
+}
+
+fn second_offer(
+  bookings: [Booking],
+  request: Request,
+  wanted: Booking,
+  refused: Audience,
+) -> Offer? {
+  left_out = capacity.oversold(bookings, wanted.only_for(refused))
+  audience = wanted.audience_without(left_out)
+  if not audience.has_any(refused) { return none }
+  Offer { request, audience, left_out }
 }
 
 fn rooms_for(bookings: [Booking], wanted: Booking) -> List<Room> {

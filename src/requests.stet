@@ -6,6 +6,8 @@ import server/backend { Tx, User }
 import ../share/audience { Audience, Segment, Visitor }
 import ../share/banner { Banner }
 import ../share/period { Period, date_of, max_days }
+import ../share/visitor_days { VisitorDays }
+import ./campaign { Campaign }
 import ./capacity { Booking, Percent }
 import ./roles { Role }
 import ./state { State }
@@ -31,16 +33,45 @@ pub spec fn Request.oversells(self, db: State, visitor: Visitor) -> Bool {
   any day in @first.day_number()..=@last.day_number() { db.booked(visitor, day) + @percent > 100 }
 }
 
-// What a marketer agrees to. `audience` is the part of their request that fits.
-pub data Offer { request: Request, audience: Audience }
+pub spec fn Request.has(self, visitor: Visitor, day: Int) -> Bool {
+  @segment.has(visitor) and @first.day_number() <= day <= @last.day_number()
+}
+
+// Whether a visitor-day is in a request, and has room for its full share.
+pub spec fn Request.fits_on(self, db: State, visitor: Visitor, day: Int) -> Bool {
+  @has(visitor, day) and db.booked(visitor, day) + @percent <= 100
+}
+
+// What a marketer agrees to. `audience` is everyone in their request who'd be reached on any day.
+// The first offer reaches them on every day. Only the second has `left_out`, which is each
+// requested visitor-day that it doesn't give.
+pub data Offer { request: Request, audience: Audience, left_out: VisitorDays? = none }
+
+pub spec fn Offer.gives(self, visitor: Visitor, day: Int) -> Bool {
+  @audience.has(visitor)
+    and @request.first.day_number() <= day <= @request.last.day_number()
+    and not (@left_out is some(gaps) and gaps.has(visitor, day))
+}
 
 pub spec fn Offer.is_current(self, db: State) -> Bool {
-  every it: Visitor {
-    @audience.has(it) == (@request.segment.has(it) and not @request.oversells(db, it))
+  match @left_out {
+    none => every it: Visitor {
+      @audience.has(it) == (@request.segment.has(it) and not @request.oversells(db, it))
+    }
+    some(gaps) => every it: Visitor {
+      @audience.has(it) == (any day: Int { @request.fits_on(db, it, day) }) and every day: Int {
+        gaps.has(it, day) == (@request.has(it, day) and not @request.fits_on(db, it, day))
+      }
+    }
   }
 }
 
-// Returns the new campaign's id. The offer's audience comes from the browser, so it's only compared
+fn Offer.describes(self, booked: Campaign) -> Bool {
+  @audience == booked.booking.audience
+    and not (@left_out is some(gaps) and not gaps.same_as(booked.gaps()))
+}
+
+// Returns the new campaign's id. The offer comes from the browser, so it's only compared
 // with what fits now. A failure undoes the booking.
 export mutation book(
   user: User,
@@ -63,6 +94,16 @@ export mutation book(
       }
   }
 
+  // It holds exactly the visitor-days that were offered, and the rest of the request is its gaps.
+  claim if succeeds {
+    db.saved(result) is some(saved) and every it: Visitor {
+      every day: Int {
+        (saved.share(it, day) > 0) == seen.value.gives(it, day)
+          and saved.asked_for(it, day) == seen.value.request.has(it, day)
+      }
+    }
+  }
+
   // That campaign is new, and no other changes.
   claim if succeeds {
     (old db).saved(result) is none and db.differs_only_at(old db, result)
@@ -76,15 +117,18 @@ export mutation book(
       and not seen.value.audience.is_empty())
 
   state.check_may_book(user)
-  request = seen.value.request
-  booked = db.book(tx.new_id(), user.id, banner, checked(db, tx.now, request))
-  prove every it: Visitor {
-    booked.booking.audience.has(it)
-      == (request.segment.has(it) and not request.oversells(old db, it))
+  offer = seen.value
+  wanted = checked(db, tx.now, offer.request)
+  booked = if offer.left_out is none {
+    db.book(tx.new_id(), user.id, banner, wanted)
+  } else {
+    db.book_around(tx.new_id(), user.id, banner, wanted)
   }
 
-  prove if seen.value.is_current(old db) { seen.value.audience == booked.booking.audience }
-  seen.check_unchanged(Offer { request, audience: booked.booking.audience }, offer_changed)
+  if not offer.describes(booked) {
+    fail calls.invalid(offer_changed).with_code("changed_elsewhere")
+  }
+
   if booked.booking.audience.is_empty() {
     fail calls.invalid("All of that audience is oversold, so there's nothing to book.")
   }
@@ -102,6 +146,7 @@ pub fn checked(db: State, now: Moment, request: Request) -> Booking {
       and result.period.first == request.first.day_number()
       and result.period.last == request.last.day_number()
       and result.percent == request.percent
+      and result.missed.is_empty()
       and every it: Visitor { result.audience.has(it) == request.segment.has(it) }
   }
 

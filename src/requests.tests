@@ -2,10 +2,16 @@
 import tasks
 import server/scenarios { anonymous, kill, start, wait }
 import ./account { signed_in }
-import ./helpers { accepting, asia, europe, free_kinds, march, offer_for, open_office }
+import ./helpers {
+  accepting, asia, book_around, europe, europe_figures, flash, free_kinds, in_march, march,
+  offer_for, open_office, second_offer_for, spring,
+}
 import ./main { play }
 import ./people { invited }
 import ./regions
+import ./campaigns
+import ./preview
+import ./quote
 
 with scenarios
 
@@ -135,5 +141,80 @@ test "a campaign is booked once, even if the server crashes or its disk fails" {
     start([])
     expect free_kinds(bo, march(8, 14, 70, [europe])) == 6
     expect free_kinds(bo, march(8, 14, 71, [europe])) == 0
+  })
+}
+
+// ## Booking around the clashes
+
+test "the second offer books one campaign, which holds nothing in its gap" {
+  play(() => {
+    (ann, bo) = open_office()
+    _ = helpers.book(bo, "Flash", flash())
+    id = book_around(ann, "Spring", spring())
+    expect ann.send(Server.campaigns.list()).map(it => it.owner) == ["bo", "ann"]
+    for (day, shown) in [(11, "Spring 40"), (12, "Flash 100"), (13, "Spring 40")] {
+      mix = ann.send(Server.preview.mix(in_march(day), europe, :phone, :new)) else panic("no mix")
+      expect mix.campaigns.map(it => Text("{it.banner.name} {it.percent}")).join(", ") == shown
+    }
+
+    expect europe_figures(ann) == [40, 40, 100, 40, 40, 40, 40]
+    answer = bo.send(Server.quote.for_request(march(10, 16, 10, [europe])))
+    expect answer.rivals.map(it => it.banner.name) == ["Flash"]
+
+    wait(24h * 13)
+    helpers.cancel_as(signed_in("ann"), id)
+    expect europe_figures(signed_in("bo")) == [40, 40, 100, 40, 0, 0, 0]
+  })
+}
+
+test "there's no second offer unless someone who is refused has room on some day" {
+  play(() => {
+    (ann, bo) = open_office()
+    _ = helpers.book(bo, "Flash", flash())
+    for request in [march(12, 12, 40, [europe, asia]), march(10, 16, 40, [asia]), flash()] {
+      expect ann.send(Server.quote.for_request(request)).second_offer is none
+    }
+  })
+}
+
+test "a second offer that has lost a visitor-day books nothing, though the first still stands" {
+  play(() => {
+    (ann, bo) = open_office()
+    _ = helpers.book(bo, "Flash", flash())
+    (first, second) = (offer_for(ann, spring()), second_offer_for(ann, spring()))
+    _ = helpers.book(bo, "Tablets", march(14, 14, 70, [europe], [:tablet]))
+    expect ann.send(accepting(second)) fails e and e.message == offer_changed
+    expect ann.send(Server.campaigns.list()).size == 2
+    _ = ann.send(accepting(first))
+    expect europe_figures(ann) == [0, 0, 100, 0, 70, 0, 0]
+  })
+}
+
+test "nor does one that has gained some, or has as many on other days" {
+  play(() => {
+    (ann, bo) = open_office()
+    in_the_way = helpers.book(bo, "Flash", flash())
+    shown = second_offer_for(ann, spring())
+    helpers.cancel_as(bo, in_the_way)
+    expect ann.send(accepting(shown)) fails e and e.message == offer_changed
+    _ = helpers.book(bo, "Flash", march(13, 13, 100, [europe]))
+    expect ann.send(accepting(shown)) fails e and e.message == offer_changed
+    expect europe_figures(ann) == [0, 0, 0, 100, 0, 0, 0]
+  })
+}
+
+test "nor does a second offer that the caller made up" {
+  play(() => {
+    (ann, bo) = open_office()
+    _ = helpers.book(bo, "Flash", flash())
+    shown = second_offer_for(ann, spring())
+    for forged in [
+      Offer { ..shown, left_out: none },
+      Offer { ..shown, left_out: VisitorDays() },
+      Offer { ..shown, audience: flash().segment.audience() },
+      Offer { ..shown, request: march(13, 16, 40, [europe, asia]) },
+    ] {
+      expect ann.send(accepting(forged)) fails e and e.message == offer_changed
+    }
   })
 }

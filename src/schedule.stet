@@ -68,7 +68,7 @@ pub spec fn State.has_room(self, wanted: Booking, visitor: Visitor) -> Bool {
   }
 }
 
-// Saves a campaign for the part of `wanted` that fits, and returns it.
+// Saves a campaign for those in `wanted` who have room on every day, and returns it.
 pub fn State.book(edit self, id: Str, owner_id: Str, banner: Banner, wanted: Booking) -> Campaign {
   claim if (old self).is_never_oversold() { @is_never_oversold() }
   claim identical(@campaigns.row(id), some(result))
@@ -84,14 +84,36 @@ pub fn State.book(edit self, id: Str, owner_id: Str, banner: Banner, wanted: Boo
   }
 
   Split { offered, refused } = capacity.split(@bookings_during(wanted.period), wanted)
-  booked = Campaign {
-    id,
-    owner_id,
-    banner,
-    booking: Booking { ..wanted, audience: offered },
-    refused,
+  booked = Campaign { id, owner_id, banner, booking: wanted.only_for(offered), refused }
+  @campaigns.insert(id, booked)
+  booked
+}
+
+// Saves a campaign for each visitor-day of `wanted` that has room, and returns it.
+pub fn State.book_around(
+  edit self,
+  id: Str,
+  owner_id: Str,
+  banner: Banner,
+  wanted: Booking,
+) -> Campaign {
+  claim if (old self).is_never_oversold() { @is_never_oversold() }
+  claim identical(@campaigns.row(id), some(result))
+  claim result.booking.period == wanted.period and result.booking.percent == wanted.percent
+  claim every it: Visitor {
+    every day: Int {
+      result.booking.has(it, day)
+        == (wanted.has(it, day) and (old self).booked(it, day) + wanted.percent <= 100)
+    }
   }
 
+  claim every it: Visitor {
+    result.refused.has(it) == (wanted.audience.has(it) and not result.booking.audience.has(it))
+  }
+
+  booking = wanted.without(capacity.oversold(@bookings_during(wanted.period), wanted))
+  refused = wanted.audience.difference(booking.audience)
+  booked = Campaign { id, owner_id, banner, booking, refused }
   @campaigns.insert(id, booked)
   booked
 }

@@ -70,8 +70,14 @@ view Planner(today: time.Date, start: time.Date, suggested: Segment, listed: [Re
         <Answer
           request={Request { first, last, percent, segment: @segment }}
           listed={listed}
-          on.lower={@percent = value; Window.focus("answer")}
-          on.move={move_to(value); Window.focus("answer")}
+          on.lower={
+            @percent = value
+            Window.focus("answer")
+          }
+          on.move={
+            move_to(value)
+            Window.focus("answer")
+          }
         />
       </div>
     } else {
