@@ -23,7 +23,7 @@ fieldset[name=code] { display: contents }
 .phrases { display: grid; gap: 0.5rem; margin: 0; padding-inline-start: 1.25rem }
 .phrases small { display: block; color: var(--muted-foreground) }
 .phrases.offered > li::marker { content: "✓  "; color: var(--success) }
-.phrases.refused > li::marker { content: "✕  "; color: var(--destructive) }
+.phrases:is(.refused, .gaps) > li::marker { content: "✕  "; color: var(--destructive) }
 .square { display: block; border-radius: 0.3rem; background: var(--muted); color: var(--muted-foreground); line-height: 1.9rem; font-variant-numeric: tabular-nums; white-space: nowrap }
 .square.offered { background: var(--success-soft); color: var(--success) }
 .square.refused { background: var(--destructive-soft); color: var(--destructive); font-weight: 650; box-shadow: inset 0 0 0 1px currentColor }

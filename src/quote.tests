@@ -2,7 +2,7 @@
 import test_tabs { BrowserTab, css }
 import server/scenarios { TestClient, wait }
 import ./account { signed_in }
-import ./helpers { americas, asia, book, cancel_as, europe, march, open_office }
+import ./helpers { americas, asia, book, cancel_as, europe, flash, in_march, march, open_office }
 import ./main { play }
 import ./people { invited }
 import ./regions
@@ -117,10 +117,10 @@ test "a new request leaves out a retired region" {
 test "an audience that's sold out has no offer, and no lower share" {
   play(() => {
     (ann, bo) = open_office()
-    _ = book(bo, "Takeover", march(14, 14, 100, [europe, asia, americas]))
+    _ = book(bo, "Takeover", march(8, 14, 100, [europe, asia, americas]))
     tab = asking_for(ann, 1)
     expect tab.is_visible("There's no room for any of this audience")
-    expect tab.texts(css(".verdict button, .part button")) == ["Move to Mar 15 – Mar 21, 2027"]
+    expect tab.texts(css("#answer button")) == ["Move to Mar 15 – Mar 21, 2027"]
   })
 }
 
@@ -251,5 +251,102 @@ test "a campaign is booked once, whatever the network does" {
     tab.click("Book")
     tab.click("Book this audience")
     expect tab.value("Campaign name") == ""
+  })
+}
+
+// ## Booking around the clashes
+
+// Asks for 40% of everyone on some days in March, in the regions that aren't `dropped`.
+fn asking_for_spring(
+  marketer: TestClient,
+  first: Int = 10,
+  last: Int = 16,
+  dropped: Str? = none,
+) -> BrowserTab {
+  tab = marketer.open_tab("/book?day={in_march(first)}")
+  tab.type("Last day", "{in_march(last)}")
+  tab.type("Share of appearances", "40")
+  tab.click("Remove: Americas")
+  if dropped is some(name) { tab.click("Remove: {name}") }
+  tab
+}
+
+test "each offer says how much it gives, and the second says who is left out when" {
+  play(() => {
+    (ann, bo) = open_office()
+    _ = book(bo, "Flash", flash())
+    tab = asking_for_spring(ann)
+    expect tab.texts(css(".offer button"))
+      == ["Book the smaller audience", "Book around the clashes"]
+    expect tab.texts(css(".tally")) == ["42 of 84 visitor-days", "78 of 84 visitor-days"]
+    expect tab.texts(css(".offered li")) == ["Everyone in Asia"]
+    expect tab.texts(css(".gaps li > *")) == ["Everyone in Europe", "Mar 12, 2027"]
+
+    _ = book(bo, "App", march(15, 20, 70, [europe], [:phone]))
+    _ = book(bo, "Points", march(1, 31, 60, [asia]))
+    wait(5s)
+    expect tab.texts(css(".tally")) == ["42 of 84 visitor-days", "74 of 84 visitor-days"]
+    expect tab.texts(css(".gaps li > *")) == [
+      "Everyone on desktop or tablet in Europe",
+      "Mar 12, 2027",
+      "Everyone on phone in Europe",
+      "Mar 12, 2027; Mar 15 – Mar 16, 2027",
+    ]
+  })
+}
+
+test "either offer can stand alone" {
+  play(() => {
+    (ann, bo) = open_office()
+    _ = book(bo, "Flash", flash())
+    offers = css(".tally, .offer button")
+    expect asking_for_spring(ann, first: 12, last: 12).texts(offers)
+      == ["6 of 12 visitor-days", "Book the smaller audience"]
+    expect asking_for_spring(ann, dropped: "Europe").texts(offers)
+      == ["42 of 42 visitor-days", "Book this audience"]
+    tab = asking_for_spring(ann, first: 12, last: 14, dropped: "Asia")
+    expect tab.texts(offers) == ["12 of 18 visitor-days", "Book around the clashes"]
+    expect tab.is_visible("There's room on only some of your days")
+    expect tab.texts(css(".part button")) == ["Move to Mar 13 – Mar 15, 2027"]
+  })
+}
+
+test "a marketer whose second offer shrinks books nothing, and then takes the new one" {
+  play(() => {
+    (ann, bo) = open_office()
+    _ = book(bo, "Flash", flash())
+    tab = asking_for_spring(ann)
+    name_it(tab, "Book around the clashes")
+    expect tab.texts(css("dialog .tally")) == ["78 of 84 visitor-days"]
+    tab.set_network(:late_request(2s))
+    tab.click("Book it")
+    _ = book(bo, "Tablets", march(14, 14, 70, [europe], [:tablet]))
+    wait(10s)
+    tab.set_network(:ok)
+    expect tab.has_text(css("dialog"), "Nothing was booked") and tab.is_disabled("Book it")
+    expect tab.is_visible("The new offer gives 76 of 84 visitor-days.")
+    expect ann.send(Server.campaigns.list()).size == 2
+
+    tab.click("Show the new offer")
+    expect tab.texts(css("dialog .gaps small")) == ["Mar 12, 2027", "Mar 12, 2027; Mar 14, 2027"]
+    tab.click("Book it")
+    expect tab.is_visible("Sale is booked.")
+    expect helpers.europe_figures(ann) == [40, 40, 100, 40, 70, 40, 40]
+  })
+}
+
+test "if the clashes go while they name their campaign, the new offer is the whole request" {
+  play(() => {
+    (ann, bo) = open_office()
+    in_the_way = book(bo, "Flash", flash())
+    tab = asking_for_spring(ann)
+    name_it(tab, "Book around the clashes")
+    cancel_as(bo, in_the_way)
+    wait(5s)
+    expect tab.is_disabled("Book it")
+    tab.click("Show the new offer")
+    expect tab.texts(css("dialog .tally")) == ["84 of 84 visitor-days"]
+    tab.click("Book it")
+    expect helpers.europe_figures(ann) == [40, 40, 40, 40, 40, 40, 40]
   })
 }

@@ -1,7 +1,8 @@
-// The last step of booking, in which a marketer names their campaign and accepts an offer.
+// The last step of booking, in which a marketer chooses an offer and names their campaign.
 import calls { Seen }
 import editing { Draft }
 import router
+import time
 import widgets/dialog
 import widgets/toasts
 import ../../share/banner { Banner, Color }
@@ -10,18 +11,48 @@ import ../../share/wording
 import ../../src/quote { Quote }
 import ../../src/requests { Offer }
 import ./banner_fields { BannerFields }
-import ./parts { date_range }
+import ./parts { VisitorDayList, date_range }
+
+type Choice = first | second
 
 pub view AcceptOffer(answer: Quote, listed: [Region]) {
-  var is_open = false
+  var chosen: Choice? = none
+  live has_first = not answer.offer.audience.is_empty()
 
-  if not answer.offer.audience.is_empty() {
-    <button class="primary" on.click={@is_open = true}>
-      if answer.refused.is_empty() { "Book this audience" } else { "Book the smaller audience" }
-    </button>
+  if @has_first or answer.second_offer is not none {
+    <div class="offers">
+      if @has_first {
+        <div class="offer stack">
+          <h3 class="success">"Yours to book at {answer.offer.request.percent}%"</h3>
+          <Coverage offer={answer.offer} listed={listed}/>
+          <div>
+            <button class="primary" on.click={@chosen = :first}>
+              if answer.refused.is_empty() {
+                "Book this audience"
+              } else {
+                "Book the smaller audience"
+              }
+            </button>
+          </div>
+        </div>
+      }
+      if answer.second_offer is some(second) {
+        <div class="offer stack">
+          <h3 class="success">"Wherever {second.request.percent}% fits"</h3>
+          <Coverage offer={second} listed={listed}/>
+          <div>
+            <button class.primary={not @has_first} on.click={@chosen = :second}>
+              "Book around the clashes"
+            </button>
+          </div>
+        </div>
+      }
+    </div>
   }
-  if @is_open {
-    <OfferDialog latest={answer.offer} listed={listed} on.close={@is_open = false}/>
+  if @chosen is some(chosen) {
+    // If the second offer has gone, the first has every visitor-day that fits.
+    latest = if chosen is :second { answer.second_offer else answer.offer } else { answer.offer }
+    <OfferDialog latest={latest} listed={listed} on.close={@chosen = none}/>
   }
 }
 
@@ -60,6 +91,7 @@ view OfferDialog(latest: Offer, listed: [Region], on.close) {
         </p>
       } else {
         <p class="alert warning" role="alert">"What's free has just changed."</p>
+        <p>"The new offer gives {tally(latest)}."</p>
         <button type="button" on.click={@agreed = latest}>"Show the new offer"</button>
       }
       <footer>
@@ -74,7 +106,32 @@ view Terms(offer: Offer, listed: [Region]) {
   live request = offer.request
 
   <strong>"{@request.percent}% of appearances, {date_range(@request.first, @request.last)}"</strong>
-  <ul class="phrases offered">
-    for phrase in wording.describe(offer.audience, listed) { <li>{phrase}</li> }
-  </ul>
+  <Coverage offer={offer} listed={listed}/>
+}
+
+// How much of its request an offer gives, and to whom.
+view Coverage(offer: Offer, listed: [Region]) {
+  <span class="tally" data-tip="A visitor-day is one kind of visitor on one day.">
+    {tally(offer)}
+  </span>
+  if offer.left_out is some(gaps) {
+    <span class="muted">"All that you asked for, except:"</span>
+    <VisitorDayList class="phrases gaps" days={gaps} listed={listed}/>
+  } else {
+    <ul class="phrases offered">
+      for phrase in wording.describe(offer.audience, listed) { <li>{phrase}</li> }
+    </ul>
+  }
+}
+
+fn tally(offer: Offer) -> Text {
+  days = time.days_between(offer.request.first, offer.request.last) + 1
+  asked = offer.request.segment.audience().size * days
+  given = if offer.left_out is some(gaps) {
+    asked - gaps.count()
+  } else {
+    offer.audience.size * days
+  }
+
+  "{given.with_commas()} of {asked.with_noun("visitor-day", "visitor-days")}"
 }

@@ -3,6 +3,9 @@ import locale
 import time
 import ../../share/banner { Color }
 import ../../share/period { Period, date_of }
+import ../../share/region { Region }
+import ../../share/visitor_days { VisitorDays }
+import ../../share/wording
 import ../../src/campaign { Status }
 
 // A banner, as a visitor would see it.
@@ -23,6 +26,18 @@ pub view StatusBadge(status: Status) {
   >
     {status.label}
   </span>
+}
+
+// Says exactly who is in a set of visitor-days, and on which days.
+pub view VisitorDayList(days: VisitorDays, listed: [Region], ...ul) {
+  <ul ...>
+    for i, line in days.lines() key i {
+      <li>
+        <span>{wording.phrase(line.segment, listed)}</span>
+        <small>{line.runs.map(period_text).join("; ")}</small>
+      </li>
+    }
+  </ul>
 }
 
 // Writes "Mar 8 – Mar 14, 2027", and gives both years only if they differ.

@@ -14,10 +14,8 @@ pub view QuotePanel(
   on.move: Period,
   children: view(),
 ) {
-  <div class="row verdict">
-    <h2 role="status">{verdict(answer)}</h2>
-    children()
-  </div>
+  <h2 role="status">{verdict(answer)}</h2>
+  children()
   <RoomGrid answer={answer} listed={listed}/>
   if not answer.refused.is_empty() {
     <div class="part stack">
@@ -26,19 +24,15 @@ pub view QuotePanel(
       <OtherWays answer={answer} on.lower={on.lower(value)} on.move={on.move(value)}/>
     </div>
   }
-  if not answer.offer.audience.is_empty() {
-    <div class="part stack">
-      <h3 class="success">"Yours to book at {answer.offer.request.percent}%"</h3>
-      <ul class="phrases offered">
-        for phrase in wording.describe(answer.offer.audience, listed) { <li>{phrase}</li> }
-      </ul>
-    </div>
-  }
 }
 
 fn verdict(answer: Quote) -> Text {
   if answer.refused.is_empty() { return "There's room for your whole audience" }
-  if answer.offer.audience.is_empty() { return "There's no room for any of this audience" }
+  if answer.offer.audience.is_empty() {
+    if answer.second_offer is not none { return "There's room on only some of your days" }
+    return "There's no room for any of this audience"
+  }
+
   "There's room for {answer.offer.audience.size} of your {answer.rooms.size} kinds of visitor"
 }
 
