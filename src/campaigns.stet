@@ -7,6 +7,7 @@ import ../share/audience { Audience, Visitor }
 import ../share/banner { Banner }
 import ../share/period { Day, date_of }
 import ../share/region { Region }
+import ../share/visitor_days { VisitorDays }
 import ../share/wording
 import ./account
 import ./campaign { Campaign, Cancellation, Reason, Status }
@@ -23,6 +24,7 @@ pub data Summary {
   last: time.Date,
   percent: Int,
   reaches: Text,
+  misses_days: Bool,  // whether any of that audience does
   status: Status,
 }
 
@@ -42,6 +44,7 @@ pub data Details {
   summary: Summary,
   audience: Audience,
   refused: Audience,
+  gaps: VisitorDays,
   canceled: Canceled?,
   may_change: Bool,
 }
@@ -49,6 +52,8 @@ pub data Details {
 pub fn summarize(db: State, saved: Campaign, regions: [Region], today: Day) -> Summary {
   claim result.describes(saved)
 
+  audience = wording.describe(saved.booking.audience, regions).join("; ")
+  misses_days = not saved.booking.missed.is_empty()
   Summary {
     id: saved.id,
     banner: saved.banner,
@@ -56,7 +61,8 @@ pub fn summarize(db: State, saved: Campaign, regions: [Region], today: Day) -> S
     first: date_of(saved.booking.period.first),
     last: date_of(saved.booking.period.last),
     percent: saved.booking.percent,
-    reaches: wording.describe(saved.booking.audience, regions).join("; "),
+    reaches: if misses_days { "{audience}. Some of them miss days" } else { audience },
+    misses_days,
     status: saved.status(today),
   }
 }
@@ -80,6 +86,9 @@ export query details(user: User, now: Now, db: State, id: Text) -> Details {
       and result.summary.describes(it)
       and identical(result.audience, it.booking.audience)
       and identical(result.refused, it.refused)
+      and every visitor: Visitor {
+        every day: Int { result.gaps.has(visitor, day) == it.has_gap(visitor, day) }
+      }
   }
 
   (saved, today) = (db.campaign(user, id), db.today(now))
@@ -87,6 +96,7 @@ export query details(user: User, now: Now, db: State, id: Text) -> Details {
     summary: summarize(db, saved, db.all_regions(), today),
     audience: saved.booking.audience,
     refused: saved.refused,
+    gaps: saved.gaps(),
     canceled: saved.cancellation.map(it => Canceled {
       by: account.name_of(db, it.by_id),
       date: date_of(it.day),

@@ -2,7 +2,8 @@ import test_tabs { css }
 import server/scenarios { anonymous, wait }
 import ./account { signed_in }
 import ./helpers {
-  americas, asia, book, cancel_as, europe, free_kinds, march, open_office, reword_as,
+  americas, asia, book, book_around, cancel_as, europe, flash, free_kinds, march, open_office,
+  reword_as, spring,
 }
 import ./main { play }
 import ./people { invited }
@@ -117,9 +118,52 @@ test "a campaign's screen shows its terms, who it reaches and who was refused" w
     tab = bo.open_tab("/campaigns/{id}")
     expect tab.texts(css(".stats dd")) == ["60%", "Mar 8, 2027", "Mar 14, 2027", "7 days"]
     expect tab.texts(css(".offered li")) == ["New customers on desktop or tablet in Asia"]
-    expect tab.texts(css(".refused li")) == ["New customers on phone in Asia"]
+    expect tab.texts(css(".gaps li > *"))
+      == ["New customers on phone in Asia", "Mar 8 – Mar 14, 2027"]
     expect tab.texts(css(".square")) == ["60%", "·", "60%", "·", "✕", "·"]
     expect not tab.is_visible("Cancel campaign") and not tab.is_visible("Edit wording")
+  })
+}
+
+test "a campaign's screen lists its gaps, and the table says that some miss days" with test_tabs {
+  play(() => {
+    (ann, bo) = open_office()
+    _ = book(bo, "Flash", flash())
+    _ = book_around(bo, "App", march(1, 31, 70, [europe], [:phone]))
+    id = book_around(ann, "Spring", spring())
+    reword_as(ann, id, ann.send(Server.campaigns.details(id)).summary.banner)
+    tab = bo.open_tab("/campaigns/{id}")
+    expect tab.texts(css(".stats dd")) == ["40%", "Mar 10, 2027", "Mar 16, 2027", "7 days"]
+    expect tab.texts(css(".offered li"))
+      == ["Everyone on desktop or tablet in Europe", "Everyone in Asia"]
+    expect tab.texts(css(".gaps li > *")) == [
+      "Everyone on desktop or tablet in Europe",
+      "Mar 12, 2027",
+      "Everyone on phone in Europe",
+      "Mar 10 – Mar 16, 2027",
+    ]
+    expect tab.texts(css(".square")).chunks(6).map(row => row.join(" "))
+      == ["40%* 40%* 40%* 40%* ✕ ✕", "40% 40% 40% 40% 40% 40%"]
+
+    tab.click("Campaigns")
+    expect tab.texts(css("tbody td:nth-child(5)")) == [
+      "Everyone on phone in Europe. Some of them miss days",
+      "Everyone on desktop or tablet in Europe; Everyone in Asia. Some of them miss days",
+      "Everyone in Europe",
+    ]
+  })
+}
+
+test "a campaign has its request's dates, though it reaches nobody on the first or last" {
+  play(() => {
+    (ann, bo) = open_office()
+    for day in [1, 3] { _ = book(bo, "Flash", march(day, day, 100, [europe])) }
+    id = book_around(ann, "Sale", march(1, 3, 40, [europe]))
+    for status in [Status.running, Status.running, Status.running, Status.ended] {
+      summary = copy ann.send(Server.campaigns.details(id)).summary
+      expect (summary.first.day, summary.last.day, summary.status) == (1, 3, status)
+      wait(24h)
+    }
   })
 }
 
@@ -130,7 +174,7 @@ test "retiring a region that a campaign was refused doesn't put it in its audien
     id = book(ann, "Sale", march(8, 14, 50, [europe, asia, americas]))
     signed_in("editor").send(Server.regions.set_retired(asia, true))
     tab = ann.open_tab("/campaigns/{id}")
-    expect tab.texts(css(".refused li")) == ["Everyone in Asia"]
+    expect tab.texts(css(".gaps li > *")) == ["Everyone in Asia", "Mar 8 – Mar 14, 2027"]
     expect tab.texts(css(".offered li")) == ["Everyone in Europe and Americas"]
   })
 }

@@ -156,7 +156,7 @@ test "a marketer books the smaller audience" {
     tab.click("Book it")
     expect tab.is_visible("Sale is booked.") and tab.address().starts_with("/campaigns/")
     expect tab.texts(css(".offered li")) == ["Everyone in Europe and Americas"]
-    expect tab.texts(css(".refused li")) == ["Everyone in Asia"]
+    expect tab.texts(css(".gaps li > *")) == ["Everyone in Asia", "Mar 8 – Mar 14, 2027"]
     expect ann.send(Server.campaigns.list())[1].banner.color is :teal
   })
 }

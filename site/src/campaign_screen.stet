@@ -1,4 +1,4 @@
-// One campaign: its banner, who it reaches, and who it was refused.
+// One campaign: its banner, who it reaches, and its gaps.
 import calls
 import locale
 import time
@@ -10,7 +10,7 @@ import ../../src/regions
 import ./audience_grid { AudienceGrid, UnaskedSquare }
 import ./campaign_dialogs { CancelDialog, RewordDialog }
 import ./layout { Shell }
-import ./parts { BannerArt, StatusBadge }
+import ./parts { BannerArt, StatusBadge, VisitorDayList }
 
 view CampaignScreen(id: Text) at "/campaigns/{id}" in Shell {
   live details = await Server.campaigns.details(id)
@@ -68,18 +68,20 @@ view Reach(details: Details, listed: [Region]) {
       <ul class="phrases offered">
         for phrase in wording.describe(details.audience, listed) { <li>{phrase}</li> }
       </ul>
-      if not details.refused.is_empty() {
-        <h3>"Requested too, but oversold"</h3>
-        <ul class="phrases refused">
-          for phrase in wording.describe(details.refused, listed) { <li>{phrase}</li> }
-        </ul>
+      if details.summary.misses_days {
+        <small class="muted">"Some of them miss days. The grid marks those with *."</small>
+      }
+      if not details.gaps.is_empty() {
+        <h3>"Gaps: requested, but not booked"</h3>
+        <VisitorDayList class="phrases gaps" days={details.gaps} listed={listed}/>
       }
     </div>
     <div class="wide">
       <AudienceGrid label="Audience" regions={listed.filter(it => @asked.has(it.id))}>
         view square(visitor) {
           if details.audience.has(visitor) {
-            <span class="square offered">"{details.summary.percent}%"</span>
+            mark = if details.gaps.days_of(visitor) is none { "" } else { "*" }
+            <span class="square offered">"{details.summary.percent}%{mark}"</span>
           } else if details.refused.has(visitor) {
             <span class="square refused" role="img" aria-label="Oversold">"✕"</span>
           } else {
