@@ -12,8 +12,12 @@ import ./state { State }
 // `days` has the region's most booked kind of visitor on each day of the month.
 pub data RegionRow { key id: RegionId, name: Text, days: List<Load> }
 
-// `days` are those of this month on which the campaign runs.
-pub data Bar { summary: Summary, days: Period }
+// How much of its audience a campaign reaches on one day.
+pub type Reach = everyone | part | nobody
+
+// `days` are those of this month on which the campaign runs. `reach` has an item for each, or is
+// empty if none of its audience ever misses a day.
+pub data Bar { summary: Summary, days: Period, reach: List<Reach> }
 
 pub data Month { days: Period, regions: List<RegionRow>, bars: List<Bar> }
 
@@ -78,12 +82,21 @@ export query month(
   for saved in db.campaigns_during(user, days) {
     if saved.booking.audience.any(visitor => segment.has(visitor))
         and saved.days_within(days) is some(running) {
-      bars.push(Bar { summary: campaigns.summarize(db, saved, regions, today), days: running })
+      summary = campaigns.summarize(db, saved, regions, today)
+      bars.push(Bar { summary, days: running, reach: daily_reach(saved.booking, running) })
     }
   }
 
   bars.sort_by(bar => bar.days.first)
   Month { days, regions: region_rows(db, segment, days), bars }
+}
+
+fn daily_reach(booking: Booking, days: Period) -> List<Reach> {
+  if booking.missed.is_empty() { return [] }
+  List.filled_by(days.day_count(), i => {
+    reached = booking.audience.count(visitor => booking.has(visitor, days.first + i))
+    if reached == booking.audience.size { :everyone } else if reached > 0 { :part } else { :nobody }
+  })
 }
 
 spec fn is_in_row(visitor: Visitor, row: RegionRow, device: Device?, customer: Customer?) -> Bool {

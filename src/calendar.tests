@@ -1,7 +1,9 @@
 import test_tabs { BrowserTab, css }
 import server/scenarios { anonymous, wait }
 import ./account { signed_in }
-import ./helpers { americas, asia, book, cancel_as, europe, march, open_office }
+import ./helpers {
+  americas, asia, book, book_around, cancel_as, europe, flash, march, open_office, spring,
+}
 import ./main { play }
 import ./regions
 import ./requests { Request }
@@ -84,6 +86,56 @@ test "a bar is cut at the end of the month, and on the day that it was canceled"
     tab.click("This month")
     tab.click("Previous month")
     expect tab.is_visible("February 2027") and bars(tab).is_empty()
+  })
+}
+
+// How much of its audience the first bar shows as reached on each of its days.
+fn daily_marks(tab: BrowserTab) -> Text {
+  marks = ".campaigns tr:nth-child(2) .daily-reach i"
+  classes = List.filled_by(tab.count(css(marks)), i => {
+    tab.attribute(css("{marks}:nth-child({i + 1})"), "class") else panic("it has no class")
+  })
+
+  classes.join(" ").replace("reach-", "")
+}
+
+test "a bar tells apart the days on which it reaches all, some or none of its audience" {
+  play(() => {
+    (ann, bo) = open_office()
+    _ = book(bo, "Flash", flash())
+    _ = book(bo, "Takeover", march(16, 16, 100, [europe, asia]))
+    _ = book_around(ann, "Spring", spring())
+    tab = ann.open_tab(each("/", "/?region=1"))
+    expect bars(tab) == ["Spring 10-16", "Flash 12-12", "Takeover 16-16"]
+    expect daily_marks(tab) == "everyone everyone part everyone everyone everyone nobody"
+    expect tab.texts(css(".bar span")) == ["Everyone in Europe and Asia. Some of them miss days"]
+    expect tab.is_visible("ann · some miss days") and tab.count(css(".daily-reach")) == 1
+    expect tab.count(css(".legend small")) == 3
+  })
+}
+
+test "a bar starts on a day that reaches nobody, and ignores those whom it never reaches" {
+  play(() => {
+    (ann, bo) = open_office()
+    in_the_way = [book(bo, "Flash", flash()), book(bo, "Takeover", march(12, 14, 100, [asia]))]
+    _ = book_around(ann, "Sale", march(12, 14, 40, each([europe], [europe, asia])))
+    for id in in_the_way { cancel_as(bo, id) }
+    tab = ann.open_tab("/")
+    expect bars(tab) == ["Sale 12-14"] and daily_marks(tab) == "nobody everyone everyone"
+    expect tab.name_of(css(".daily-reach i:first-child")) == "Mar 12: Reaches nobody"
+  })
+}
+
+test "a bar's marks stay with their days in the next month" {
+  play(() => {
+    (ann, bo) = open_office()
+    april_2 = time.Date { year: 2027, month: 4, day: 2 }
+    _ = book(bo, "Flash", Request { ..flash(), first: april_2, last: april_2 })
+    _ = book_around(ann, "Easter", Request { ..march(29, 29, 40, [europe]), last: april_2 })
+    tab = ann.open_tab("/")
+    expect daily_marks(tab) == "everyone everyone everyone"
+    tab.click("Next month")
+    expect daily_marks(tab) == "everyone nobody"
   })
 }
 

@@ -30,6 +30,17 @@ thead b { display: block; border-radius: 1rem; line-height: 1.5rem }
 /* One day is too narrow for "100%", so there the sign goes under the number. */
 .bar.one-day { align-items: center; height: 1.9rem; padding-inline: 2px; font-size: 0.62rem; line-height: 1.1; text-align: center; white-space: normal }
 
+/* A day's block is solid if all of the audience is reached, striped for some, and hollow for none. */
+.during:has(.daily-reach) { padding-block: 0.35rem }
+.daily-reach { display: grid; grid-auto-columns: minmax(0, 1fr); grid-auto-flow: column; gap: 2px; margin-top: 2px }
+i { height: 0.9rem; border: 1px solid; border-radius: 0.2rem; forced-color-adjust: none; print-color-adjust: exact }
+.reach-everyone { background: currentColor }
+.reach-part { background: repeating-linear-gradient(135deg, currentColor 0 2px, transparent 2px 5px) }
+.reach-nobody { border-style: dashed }
+.legend { gap: 0.25rem 1.25rem }
+.legend small { display: flex; gap: 0.4rem; align-items: center }
+.legend i { width: 1.5rem }
+
 /* Once the days scroll, a bar may be out of sight, so its label has its share and dates. */
 .label .terms { display: none }
 @container (width < 62rem) {

@@ -3,7 +3,7 @@
 import locale
 import time
 import ../../share/period { Period, date_of }
-import ../../src/calendar { Bar, Month, RegionRow }
+import ../../src/calendar { Bar, Month, Reach, RegionRow }
 import ./parts { date_range, heat }
 
 pub view Timeline(month: Month, today: time.Date) {
@@ -45,6 +45,19 @@ pub view Timeline(month: Month, today: time.Date) {
       </tbody>
     </table>
   </div>
+  if month.bars.any(bar => bar.summary.misses_days) {
+    <div class="row legend">
+      for reach in Reach.all {
+        <small><i class="reach-{reach.name}"></i>{reach_text(reach)}</small>
+      }
+    </div>
+  }
+}
+
+table reach_text(reach: Reach) -> Str {
+  :everyone => "Reaches all of its audience"
+  :part     => "Reaches some of its audience"
+  :nobody   => "Reaches nobody"
 }
 
 view Heading(title: Str, width: Int, children: view()) {
@@ -85,6 +98,7 @@ view CampaignBar(bar: Bar, month: Period) {
       <small>
         {@summary.owner}
         if @summary.status is :canceled { " · canceled" }
+        if @summary.misses_days { " · some miss days" }
       </small>
       <small class="terms">
         "{@summary.percent}% · {date_range(@summary.first, @summary.last)}"
@@ -104,7 +118,18 @@ view CampaignBar(bar: Bar, month: Period) {
         <b>"{@summary.percent}"<wbr/>"%"</b>
         if bar.days.day_count() > 3 { <span>{@summary.reaches}</span> }
       </a>
+      if @summary.misses_days { <DailyReach bar={bar}/> }
     </td>
     if bar.days.last < month.last { <td colspan={month.last - bar.days.last}></td> }
   </tr>
+}
+
+// The foot of a bar, with a solid, striped or hollow block for each day.
+view DailyReach(bar: Bar) {
+  <div class="daily-reach" style.color={bar.summary.banner.color.fill}>
+    for i, reach in bar.reach key i {
+      words = "{locale.date(date_of(bar.days.first + i), :month_and_day)}: {reach_text(reach)}"
+      <i class="reach-{reach.name}" role="img" aria-label={words} data-tip={words}></i>
+    }
+  </div>
 }
