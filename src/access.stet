@@ -67,3 +67,19 @@ pub fn State.campaign_to_change(self, user: User, id: Str, today: Day) -> Campai
   if refusal_to_change(user, saved, today) is some(reason) { fail calls.forbidden(reason) }
   saved
 }
+
+// Returns why `user` may not fill a campaign's gaps, or none if they may. Filling books more of the
+// banner, so even an editor can't do it in someone else's name.
+pub fn refusal_to_fill(user: User, saved: Campaign, today: Day) -> Str? {
+  claim (result is none)
+    == (saved.owner_id == user.id
+      and user.role >= Role.marketer.rank()
+      and saved.cancellation is none
+      and today <= saved.booking.period.last)
+
+  if saved.owner_id != user.id or not may_book(user) {
+    return "Only its owner can fill a campaign's gaps, and only while a marketer or an editor."
+  }
+
+  refusal_to_change(user, saved, today)
+}

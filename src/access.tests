@@ -3,7 +3,8 @@ import server/access_test { Customer }
 import server/scenarios { Reply, TestClient, anonymous, checkpoint }
 import server/two_worlds
 import ./account { joined, mailed_code, signed_in }
-import ./helpers { accepting, book, cancel_as, in_march, march, offer_for, reword_as }
+import ./gaps { fill_as, free_gaps }
+import ./helpers { accepting, book, book_around, cancel_as, in_march, march, offer_for, reword_as }
 import ./main { play }
 import ./people { invited }
 import ./regions
@@ -91,7 +92,7 @@ const all_but_signing_in =
   "/_calls/* except /_calls/account/join /_calls/account/sign_in /_calls/reset/* /_calls/sign_out"
 
 const beyond_a_viewer = "/_calls/people/* /_calls/quote/* /_calls/requests/* /_calls/time_zone/set "
-  + "/_calls/campaigns/* /_calls/regions/* "
+  + "/_calls/campaigns/* /_calls/gaps/* /_calls/regions/* "
   + "except /_calls/campaigns/list /_calls/campaigns/details /_calls/regions/list"
 
 // This is called for each of two marketers, on one server.
@@ -108,6 +109,12 @@ fn set_up_users(name: Str) -> Customer {
   dropped = book(marketer, "Launch by {name}", march(8, 9, 1, [1]))
   reword_as(marketer, dropped, marketer.send(Server.campaigns.details(dropped)).summary.banner)
   cancel_as(marketer, dropped)
+
+  room = marketer.send(Server.quote.for_request(march(12, 12, 1, [1]))).rooms[0].percent
+  in_the_way = book(marketer, "Flash by {name}", march(12, 12, room, [1]))
+  patchy = book_around(marketer, "Spring by {name}", march(11, 12, 1, [1]))
+  cancel_as(marketer, in_the_way)
+  fill_as(marketer, patchy, free_gaps(marketer, patchy))
   Customer {
     people: [marketer],
     staff: [copy editor],

@@ -61,13 +61,40 @@ pub spec fn Campaign.has_gap(self, visitor: Visitor, day: Int) -> Bool {
   @asked_for(visitor, day) and share_of(@booking, visitor, day) == 0
 }
 
+// Returns those who may have a gap. Most campaigns have none, so this saves looking at each day.
+pub fn Campaign.visitors_with_gaps(self) -> Audience {
+  @requested()
+    .filter(it => not @booking.audience.has(it) or @booking.missed.days_of(it) is not none)
+}
+
 // Returns the visitor-days that a campaign asked for and didn't get.
 pub fn Campaign.gaps(self) -> VisitorDays {
   claim every it: Visitor {
     every day: Int { result.has(it, day) == @has_gap(it, day) }
   }
 
-  VisitorDays.of(@requested(), it => Days.among(@booking.period, day => not @booking.has(it, day)))
+  VisitorDays.of(
+    @visitors_with_gaps(),
+    it => Days.among(@booking.period, day => not @booking.has(it, day)),
+  )
+}
+
+// Returns a campaign as it is once some of its gaps are filled.
+pub fn Campaign.filled(self, gained: VisitorDays) -> Campaign {
+  claim every it: Visitor {
+    every day: Int {
+      result.booking.has(it, day)
+        == (@booking.has(it, day) or (@asked_for(it, day) and gained.has(it, day)))
+    }
+  }
+
+  request = Booking { ..@booking, audience: @requested(), missed: VisitorDays() }
+  remaining = VisitorDays.of(@visitors_with_gaps(), it => {
+    Days.among(request.period, day => not @booking.has(it, day) and not gained.has(it, day))
+  })
+
+  booking = request.without(remaining)
+  Campaign { ..self, refused: request.audience.difference(booking.audience), booking }
 }
 
 pub table Status | label: Str {

@@ -45,8 +45,10 @@ pub data Details {
   audience: Audience,
   refused: Audience,
   gaps: VisitorDays,
+  free_gaps: VisitorDays,  // those that could be filled now
   canceled: Canceled?,
   may_change: Bool,
+  may_fill: Bool,
 }
 
 pub fn summarize(db: State, saved: Campaign, regions: [Region], today: Day) -> Summary {
@@ -87,7 +89,10 @@ export query details(user: User, now: Now, db: State, id: Text) -> Details {
       and identical(result.audience, it.booking.audience)
       and identical(result.refused, it.refused)
       and every visitor: Visitor {
-        every day: Int { result.gaps.has(visitor, day) == it.has_gap(visitor, day) }
+        every day: Int {
+          result.gaps.has(visitor, day) == it.has_gap(visitor, day)
+            and result.free_gaps.has(visitor, day) == db.can_fill(it, db.today(now), visitor, day)
+        }
       }
   }
 
@@ -97,12 +102,14 @@ export query details(user: User, now: Now, db: State, id: Text) -> Details {
     audience: saved.booking.audience,
     refused: saved.refused,
     gaps: saved.gaps(),
+    free_gaps: db.free_gaps(saved, today),
     canceled: saved.cancellation.map(it => Canceled {
       by: account.name_of(db, it.by_id),
       date: date_of(it.day),
       reason: it.reason,
     }),
     may_change: state.refusal_to_change(user, saved, today) is none,
+    may_fill: state.refusal_to_fill(user, saved, today) is none,
   }
 }
 

@@ -6,6 +6,7 @@ import ./account_mail
 import ./calendar
 import ./campaigns
 import ./cancellation_mail
+import ./gaps
 import ./people
 import ./preview
 import ./quote
@@ -26,6 +27,7 @@ pub fn add(edit router: backend.Router) {
   account.add_routes(edit router)
   calendar.add_routes(edit router)
   campaigns.add_routes(edit router)
+  gaps.add_routes(edit router)
   people.add_routes(edit router)
   preview.add_routes(edit router)
   quote.add_routes(edit router)

@@ -118,6 +118,42 @@ pub fn State.book_around(
   booked
 }
 
+pub spec fn State.can_fill(self, saved: Campaign, today: Day, visitor: Visitor, day: Int) -> Bool {
+  saved.has_gap(visitor, day)
+    and saved.cancellation is none
+    and day >= today
+    and @regions.row(visitor.region)?.is_retired == false
+    and @booked(visitor, day) + saved.booking.percent <= 100
+}
+
+// Returns those of a campaign's gaps that could be filled now.
+pub fn State.free_gaps(self, saved: Campaign, today: Day) -> VisitorDays {
+  claim every it: Visitor {
+    every day: Int { result.has(it, day) == @can_fill(saved, today, it, day) }
+  }
+
+  booking = saved.booking
+  waiting = saved.visitors_with_gaps().filter(it => @regions.get(it.region)?.is_retired == false)
+  if waiting.is_empty() or saved.status(today) is :canceled | :ended { return VisitorDays() }
+  oversold = capacity.oversold(@bookings_during(booking.period), booking.only_for(waiting))
+  VisitorDays.of(waiting, it => {
+    Days.among(
+      booking.period,
+      day => day >= today and not booking.has(it, day) and not oversold.has(it, day),
+    )
+  })
+}
+
+// Gives a campaign all of its gaps that are free, and returns them.
+pub fn State.fill_gaps(edit self, id: Str, today: Day) -> VisitorDays {
+  claim if (old self).is_never_oversold() { @is_never_oversold() }
+
+  saved = @campaigns.get(id) else panic("the caller has just found it")
+  free = @free_gaps(saved, today)
+  @campaigns.put(id, saved.filled(free))
+  free
+}
+
 pub fn State.set_banner(edit self, id: Str, banner: Banner) {
   saved = @campaigns.get(id) else panic("the caller has just found it")
   @campaigns.put(id, Campaign { ..saved, banner })

@@ -12,8 +12,10 @@ import server/saved_state
 import server/store
 import ../share/audience { Visitor }
 import ../share/banner { Banner }
+import ../share/days { Days }
 import ../share/period { Day, Period }
 import ../share/region { Region, RegionId }
+import ../share/visitor_days { VisitorDays }
 import ./campaign { Campaign, Cancellation, Status }
 import ./capacity { Booking, Split }
 import ./roles { Role }
@@ -89,8 +91,17 @@ pub State is saved_state.Stored {
     proved require kept_control
 
     has_same_terms = campaigns.all_changes(before.campaigns, (_, was, now) => keeps_terms(was, now))
-    kept_terms = tx.keeps_rule("a campaign can only be reworded, or canceled once", has_same_terms)
+    kept_terms =
+      tx.keeps_rule("a campaign keeps its terms, and is canceled only once", has_same_terms)
     proved require kept_terms
+
+    fills_own = campaigns.all_changes(before.campaigns, (_, was, now) => {
+      not changes_reach(was, now)
+        or (was?.owner_id == tx.user_id and tx.role >= Role.marketer.rank())
+    })
+
+    kept_filling = tx.keeps_rule("only a marketer fills gaps, and only their own", fills_own)
+    proved require kept_filling
 
     cancels_as_self = campaigns.all_new_values(
       before.campaigns,
@@ -122,12 +133,20 @@ pub State is saved_state.Stored {
     kept_past = tx.keeps_rule("days that have passed are never booked or freed", is_from_today)
     proved require kept_past
 
+    only_gains = campaigns.all_changes(before.campaigns, (_, was, now) => {
+      not changes_reach(was, now)
+        or (was is some(earlier) and now is some(later) and only_gains_from(today, earlier, later))
+    })
+
+    kept_days = tx.keeps_rule("a campaign only gains visitor-days, and from today on", only_gains)
+    proved require kept_days
+
     is_in_order = before.reached_day <= reached_day <= today
     kept_date =
       tx.keeps_rule("the saved date never goes back, or skips ahead of today", is_in_order)
     proved require kept_date
 
-    // What those two rules are for: nobody's past changes, and no time zone brings a day back.
+    // What those rules are for: nobody's past changes, and no time zone brings a day back.
     if not tx.skips_proof {
       proved require every visitor: Visitor {
         every day: Int {
@@ -138,6 +157,16 @@ pub State is saved_state.Stored {
       proved require after.has_reached(today)
         or (time_zone == before.time_zone
           and every id: Text { campaigns.row(id) == before.campaigns.row(id) })
+    }
+
+    // A campaign never holds a visitor-day outside its request, never gains one that has passed,
+    // and loses one only by being canceled.
+    if not tx.skips_proof {
+      proved require every id: Text {
+        if before.campaigns.row(id) is some(was) {
+          campaigns.row(id) is some(now) and is_fair_change(was, now, today)
+        }
+      }
     }
 
     // The guard tests the campaigns that have changed, and the proof is about all of them.
@@ -158,7 +187,39 @@ fn keeps_terms(was: Campaign?, now: Campaign?) -> Bool {
   earlier = was else return true
   later = now else return false
   later.owner_id == earlier.owner_id
-    and later.booking == earlier.booking
-    and later.refused == earlier.refused
+    and later.booking.period == earlier.booking.period
+    and later.booking.percent == earlier.booking.percent
+    and later.requested() == earlier.requested()
     and (earlier.cancellation is none or later.cancellation == earlier.cancellation)
+}
+
+fn changes_reach(was: Campaign?, now: Campaign?) -> Bool {
+  was is some(earlier)
+    and now is some(later)
+    and (later.booking != earlier.booking or later.refused != earlier.refused)
+}
+
+// Whether a campaign that isn't canceled has kept all that it had, and gained nothing before today.
+fn only_gains_from(today: Day, earlier: Campaign, later: Campaign) -> Bool {
+  (was, now) = (earlier.booking, later.booking)
+  earlier.cancellation is none and not earlier.requested().any(it => {
+    was.period.any(day => if was.has(it, day) {
+      not now.has(it, day)
+    } else {
+      now.has(it, day) and day < today
+    })
+  })
+}
+
+spec fn is_fair_change(was: Campaign, now: Campaign, today: Day) -> Bool {
+  every it: Visitor {
+    every day: Int {
+      now.asked_for(it, day) == was.asked_for(it, day)
+        and (if now.share(it, day) > 0 { was.asked_for(it, day) })
+        and (if now.share(it, day) > was.share(it, day) { day >= today })
+        and (if now.share(it, day) < was.share(it, day) {
+          was.cancellation is none and now.cancellation is not none
+        })
+    }
+  }
 }

@@ -1,14 +1,25 @@
 // These tests break each rule on purpose. The mutations never do, so nothing else would notice if a
 // rule were weakened or removed.
-import ./capacity { Percent }
+import ./capacity { Percent, phone, tablet }
 
 // Ann has 60% of one kind of visitor, from five days ago until five days from now. She
-// canceled another campaign yesterday.
+// canceled another campaign yesterday. A third has a gap yesterday, today and tomorrow, and Bo has
+// taken tomorrow's.
 fn sample_state() -> State {
   var sample = State { reached_day: -1 }
   sample.campaigns.insert("sale", campaign_of("ann", 60, first: -5, id: "sale"))
   sample.campaigns.insert("dropped", campaign_of("ann", 10, id: "dropped"))
   sample.cancel("dropped", canceled_on(-1))
+  sample.campaigns.insert("patchy", patchy([-1, 0, 1]))
+  sample.campaigns.insert("flash", Campaign {
+    ..campaign_of("bo", 100, id: "flash"),
+    booking: Booking {
+      period: Period { first: 1, last: 1 },
+      percent: 100,
+      audience: Set.of([tablet]),
+    },
+  })
+
   sample.regions.insert(1, Region { id: 1, name: "Europe" })
   sample
 }
@@ -22,6 +33,14 @@ fn campaign_of(owner_id: Str, percent: Percent, first: Int = 5, id: Str = "new")
     booking: Booking { period: Period { first, last: first + 10 }, percent, audience },
     refused: Set(),
   }
+}
+
+// Ann's campaign for another kind of visitor, which misses these days.
+fn patchy(missed: [Int]) -> Campaign {
+  whole = campaign_of("ann", 60, first: -5, id: "patchy")
+  wanted = whole.booking.only_for(Set.of([tablet]))
+  gaps = VisitorDays.of(wanted.audience, _ => Days.among(wanted.period, day => missed.has(day)))
+  Campaign { ..whole, booking: wanted.without(gaps) }
 }
 
 // Returns the first rule that this user would break by making this edit to the sample, on day 0.
@@ -59,6 +78,21 @@ test "no kind of visitor is booked beyond 100% on any day" {
   rule = "no kind of visitor is booked beyond 100% on any day"
   expect broken_rule("bo", :marketer, db => db.campaigns.put("new", campaign_of("bo", 40))) is none
   expect broken_rule("bo", :marketer, db => db.campaigns.put("new", campaign_of("bo", 41))) == rule
+  expect broken_rule("ann", :marketer, db => db.campaigns.put("patchy", patchy([-1]))) == rule
+}
+
+test "only a marketer fills gaps, and only their own" {
+  rule = "only a marketer fills gaps, and only their own"
+  expect broken_rule("ann", each(:marketer, :editor), db => { _ = db.fill_gaps("patchy", 0) })
+    is none
+  expect broken_rule("ann", :viewer, db => { _ = db.fill_gaps("patchy", 0) }) == rule
+  expect broken_rule("ed", :editor, db => { _ = db.fill_gaps("patchy", 0) }) == rule
+}
+
+test "a campaign only gains visitor-days, and from today on" {
+  rule = "a campaign only gains visitor-days, and from today on"
+  changed = each(patchy([0, 1]), patchy([-1, 0, 1, 2]), patchy([-2, -1, 0, 1]), patchy([-1, 1, 2]))
+  expect broken_rule("ann", :marketer, db => db.campaigns.put("patchy", changed)) == rule
 }
 
 fn canceled_on(day: Day, by_id: Str = "ann") -> Cancellation {
@@ -74,14 +108,16 @@ test "only its owner or an editor changes a campaign" {
   expect broken_rule("bo", :marketer, db => db.set_banner("sale", defaced)) == rule
 }
 
-test "a campaign can only be reworded, or canceled once" {
-  rule = "a campaign can only be reworded, or canceled once"
+test "a campaign keeps its terms, and is canceled only once" {
+  rule = "a campaign keeps its terms, and is canceled only once"
   expect broken_rule("ed", :editor, db => db.campaigns.remove("sale")) == rule
   changed = each(
     campaign_of("ed", 60, first: -5, id: "sale"),
     campaign_of("ann", 61, first: -5, id: "sale"),
   )
   expect broken_rule("ed", :editor, db => db.campaigns.put("sale", changed)) == rule
+  widened = Campaign { ..patchy([-1, 0, 1]), refused: Set.of([phone]) }
+  expect broken_rule("ann", :marketer, db => db.campaigns.put("patchy", widened)) == rule
   revived = campaign_of("ann", 10, id: "dropped")
   expect broken_rule("ed", :editor, db => db.campaigns.put("dropped", revived)) == rule
   expect broken_rule("ed", :editor, db => db.cancel("dropped", canceled_on(0, "ed"))) == rule

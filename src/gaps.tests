@@ -1,0 +1,133 @@
+import tasks
+import server/scenarios { TestClient, anonymous, kill, start, wait }
+import ./account { signed_in }
+import ./campaigns { Details }
+import ./helpers {
+  book, book_around, cancel_as, europe, europe_figures, flash, march, open_office, spring,
+}
+import ./main { play }
+import ./people { invited }
+import ./regions
+
+with scenarios
+
+fn details_of(user: TestClient, id: Str) -> Details { user.send(Server.campaigns.details(id)) }
+
+pub fn free_gaps(user: TestClient, id: Str) -> VisitorDays { details_of(user, id).free_gaps }
+
+pub fn fill_as(user: TestClient, id: Str, shown: VisitorDays) {
+  user.send(Server.gaps.fill(id, Seen.of(shown)))
+}
+
+// Books Spring around Flash, and then cancels Flash.
+fn spring_with_a_free_gap(owner: TestClient, rival: TestClient) -> Text {
+  in_the_way = book(rival, "Flash", flash())
+  id = book_around(owner, "Spring", spring())
+  cancel_as(rival, in_the_way)
+  id
+}
+
+test "only its owner fills a campaign's gaps, and only while a marketer or an editor" {
+  play(() => {
+    ((_, bo), (cy, cy_id), editor) = (open_office(), invited("cy", :marketer), signed_in("editor"))
+    id = spring_with_a_free_gap(cy, bo)
+    shown = free_gaps(cy, id)
+    editor.send(Server.people.set_role(cy_id, :viewer))
+    for user in [copy bo, copy editor, copy cy] {
+      expect free_gaps(user, id).count() == 6 and not details_of(user, id).may_fill
+      expect fill_as(user, id, shown) fails e and e.kind is :forbidden
+    }
+
+    expect fill_as(anonymous(), id, shown) fails e and e.kind is :signed_out
+    expect europe_figures(cy) == [40, 40, 0, 40, 40, 40, 40]
+    editor.send(Server.people.set_role(cy_id, each(:marketer, :editor)))
+    fill_as(cy, id, shown)
+    expect europe_figures(cy) == [40, 40, 40, 40, 40, 40, 40]
+    expect details_of(cy, id).summary.reaches == "Everyone in Europe and Asia"
+    expect fill_as(cy, id, free_gaps(cy, id)) fails e and e.message.starts_with("None of its gaps")
+  })
+}
+
+test "a first offer's gaps are filled from today on, and not in a retired region" {
+  play(() => {
+    in_the_way = book(open_office().1, "Flash", flash())
+    id = book(signed_in("ann"), "Spring", spring())
+    cancel_as(signed_in("bo"), in_the_way)
+    wait(24h * 12)
+    (ann, editor) = (signed_in("ann"), signed_in("editor"))
+    shown = free_gaps(ann, id)
+    expect shown.count() == 24
+    editor.send(Server.regions.set_retired(europe, true))
+    expect free_gaps(ann, id).is_empty()
+    expect fill_as(ann, id, shown) fails e and e.message == gaps_changed
+
+    editor.send(Server.regions.set_retired(europe, false))
+    fill_as(ann, id, shown)
+    expect europe_figures(ann) == [0, 0, 0, 40, 40, 40, 40]
+    after = details_of(ann, id)
+    expect after.gaps.count() == 18 and after.free_gaps.is_empty() and after.refused.is_empty()
+    expect after.summary.reaches == "Everyone in Europe and Asia. Some of them miss days"
+  })
+}
+
+test "nothing is filled if more has come free, or if a day that was shown has passed" {
+  play(() => {
+    (ann, bo) = open_office()
+    in_the_way = book(bo, "Flash", march(3, 3, 100, [europe]))
+    id = book(ann, "Sale", march(1, 3, 40, [europe, helpers.asia]))
+    shown = free_gaps(ann, id)
+    expect shown.count() == 12
+    if each(true, false) { cancel_as(bo, in_the_way) } else { wait(15h) }
+    expect fill_as(ann, id, shown) fails e and e.message == gaps_changed
+    expect details_of(ann, id).gaps.count() == 18
+  })
+}
+
+test "a campaign that's canceled or has ended has nothing to fill" {
+  play(() => {
+    (ann, bo) = open_office()
+    id = spring_with_a_free_gap(ann, bo)
+    shown = free_gaps(ann, id)
+    if each(true, false) { cancel_as(ann, id) } else { wait(24h * 16) }
+    owner = signed_in("ann")
+    after = details_of(owner, id)
+    expect after.gaps.count() == 6 and after.free_gaps.is_empty() and not after.may_fill
+    expect fill_as(owner, id, shown) fails e and e.message.starts_with("That campaign has already")
+  })
+}
+
+test "of two marketers who fill the same gap together, exactly one succeeds" {
+  play(() => {
+    (ann, bo) = open_office()
+    in_the_way = book(bo, "Flash", flash())
+    ids = [
+      book_around(ann, "Early", march(11, 12, 60, [europe])),
+      book_around(bo, "Late", march(12, 13, 60, [europe])),
+    ]
+    cancel_as(bo, in_the_way)
+    fills = ids.map(id => Server.gaps.fill(id, Seen.of(free_gaps(ann, id))))
+    marketers = [copy ann, bo]
+    replies = simulate(only: [], () => tasks.map_index(2, i => marketers[i].post_call(fills[i])))
+    expect replies.count(reply => reply.status() < 300) == 1
+    expect replies.count(reply => reply.contains("Nothing was filled")) == 1
+    expect europe_figures(ann) == [0, 60, 60, 60, 0, 0, 0]
+    kill()
+    start([])
+    expect europe_figures(ann) == [0, 60, 60, 60, 0, 0, 0]
+  })
+}
+
+test "of a fill and a booking that race for a gap, exactly one succeeds" {
+  play(() => {
+    (ann, bo) = open_office()
+    id = spring_with_a_free_gap(ann, bo)
+    racers = [
+      ann.new_call(Server.gaps.fill(id, Seen.of(free_gaps(ann, id)))),
+      bo.new_call(helpers.accepting(helpers.offer_for(bo, march(12, 12, 70, [europe])))),
+    ]
+    replies = simulate(only: [], () => tasks.map_index(2, i => racers[i].send()))
+    expect replies.count(reply => reply.status() < 300) == 1
+    expect replies.count(reply => reply.contains("what's free has just changed")) == 1
+    expect europe_figures(ann)[2] == if replies[0].status() < 300 { 40 } else { 70 }
+  })
+}
