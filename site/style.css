@@ -22,7 +22,7 @@ fieldset[name=code] { display: contents }
 /* What fits is green and what's oversold is red, both in words and on the audience grid. */
 .phrases { display: grid; gap: 0.5rem; margin: 0; padding-inline-start: 1.25rem }
 .phrases small { display: block; color: var(--muted-foreground) }
-.phrases.offered > li::marker { content: "✓  "; color: var(--success) }
+.phrases:is(.offered, .free) > li::marker { content: "✓  "; color: var(--success) }
 .phrases:is(.refused, .gaps) > li::marker { content: "✕  "; color: var(--destructive) }
 .square { display: block; border-radius: 0.3rem; background: var(--muted); color: var(--muted-foreground); line-height: 1.9rem; font-variant-numeric: tabular-nums; white-space: nowrap }
 .square.offered { background: var(--success-soft); color: var(--success) }

@@ -1,4 +1,5 @@
 import tasks
+import test_tabs { css }
 import server/scenarios { TestClient, anonymous, kill, start, wait }
 import ./account { signed_in }
 import ./campaigns { Details }
@@ -48,21 +49,25 @@ test "only its owner fills a campaign's gaps, and only while a marketer or an ed
   })
 }
 
-test "a first offer's gaps are filled from today on, and not in a retired region" {
+test "a first offer's gaps are filled from today on, and not in a retired region" with test_tabs {
   play(() => {
     in_the_way = book(open_office().1, "Flash", flash())
     id = book(signed_in("ann"), "Spring", spring())
     cancel_as(signed_in("bo"), in_the_way)
     wait(24h * 12)
     (ann, editor) = (signed_in("ann"), signed_in("editor"))
-    shown = free_gaps(ann, id)
-    expect shown.count() == 24
+    (shown, tab) = (free_gaps(ann, id), ann.open_tab("/campaigns/{id}"))
+    expect tab.is_visible("24 visitor-days to fill")
+    expect tab.texts(css(".free li > *")) == ["Everyone in Europe", "Mar 13 – Mar 16, 2027"]
     editor.send(Server.regions.set_retired(europe, true))
-    expect free_gaps(ann, id).is_empty()
+    tab.reload()
+    expect tab.is_visible("No gaps can be filled now") and not tab.is_visible("Fill these gaps")
     expect fill_as(ann, id, shown) fails e and e.message == gaps_changed
 
     editor.send(Server.regions.set_retired(europe, false))
-    fill_as(ann, id, shown)
+    tab.reload()
+    tab.click("Fill these gaps")
+    expect tab.texts(css(".gaps li > *")) == ["Everyone in Europe", "Mar 10 – Mar 12, 2027"]
     expect europe_figures(ann) == [0, 0, 0, 40, 40, 40, 40]
     after = details_of(ann, id)
     expect after.gaps.count() == 18 and after.free_gaps.is_empty() and after.refused.is_empty()
@@ -83,7 +88,7 @@ test "nothing is filled if more has come free, or if a day that was shown has pa
   })
 }
 
-test "a campaign that's canceled or has ended has nothing to fill" {
+test "a campaign that's canceled or has ended has nothing to fill" with test_tabs {
   play(() => {
     (ann, bo) = open_office()
     id = spring_with_a_free_gap(ann, bo)
@@ -93,6 +98,7 @@ test "a campaign that's canceled or has ended has nothing to fill" {
     after = details_of(owner, id)
     expect after.gaps.count() == 6 and after.free_gaps.is_empty() and not after.may_fill
     expect fill_as(owner, id, shown) fails e and e.message.starts_with("That campaign has already")
+    expect owner.open_tab("/campaigns/{id}").texts(css("h2")) == ["Audience"]
   })
 }
 
@@ -129,5 +135,51 @@ test "of a fill and a booking that race for a gap, exactly one succeeds" {
     expect replies.count(reply => reply.status() < 300) == 1
     expect replies.count(reply => reply.contains("what's free has just changed")) == 1
     expect europe_figures(ann)[2] == if replies[0].status() < 300 { 40 } else { 70 }
+  })
+}
+
+test "an owner whose free gaps shrink fills nothing, and then fills the rest" with test_tabs {
+  play(() => {
+    (ann, bo) = open_office()
+    address = "/campaigns/{spring_with_a_free_gap(ann, bo)}"
+    (tab, onlooker) = (ann.open_tab(address), bo.open_tab(address))
+    expect tab.is_visible("6 visitor-days to fill")
+    expect onlooker.is_visible("6 visitor-days to fill")
+      and not onlooker.is_visible("Fill these gaps")
+
+    // She presses either before her page hears of the other booking, or just after.
+    is_pressed_first = each(true, false)
+    if is_pressed_first {
+      tab.set_network(:late_request(2s))
+      tab.click("Fill these gaps")
+    }
+
+    _ = book(bo, "App", march(12, 12, 70, [europe], [:phone]))
+    wait(5s)
+    tab.set_network(:ok)
+    if not is_pressed_first { tab.click("Fill these gaps") }
+    expect tab.screen()
+      .contains(if is_pressed_first { "Nothing was filled" } else { "wasn't saved" })
+    expect tab.is_visible("4 visitor-days to fill")
+    expect tab.texts(css(".free li > *"))
+      == ["Everyone on desktop or tablet in Europe", "Mar 12, 2027"]
+    expect tab.texts(css(".gaps li > *")) == ["Everyone in Europe", "Mar 12, 2027"]
+
+    wait(5s)
+    tab.click("Fill these gaps")
+    expect tab.is_visible("Those gaps are filled.") and tab.is_visible("No gaps can be filled now")
+    expect tab.texts(css(".gaps li > *")) == ["Everyone on phone in Europe", "Mar 12, 2027"]
+  })
+}
+
+test "an owner is told that their gaps are filled, whatever the network does" with test_tabs {
+  play(() => {
+    (ann, bo) = open_office()
+    tab = ann.open_tab("/campaigns/{spring_with_a_free_gap(ann, bo)}")
+    tab.set_network(each(:lost_request(1), :lost_reply(1), :repeat(5s)))
+    tab.click("Fill these gaps")
+    expect scenarios.becomes_true(45s, () => tab.is_visible("Those gaps are filled."))
+    wait(10s)
+    expect tab.texts(css("h2, h3")) == ["Audience"] and europe_figures(ann)[2] == 40
   })
 }

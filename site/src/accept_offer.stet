@@ -133,5 +133,5 @@ fn tally(offer: Offer) -> Text {
     offer.audience.size * days
   }
 
-  "{given.with_commas()} of {asked.with_noun("visitor-day", "visitor-days")}"
+  "{given.with_commas()} of {asked.with_noun("visitor-day")}"
 }

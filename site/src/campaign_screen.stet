@@ -9,6 +9,7 @@ import ../../src/campaigns { Details }
 import ../../src/regions
 import ./audience_grid { AudienceGrid, UnaskedSquare }
 import ./campaign_dialogs { CancelDialog, RewordDialog }
+import ./free_gaps { FreeGaps }
 import ./layout { Shell }
 import ./parts { BannerArt, StatusBadge, VisitorDayList }
 
@@ -39,7 +40,14 @@ view CampaignScreen(id: Text) at "/campaigns/{id}" in Shell {
     days = time.days_between(@summary.first, @summary.last) + 1
     <div><dt>"Booked for"</dt><dd>{days.with_noun("day", "days")}</dd></div>
   </dl>
-  <Reach details={@details} listed={@listed}/>
+
+  // This takes the focus when the button that fills the gaps goes.
+  <div class="stack" tabindex="-1">
+    if @summary.status is :upcoming | :running and not @details.gaps.is_empty() {
+      <FreeGaps details={@details} listed={@listed}/>
+    }
+    <Reach details={@details} listed={@listed}/>
+  </div>
 }
 
 view Actions(summary: campaigns.Summary) {
