@@ -185,3 +185,11 @@ test "a one-day bar's share keeps clear of its edges" {
     }
   })
 }
+
+test "a longer bar's share stays on one line, however long its audience's name is" {
+  play(() => {
+    (ann, _) = open_office()
+    _ = book(ann, "App", march(2, 5, 100, [europe, asia], [:phone], [:returning]))
+    expect ann.open_tab("/").bounding_box(css(".bar")).height < 32.0
+  })
+}

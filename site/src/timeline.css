@@ -24,6 +24,7 @@ thead b { display: block; border-radius: 1rem; line-height: 1.5rem }
 .campaigns tr { height: 3rem; border-bottom: 1px solid var(--border) }
 .bar { display: flex; gap: 0.5rem; justify-content: center; border-radius: 0.4rem; color: white; font-size: 0.7rem; line-height: 1.9rem; text-decoration: none; white-space: nowrap }
 .bar:has(span) { justify-content: start; padding-inline: 0.6rem; font-size: 0.8rem }
+.bar:has(span) b { flex: none }
 .bar:hover { filter: brightness(1.15) }
 .bar span { overflow: hidden; text-overflow: ellipsis }
 
@@ -34,6 +35,7 @@ thead b { display: block; border-radius: 1rem; line-height: 1.5rem }
 .during:has(.daily-reach) { padding-block: 0.35rem }
 .daily-reach { display: grid; grid-auto-columns: minmax(0, 1fr); grid-auto-flow: column; gap: 2px; margin-top: 2px }
 i { height: 0.9rem; border: 1px solid; border-radius: 0.2rem; forced-color-adjust: none; print-color-adjust: exact }
+.daily-reach i { color: color-mix(in srgb, currentColor 75%, var(--foreground)) }
 .reach-everyone { background: currentColor }
 .reach-part { background: repeating-linear-gradient(135deg, currentColor 0 2px, transparent 2px 5px) }
 .reach-nobody { border-style: dashed }
@@ -44,7 +46,7 @@ i { height: 0.9rem; border: 1px solid; border-radius: 0.2rem; forced-color-adjus
 /* Once the days scroll, a bar may be out of sight, so its label has its share and dates. */
 .label .terms { display: none }
 @container (width < 62rem) {
-  .label .terms { display: block }
+  .label .terms { display: block; color: var(--foreground); font-size: 0.7rem }
 }
 
 @media (width < 40rem) {
