@@ -100,6 +100,7 @@ fn set_up_users(name: Str) -> Customer {
   (signed_out, editor) = (joined("old-{name}"), signed_in("editor"))
   expect signed_out.post("/_calls/sign_out", "").status() == 204
   ((marketer, _), (leaver, leaver_id)) = (invited(name, :marketer), invited("left-{name}", :editor))
+  viewer = joined("viewer-{name}")
   for _ in 0..2 {
     editor.send(Server.regions.add("Region {editor.send(Server.regions.list()).size + 1}"))
   }
@@ -126,7 +127,7 @@ fn set_up_users(name: Str) -> Customer {
     refused: [
       (signed_out, all_but_signing_in),
       (anonymous(), all_but_signing_in),
-      (joined("viewer-{name}"), beyond_a_viewer),
+      (viewer, beyond_a_viewer),
     ],
     leavers: [(leaver, editor.new_call(Server.people.set_disabled(leaver_id, true)))],
   }

@@ -3,7 +3,9 @@
 import server/scenarios { TestClient, kill, start, wait }
 import ../share/audience { Device }
 import ../share/period { Day }
+import ../share/visitor_days { VisitorDays }
 import ./account { signed_in }
+import ./gaps { fill_as, free_gaps }
 import ./helpers { accepting, cancel_as, europe, in_march, march, open_office }
 import ./main { play }
 import ./quote { Quote }
@@ -42,20 +44,44 @@ table Start | days_ahead: Int {
   yesterday | -1
 }
 
-data Wish { by: Person, start: Start, extra_days: Few, share: Share, reach: Reach }
-type Event = cancel(Person, Few) | wait_15_hours | move(Zone) | restart
+data Wish {
+  by: Person,
+  start: Start,
+  extra_days: Few,
+  share: Share,
+  reach: Reach,
+  goes_around: Bool,
+}
+
+type Event = cancel(Person, Few) | fill(Person) | wait_15_hours | move(Zone) | restart
 
 // Each step is a request, and then something else that happens.
 type History = List<(Wish, Event)> where it.size <= 10
 
+// A visitor-day. Every request is for new customers in Europe.
+type Cell = (Device, Int)
+
 // `end` is the first day on which it doesn't run.
-data Entry { id: Text = "", wish: Wish, first: Int, end: Int, is_canceled: Bool = false }
+data Entry {
+  id: Text = "",
+  wish: Wish,
+  first: Int,
+  end: Int,
+  gaps: List<Cell> = [],
+  audience: Set<Device> = Set(),
+  is_canceled: Bool = false,
+}
 
 fn Entry.runs(self, device: Device, day: Int) -> Bool {
-  @wish.reach.devices().has(device) and @first <= day < @end
+  @wish.reach.devices().has(device) and @first <= day < @end and not @gaps.has((device, day))
 }
 
 fn Entry.days(self) -> List<Int> { List.filled_by(@end - @first, i => @first + i) }
+
+fn Entry.reach_on(self, day: Int) -> calendar.Reach {
+  if @audience.all(it => @runs(it, day)) { return :everyone }
+  if @audience.any(it => @runs(it, day)) { :part } else { :nobody }
+}
 
 data Model { entries: List<Entry> = [], utc_hours: Int = 9, zone: Zone = :utc, today: Int = 1 }
 
@@ -68,6 +94,19 @@ fn Model.oversold_days(self, wanted: Entry, devices: [Device]) -> List<Int> {
 }
 
 fn of_march(day: Day) -> Int { day - in_march(1).day_number() + 1 }
+
+fn cells_of(days: VisitorDays) -> Set<Cell> {
+  var cells = Set<Cell>()
+  for line in days.lines() {
+    for run in line.runs {
+      for day in run.first..=run.last {
+        cells.extend(line.segment.devices.map(it => (it, of_march(day))))
+      }
+    }
+  }
+
+  cells
+}
 
 fn Model.request(edit self, user: TestClient, wish: Wish) {
   first = max(1, @today + wish.start.days_ahead)
@@ -83,9 +122,18 @@ fn Model.request(edit self, user: TestClient, wish: Wish) {
   @check_explanation(wanted, answer)
   free = wish.reach.devices().filter(it => @oversold_days(wanted, [it]).is_empty())
   expect answer.offer.audience.map(it => it.device) == free
-  if Reach.all.first_where(it => it.devices() == free) is some(reach) {
+  partly_free = wish.reach.devices().filter(it => @oversold_days(wanted, [it]) != wanted.days())
+  expect (answer.second_offer is none) == (partly_free == free)
+  if wish.goes_around and answer.second_offer is some(second) {
+    missed = wish.reach.devices().flat_map(it => @oversold_days(wanted, [it]).map(day => (it, day)))
+    expect second.left_out.map(cells_of) == Set.of(missed)
+    id = user.send(accepting(second))
+    @entries.push(Entry { ..wanted, id, gaps: missed, audience: Set.of(partly_free) })
+  } else if not free.is_empty() {
+    refused = wish.reach.devices().filter(it => not free.has(it))
+    missed = refused.flat_map(it => wanted.days().map(day => (it, day)))
     id = user.send(accepting(answer.offer))
-    @entries.push(Entry { ..wanted, id, wish: Wish { ..wish, reach } })
+    @entries.push(Entry { ..wanted, id, gaps: missed, audience: Set.of(free) })
   } else {
     expect user.send(accepting(answer.offer)) fails e and e.message.starts_with("All of that")
   }
@@ -126,15 +174,52 @@ fn Model.cancel(edit self, user: TestClient, by: Person, at: Int) {
   }
 }
 
+fn Model.fillable(self, entry: Entry) -> List<Cell> {
+  entry.gaps.filter(((device, day)) => {
+    not entry.is_canceled and day >= @today and @load(device, day) + entry.wish.share.percent <= 100
+  })
+}
+
+fn Model.fill(edit self, user: TestClient, by: Person, at: Int) {
+  (id, free) = (copy @entries[at].id, @fillable(@entries[at]))
+  if by == @entries[at].wish.by and not free.is_empty() {
+    fill_as(user, id, free_gaps(user, id))
+    @entries[at].gaps.retain(it => not free.has(it))
+    @entries[at].audience.extend(free.map(it => it.0))
+  } else {
+    is_allowed =
+      by == @entries[at].wish.by and not @entries[at].is_canceled and @today < @entries[at].end
+    expect fill_as(user, id, free_gaps(user, id)) fails e
+      and e.kind == if is_allowed { :invalid } else { :forbidden }
+  }
+}
+
 fn Model.check_screens(self, user: TestClient) {
+  for entry in @entries {
+    details = user.send(Server.campaigns.details(entry.id))
+    expect Set.of(details.audience.map(it => it.device)) == entry.audience
+    expect cells_of(details.gaps) == Set.of(entry.gaps)
+    expect cells_of(details.free_gaps) == Set.of(@fillable(entry))
+    expect details.summary.misses_days == entry.gaps.any(it => entry.audience.has(it.0))
+  }
+
   expect user.send(Server.account.me()).today == in_march(@today)
   for device in Reach.both.devices() {
     month = user.send(Server.calendar.month(none, europe, device, none))
     expect month.regions[0].days.map(it => it.percent)
       == List.filled_by(31, i => @load(device, i + 1))
-    drawn = @entries.filter(it => it.runs(device, it.first)).sorted_by(it => it.first)
+    drawn =
+      @entries.filter(it => it.audience.has(device) and it.first < it.end).sorted_by(it => it.first)
     expect month.bars.map(it => (it.summary.id, of_march(it.days.first), of_march(it.days.last)))
       == drawn.map(it => (it.id, it.first, it.end - 1))
+    for i, bar in month.bars {
+      expect bar.reach
+        == if bar.summary.misses_days {
+          drawn[i].days().map(day => drawn[i].reach_on(day))
+        } else {
+          []
+        }
+    }
 
     mix = user.send(Server.preview.mix(none, europe, device, :new)) else panic("Europe is listed")
     shown = @entries.filter(it => it.runs(device, @today)).sorted_by(it => -it.wish.share.percent)
@@ -153,6 +238,9 @@ test "the server agrees with a plain model" (history: History) {
       match event {
         :cancel(by, back) => if back < model.entries.size {
           model.cancel(users[Int(by)], by, model.entries.size - 1 - back)
+        }
+        :fill(by) => {
+          for at in 0..model.entries.size { model.fill(users[Int(by)], by, at) }
         }
         :wait_15_hours => {
           wait(15h)
