@@ -151,6 +151,14 @@ test "a retired region stays on the calendar only while a campaign reaches it" {
   })
 }
 
+test "the Calendar link leads back to the calendar" {
+  play(() => {
+    tab = open_office().0.open_tab("/campaigns")
+    tab.click("Calendar")
+    expect tab.address() == "/" and tab.is_visible("March 2027")
+  })
+}
+
 test "a new calendar sends the editor to the regions, and shows a stranger nothing" {
   play(() => {
     tab = signed_in("editor").open_tab("/")

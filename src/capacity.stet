@@ -80,14 +80,11 @@ pub fn daily_loads(bookings: [Booking], visitor: Visitor, period: Period) -> Lis
 
     if booking.audience.has(visitor) and booking.period.overlap(period) is some(days) {
       (first, last) = (days.first - period.first, days.last - period.first)
-      missed = booking.missed.days_of(visitor)
-      raise(
-        edit loads,
-        first,
-        last,
-        booking.percent,
-        at => missed is some(it) and it.has(period.first + at),
-      )
+      match booking.missed.days_of(visitor) {
+        none => raise(edit loads, first, last, booking.percent, _ => false)
+        some(missed) =>
+          raise(edit loads, first, last, booking.percent, at => missed.has(period.first + at))
+      }
     }
   }
 

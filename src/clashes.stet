@@ -2,6 +2,7 @@
 import ../share/audience { Audience, Visitor }
 import ../share/days { Days }
 import ../share/period { Day, Period, max_days }
+import ../share/visitor_days { VisitorDays }
 import ./capacity { Booking, booked, daily_loads, fits }
 
 // Returns, for each day of a period, the most that anyone in an audience has booked.
@@ -24,41 +25,26 @@ pub fn room_for(bookings: [Booking], visitor: Visitor, period: Period) -> Int {
   100 - (daily_loads(bookings, visitor, period).max() else panic("a period has a day"))
 }
 
-// Returns the runs of days on which `wanted` would oversell anyone in its audience.
-pub fn oversold_days(bookings: [Booking], wanted: Booking) -> List<Period> {
-  peaks = peak_loads(bookings, wanted.audience, wanted.period)
-  Days.among(wanted.period, day => peaks[day - wanted.period.first] + wanted.percent > 100).runs()
-}
-
-// The days on which each refused kind of visitor would be oversold.
-pub type Shortage { days: Map<Visitor, List<Period>> }
+// The visitor-days on which a request would be oversold.
+pub type Shortage { period: Period, pub readonly days: VisitorDays }
 
 pub fn Shortage.new(bookings: [Booking], wanted: Booking, refused: Audience) -> Shortage {
-  var days = Map<Visitor, List<Period>>()
-  for visitor in refused {
-    days[visitor] = oversold_days(bookings, wanted.only_for(Set.of([visitor])))
-  }
+  Shortage { period: wanted.period, days: capacity.oversold(bookings, wanted.only_for(refused)) }
+}
 
-  Shortage { days }
+// Returns the runs of days on which anyone in an audience would be oversold.
+pub fn Shortage.runs_for(self, audience: Audience) -> List<Period> {
+  Days.among(@period, day => audience.any(visitor => @days.has(visitor, day))).runs()
 }
 
 // A booking is only in the way if it reaches someone on a day when they would be oversold.
 pub fn Shortage.involves(self, booking: Booking) -> Bool {
+  shared = booking.period.overlap(@period) else return false
   booking.audience.any(visitor => {
-    @days.get(visitor) is some(runs) and reaches_during(booking, visitor, runs)
+    oversold = @days.days_of(visitor) else return false
+    missed = booking.missed.days_of(visitor)
+    shared.any(day => oversold.has(day) and missed?.has(day) != true)
   })
-}
-
-fn reaches_during(booking: Booking, visitor: Visitor, runs: [Period]) -> Bool {
-  missed = booking.missed.days_of(visitor)
-  for run in runs {
-    shared = run.overlap(booking.period) else continue
-    for day in shared.first..=shared.last {
-      if missed?.has(day) != true { return true }
-    }
-  }
-
-  false
 }
 
 // The days that are searched for another time to run, which are the year from a request's first.

@@ -9,7 +9,8 @@ test "what different kinds of visitor have booked isn't added together" {
 
 test "oversold days are joined into runs, and leave out a day that's exactly full" {
   taken = [booking(1, 3, 60, [phone]), booking(4, 4, 50, [phone]), booking(5, 9, 51, [tablet])]
-  expect oversold_days(taken, booking(2, 5, 50, [phone, tablet]))
+  wanted = booking(2, 5, 50, [phone, tablet])
+  expect Shortage(taken, wanted, wanted.audience).runs_for(wanted.audience)
     == [Period { first: 2, last: 3 }, Period { first: 5, last: 5 }]
 }
 

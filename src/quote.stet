@@ -2,6 +2,7 @@
 import server/backend { Now, User }
 import ../share/audience { Audience, Segment, Visitor, segments_of }
 import ../share/period { Period }
+import ../share/visitor_days { VisitorDays }
 import ./campaigns { Summary }
 import ./capacity { Booking, Split }
 import ./clashes { Shortage }
@@ -111,12 +112,10 @@ export query for_request(user: User, now: Now, db: State, request: Request) -> Q
 
   Quote {
     offer: Offer { request, audience: offered },
-    second_offer: second_offer(bookings, request, wanted, refused),
+    second_offer: second_offer(request, wanted, refused, shortage.days),
     rooms: rooms_for(bookings, wanted),
-    clashes: segments_of(refused).map(segment => Clash {
-      days: clashes.oversold_days(bookings, wanted.only_for(segment.audience())),
-      segment,
-    }),
+    clashes: segments_of(refused)
+      .map(segment => Clash { days: shortage.runs_for(segment.audience()), segment }),
     rivals: campaigns.summarize_all(db, rivals, now),
     later_fit: if refused.is_empty() { none } else { later_fit(db, wanted) },
     refused,
@@ -124,12 +123,11 @@ export query for_request(user: User, now: Now, db: State, request: Request) -> Q
 }
 
 fn second_offer(
-  bookings: [Booking],
   request: Request,
   wanted: Booking,
   refused: Audience,
+  left_out: VisitorDays,
 ) -> Offer? {
-  left_out = capacity.oversold(bookings, wanted.only_for(refused))
   audience = wanted.audience_without(left_out)
   if not audience.has_any(refused) { return none }
   Offer { request, audience, left_out }

@@ -6,6 +6,7 @@ import ./helpers { americas, asia, book, cancel_as, europe, flash, in_march, mar
 import ./main { play }
 import ./people { invited }
 import ./regions
+import ./requests { Offer, Request }
 
 with scenarios, test_tabs
 
@@ -348,5 +349,31 @@ test "if the clashes go while they name their campaign, the new offer is the who
     expect tab.texts(css("dialog .tally")) == ["84 of 84 visitor-days"]
     tab.click("Book it")
     expect helpers.europe_figures(ann) == [40, 40, 40, 40, 40, 40, 40]
+  })
+}
+
+test "the largest request is booked around every second day, and its screens open" {
+  set_time_limit(5m)
+  play(() => {
+    ((ann, bo), editor) = (open_office(), signed_in("editor"))
+    for number in 4..=50 { editor.send(Server.regions.add("Region {number}")) }
+    everyone = march(1, 1, 100, List.filled_by(50, i => i + 1))
+    for offset in 1..366 by 2 {
+      day = in_march(1).plus_days(offset) else panic("it's within a year")
+      request = Request { ..copy everyone, first: day, last: day }
+      _ = bo.send(helpers.accepting(Offer { audience: request.segment.audience(), request }))
+    }
+
+    tab = ann.open_tab("/book")
+    tab.type("Share of appearances", "1")
+    tab.type("Last day", "2028-02-29")
+    expect tab.texts(css(".tally")) == ["54,900 of 109,800 visitor-days"]
+    name_it(tab, "Book around the clashes")
+    tab.click("Book it")
+    expect tab.address().starts_with("/campaigns/")
+    expect tab.texts(css(".gaps span")) == ["Everyone in all regions"]
+    expect tab.texts(css(".gaps small"))[0].split(';').list().size == 183
+    tab.click("Calendar")
+    expect tab.count(css(".daily-reach .reach-nobody")) == 15
   })
 }
