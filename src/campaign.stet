@@ -63,6 +63,13 @@ pub spec fn Campaign.has_gap(self, visitor: Visitor, day: Int) -> Bool {
 
 // Returns those who may have a gap. Most campaigns have none, so this saves looking at each day.
 pub fn Campaign.visitors_with_gaps(self) -> Audience {
+  claim every it: Visitor {
+    every day: Int {
+      @has_gap(it, day)
+        == (result.has(it) and @booking.period.has(day) and not @booking.has(it, day))
+    }
+  }
+
   @requested()
     .filter(it => not @booking.audience.has(it) or @booking.missed.days_of(it) is not none)
 }
@@ -87,6 +94,15 @@ pub fn Campaign.filled(self, gained: VisitorDays) -> Campaign {
         == (@booking.has(it, day) or (@asked_for(it, day) and gained.has(it, day)))
     }
   }
+
+  claim identical(result, Campaign { ..self, booking: result.booking, refused: result.refused })
+  claim result.booking.period == @booking.period and result.booking.percent == @booking.percent
+  claim every it: Visitor {
+    (result.booking.audience.has(it) or result.refused.has(it))
+      == (@booking.audience.has(it) or @refused.has(it))
+  }
+
+  claim result.booking.reaches_its_audience()
 
   request = Booking { ..@booking, audience: @requested(), missed: VisitorDays() }
   remaining = VisitorDays.of(@visitors_with_gaps(), it => {

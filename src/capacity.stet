@@ -21,6 +21,15 @@ pub fn Booking.has(self, visitor: Visitor, day: Int) -> Bool {
   @period.has(day) and @audience.has(visitor) and not @missed.has(visitor, day)
 }
 
+// Whether everyone in its audience is reached on some day.
+pub spec fn Booking.reaches_its_audience(self) -> Bool {
+  every it: Visitor {
+    if @audience.has(it) {
+      any day: Int { @has(it, day) }
+    }
+  }
+}
+
 pub fn Booking.only_for(self, take audience: Audience) -> Booking { Booking { ..self, audience } }
 
 // Returns what's left of a booking once some visitor-days are taken out. Its dates stay as they
@@ -33,10 +42,7 @@ pub fn Booking.without(self, gaps: VisitorDays) -> Booking {
     }
   }
 
-  // Its audience is everyone it reaches on any day.
-  claim every it: Visitor {
-    result.audience.has(it) == any day: Int { result.has(it, day) }
-  }
+  claim result.reaches_its_audience()
 
   audience = @audience_without(gaps)
   missed = VisitorDays.of(audience, it => {

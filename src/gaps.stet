@@ -26,9 +26,7 @@ export mutation fill(user: User, edit db: State, edit tx: Tx, id: Text, seen: Se
 
   // Its audience is then everyone it reaches on any day.
   claim if succeeds {
-    db.saved(id) is some(now) and every it: Visitor {
-      now.booking.audience.has(it) == any day: Int { now.booking.has(it, day) }
-    }
+    db.saved(id) is some(now) and now.booking.reaches_its_audience()
   }
 
   // It succeeds exactly when the owner may book, and has seen all that can be filled now.

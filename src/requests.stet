@@ -67,6 +67,14 @@ pub spec fn Offer.is_current(self, db: State) -> Bool {
 }
 
 fn Offer.describes(self, booked: Campaign) -> Bool {
+  claim result
+    == ((every it: Visitor { @audience.has(it) == booked.booking.audience.has(it) })
+      and if @left_out is some(gaps) {
+        every it: Visitor {
+          every day: Int { gaps.has(it, day) == booked.has_gap(it, day) }
+        }
+      })
+
   @audience == booked.booking.audience
     and not (@left_out is some(gaps) and not gaps.same_as(booked.gaps()))
 }
@@ -123,6 +131,31 @@ export mutation book(
     db.book(tx.new_id(), user.id, banner, wanted)
   } else {
     db.book_around(tx.new_id(), user.id, banner, wanted)
+  }
+
+  prove every it: Visitor {
+    every day: Int { booked.asked_for(it, day) == offer.request.has(it, day) }
+  }
+
+  prove if offer.left_out is none {
+    every it: Visitor {
+      booked.booking.audience.has(it)
+        == (offer.request.segment.has(it) and not offer.request.oversells(old db, it))
+    }
+  }
+
+  prove if offer.left_out is not none {
+    every it: Visitor {
+      every day: Int {
+        booked.booking.has(it, day) == offer.request.fits_on(old db, it, day)
+      }
+    }
+  }
+
+  prove if offer.left_out is not none {
+    every it: Visitor {
+      booked.booking.audience.has(it) == any day: Int { offer.request.fits_on(old db, it, day) }
+    }
   }
 
   if not offer.describes(booked) {

@@ -111,6 +111,8 @@ pub fn State.book_around(
     result.refused.has(it) == (wanted.audience.has(it) and not result.booking.audience.has(it))
   }
 
+  claim result.booking.reaches_its_audience()
+
   booking = wanted.without(capacity.oversold(@bookings_during(wanted.period), wanted))
   refused = wanted.audience.difference(booking.audience)
   booked = Campaign { id, owner_id, banner, booking, refused }
@@ -147,6 +149,17 @@ pub fn State.free_gaps(self, saved: Campaign, today: Day) -> VisitorDays {
 // Gives a campaign all of its gaps that are free, and returns them.
 pub fn State.fill_gaps(edit self, id: Str, today: Day) -> VisitorDays {
   claim if (old self).is_never_oversold() { @is_never_oversold() }
+  claim (old self).saved(id) is some(was) and @saved(id) is some(now) and every it: Visitor {
+    every day: Int {
+      result.has(it, day) == (old self).can_fill(was, today, it, day)
+        and now.share(it, day)
+          == was.share(it, day) + (if result.has(it, day) { was.booking.percent } else { 0 })
+    }
+  }
+
+  claim (old self).saved(id) is some(was)
+    and @saved(id) is some(now)
+    and is_fair_change(was, now, today)
 
   saved = @campaigns.get(id) else panic("the caller has just found it")
   free = @free_gaps(saved, today)

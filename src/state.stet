@@ -156,7 +156,7 @@ pub State is saved_state.Stored {
 
       proved require after.has_reached(today)
         or (time_zone == before.time_zone
-          and every id: Text { campaigns.row(id) == before.campaigns.row(id) })
+          and every id: Text { before.campaigns.row(id) == campaigns.row(id) })
     }
 
     // A campaign never holds a visitor-day outside its request, never gains one that has passed,
