@@ -78,6 +78,15 @@ export query month(
   days = Period { first: shown.first_day().day_number(), last: shown.last_day().day_number() }
   segment = Segment.everyone_in(regions.map(it => it.id)).narrowed(region, device, customer)
 
+  // That each of those regions is listed saves the prover a long search.
+  prove every id in segment.regions {
+    any it in regions { it.id == id }
+  }
+
+  prove if (every id: RegionId { db.regions.row(id) is none or db.regions.row(id)?.id == id }) {
+    every it in regions { db.regions.has(it.id) }
+  }
+
   var bars = List<Bar>()
   for saved in db.campaigns_during(user, days) {
     if saved.booking.audience.any(visitor => segment.has(visitor))
@@ -107,6 +116,7 @@ spec fn is_in_row(visitor: Visitor, row: RegionRow, device: Device?, customer: C
 
 // A retired region is left out of a month in which it has nothing booked.
 fn region_rows(db: State, segment: Segment, period: Period) -> List<RegionRow> {
+  claim if (every id in segment.regions { db.regions.has(id) }) { succeeds }
   claim if succeeds {
     every row in result { is_right(row, db, segment, period) }
   }
