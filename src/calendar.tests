@@ -180,6 +180,23 @@ test "on a phone, a campaign whose bar is out of sight shows its share and dates
   })
 }
 
+test "on a phone, each of a campaign's dates stays on one line, inside its label" {
+  play(() => {
+    (ann, _) = open_office()
+    next_year = time.Date { year: 2028, month: 2, day: 28 }
+    _ = book(ann, "Spring", spring())
+    _ = book(ann, "Year", Request { ..march(20, 20, 100, [europe]), last: next_year })
+    tab = ann.open_tab("/")
+    tab.resize(390, 800)
+    label = tab.bounding_box(css("thead .label"))
+    line = tab.bounding_box(css(".campaigns .label a", text: "Year")).height
+    for text in ["Mar 10", "Mar 16, 2027", "Mar 20, 2027", "Feb 28, 2028"] {
+      date = tab.bounding_box(css(".terms .date", text: text))
+      expect 0.0 < date.height < 1.5 * line and date.x + date.width <= label.x + label.width
+    }
+  })
+}
+
 test "a one-day bar's share keeps clear of its edges" {
   play(() => {
     (ann, _) = open_office()

@@ -15,3 +15,4 @@
 }
 
 .swatch { display: inline-block; flex: none; width: 0.75rem; height: 0.75rem; border-radius: 0.2rem }
+.date { white-space: nowrap }

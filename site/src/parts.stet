@@ -41,10 +41,20 @@ pub view VisitorDayList(days: VisitorDays, listed: [Region], ...ul) {
 }
 
 // Writes "Mar 8 – Mar 14, 2027", and gives both years only if they differ.
-pub fn date_range(first: time.Date, last: time.Date) -> Text {
-  if first == last { return locale.date(first) }
+pub fn date_range(first: time.Date, last: time.Date) -> Text { range_ends(first, last).join(" – ") }
+
+// The same words for a narrow space, where a line may break between the dates but not inside one.
+pub view DateRange(first: time.Date, last: time.Date) {
+  for i, date in range_ends(first, last) key i {
+    if i > 0 { " – " }
+    <span class="date">{date}</span>
+  }
+}
+
+fn range_ends(first: time.Date, last: time.Date) -> List<Text> {
+  if first == last { return [locale.date(first)] }
   start = locale.date(first, if first.year == last.year { :month_and_day } else { :medium })
-  "{start} – {locale.date(last)}"
+  [start, locale.date(last)]
 }
 
 pub fn period_text(days: Period) -> Text { date_range(date_of(days.first), date_of(days.last)) }

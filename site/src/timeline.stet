@@ -4,7 +4,7 @@ import locale
 import time
 import ../../share/period { Period, date_of }
 import ../../src/calendar { Bar, Month, Reach, RegionRow }
-import ./parts { date_range, heat }
+import ./parts { DateRange, date_range, heat }
 
 pub view Timeline(month: Month, today: time.Date) {
   live dates = date_of(month.days.first).through(date_of(month.days.last))
@@ -101,7 +101,7 @@ view CampaignBar(bar: Bar, month: Period) {
         if @summary.misses_days { " · some miss days" }
       </small>
       <small class="terms">
-        "{@summary.percent}% · {date_range(@summary.first, @summary.last)}"
+        "{@summary.percent}% · "<DateRange first={@summary.first} last={@summary.last}/>
       </small>
     </th>
     if bar.days.first > month.first {
