@@ -3,6 +3,7 @@ import ../share/audience { Audience, Visitor }
 import ../share/banner { Banner }
 import ../share/days { Days }
 import ../share/period { Day, Period }
+import ../share/region { RegionId }
 import ../share/visitor_days { VisitorDays }
 import ./capacity { Booking, share_of }
 
@@ -13,6 +14,9 @@ pub data Campaign {
   booking: Booking,
   refused: Audience,  // the rest of the request, whom it reaches on no day
   cancellation: Cancellation? = none,
+
+  // The regions that it has left. There, `booking` keeps only the days that had already passed.
+  withdrawn: Set<RegionId> = Set(),
 }
 
 pub type Reason = Text where it.char_count() <= 300, "Keep the reason to 300 characters."
@@ -53,12 +57,17 @@ pub spec fn Campaign.share(self, visitor: Visitor, day: Int) -> Int {
 // Everyone who was asked for.
 pub fn Campaign.requested(self) -> Audience { @booking.audience.union(@refused) }
 
+// Returns those of `visitors` who aren't in a region from which a campaign has been withdrawn.
+pub fn Campaign.outside_withdrawn(self, visitors: Audience) -> Audience {
+  visitors.filter(it => not @withdrawn.has(it.region))
+}
+
 pub spec fn Campaign.asked_for(self, visitor: Visitor, day: Int) -> Bool {
   @booking.period.has(day) and (@booking.audience.has(visitor) or @refused.has(visitor))
 }
 
 pub spec fn Campaign.has_gap(self, visitor: Visitor, day: Int) -> Bool {
-  @asked_for(visitor, day) and share_of(@booking, visitor, day) == 0
+  @asked_for(visitor, day) and share_of(@booking, visitor, day) == 0 and not @withdrawn.has(visitor.region)
 }
 
 // Returns those who may have a gap. Most campaigns have none, so this saves looking at each day.
@@ -70,11 +79,12 @@ pub fn Campaign.visitors_with_gaps(self) -> Audience {
     }
   }
 
-  @requested()
+  incomplete = @requested()
     .filter(it => not @booking.audience.has(it) or @booking.missed.days_of(it) is not none)
+  @outside_withdrawn(incomplete)
 }
 
-// Returns the visitor-days that a campaign asked for and didn't get.
+// Returns the visitor-days that a campaign asked for and didn't get, and still wants.
 pub fn Campaign.gaps(self) -> VisitorDays {
   claim every it: Visitor {
     every day: Int { result.has(it, day) == @has_gap(it, day) }
@@ -105,12 +115,26 @@ pub fn Campaign.filled(self, gained: VisitorDays) -> Campaign {
   claim result.booking.reaches_its_audience()
 
   request = Booking { ..@booking, audience: @requested(), missed: VisitorDays() }
-  remaining = VisitorDays.of(@visitors_with_gaps(), it => {
+  remaining = VisitorDays.of(request.audience, it => {
     Days.among(request.period, day => not @booking.has(it, day) and not gained.has(it, day))
   })
 
   booking = request.without(remaining)
   Campaign { ..self, refused: request.audience.difference(booking.audience), booking }
+}
+
+// Returns a campaign as it is once it has left a region. Days that have passed are never freed, so
+// it keeps those.
+pub fn Campaign.withdrawn_from(self, region: RegionId, today: Day) -> Campaign {
+  leaving = @booking.audience.filter(it => it.region == region)
+  freed = VisitorDays.of(leaving, _ => Days.among(@booking.period, day => day >= today))
+  booking = @booking.without(freed)
+  Campaign {
+    ..self,
+    refused: @requested().difference(booking.audience),
+    booking,
+    withdrawn: @withdrawn.union(Set.of([region])),
+  }
 }
 
 pub table Status | label: Str {

@@ -167,6 +167,11 @@ pub fn State.fill_gaps(edit self, id: Str, today: Day) -> VisitorDays {
   free
 }
 
+pub fn State.withdraw(edit self, id: Str, region: RegionId, today: Day) {
+  saved = @campaigns.get(id) else panic("the caller has just found it")
+  @campaigns.put(id, saved.withdrawn_from(region, today))
+}
+
 pub fn State.set_banner(edit self, id: Str, banner: Banner) {
   saved = @campaigns.get(id) else panic("the caller has just found it")
   @campaigns.put(id, Campaign { ..saved, banner })

@@ -96,12 +96,18 @@ pub State is saved_state.Stored {
     proved require kept_terms
 
     fills_own = campaigns.all_changes(before.campaigns, (_, was, now) => {
-      not changes_reach(was, now)
-        or (was?.owner_id == tx.user_id and tx.role >= Role.marketer.rank())
+      not fills(was, now) or (was?.owner_id == tx.user_id and tx.role >= Role.marketer.rank())
     })
 
     kept_filling = tx.keeps_rule("only a marketer fills gaps, and only their own", fills_own)
     proved require kept_filling
+
+    withdraws_own = campaigns.all_changes(before.campaigns, (_, was, now) => {
+      not withdraws(was, now) or was?.owner_id == tx.user_id
+    })
+
+    kept_withdrawing = tx.keeps_rule("only its owner withdraws a campaign", withdraws_own)
+    proved require kept_withdrawing
 
     cancels_as_self = campaigns.all_new_values(
       before.campaigns,
@@ -134,12 +140,24 @@ pub State is saved_state.Stored {
     proved require kept_past
 
     only_gains = campaigns.all_changes(before.campaigns, (_, was, now) => {
-      not changes_reach(was, now)
+      not fills(was, now)
         or (was is some(earlier) and now is some(later) and only_gains_from(today, earlier, later))
     })
 
-    kept_days = tx.keeps_rule("a campaign only gains visitor-days, and from today on", only_gains)
+    kept_days = tx.keeps_rule(
+      "a fill only adds visitor-days, from today on and outside withdrawn regions",
+      only_gains,
+    )
     proved require kept_days
+
+    only_leaves = campaigns.all_changes(before.campaigns, (_, was, now) => {
+      not withdraws(was, now)
+        or (was is some(earlier) and now is some(later) and only_leaves_from(today, earlier, later))
+    })
+
+    kept_rest =
+      tx.keeps_rule("a withdrawal frees just its region, from today on and for good", only_leaves)
+    proved require kept_rest
 
     is_in_order = before.reached_day <= reached_day <= today
     kept_date =
@@ -160,7 +178,7 @@ pub State is saved_state.Stored {
     }
 
     // A campaign never holds a visitor-day outside its request, never gains one that has passed,
-    // and loses one only by being canceled.
+    // and loses one only by being canceled or withdrawn. It gains none where it's withdrawn.
     if not tx.skips_proof {
       proved require every id: Text {
         if before.campaigns.row(id) is some(was) {
@@ -193,22 +211,43 @@ fn keeps_terms(was: Campaign?, now: Campaign?) -> Bool {
     and (earlier.cancellation is none or later.cancellation == earlier.cancellation)
 }
 
-fn changes_reach(was: Campaign?, now: Campaign?) -> Bool {
+fn withdraws(was: Campaign?, now: Campaign?) -> Bool {
+  was is some(earlier) and now is some(later) and later.withdrawn != earlier.withdrawn
+}
+
+// Any other change to whom a campaign reaches has to follow the rules for filling.
+fn fills(was: Campaign?, now: Campaign?) -> Bool {
   was is some(earlier)
     and now is some(later)
     and (later.booking != earlier.booking or later.refused != earlier.refused)
+    and not withdraws(was, now)
 }
 
-// Whether a campaign that isn't canceled has kept all that it had, and gained nothing before today.
+// Whether a campaign that isn't canceled has kept all that it had, and gained nothing before today
+// or in a region that it has left.
 fn only_gains_from(today: Day, earlier: Campaign, later: Campaign) -> Bool {
   (was, now) = (earlier.booking, later.booking)
   earlier.cancellation is none and not earlier.requested().any(it => {
     was.period.any(day => if was.has(it, day) {
       not now.has(it, day)
     } else {
-      now.has(it, day) and day < today
+      now.has(it, day) and (day < today or earlier.withdrawn.has(it.region))
     })
   })
+}
+
+// Whether a campaign that isn't canceled has returned to no region, has given up today and every
+// later day in those that it's leaving, and otherwise has just what it had.
+fn only_leaves_from(today: Day, earlier: Campaign, later: Campaign) -> Bool {
+  (was, now) = (earlier.booking, later.booking)
+  earlier.cancellation is none
+    and later.withdrawn.has_all(earlier.withdrawn)
+    and not earlier.requested().any(it => {
+      is_leaving = later.withdrawn.has(it.region) and not earlier.withdrawn.has(it.region)
+      was.period.any(
+        day => now.has(it, day) != (was.has(it, day) and not (is_leaving and day >= today))
+      )
+    })
 }
 
 spec fn is_fair_change(was: Campaign, now: Campaign, today: Day) -> Bool {
@@ -216,9 +255,12 @@ spec fn is_fair_change(was: Campaign, now: Campaign, today: Day) -> Bool {
     every day: Int {
       now.asked_for(it, day) == was.asked_for(it, day)
         and (if now.share(it, day) > 0 { was.asked_for(it, day) })
-        and (if now.share(it, day) > was.share(it, day) { day >= today })
+        and (if now.share(it, day) > was.share(it, day) {
+          day >= today and not now.withdrawn.has(it.region)
+        })
         and (if now.share(it, day) < was.share(it, day) {
-          was.cancellation is none and now.cancellation is not none
+          (was.cancellation is none and now.cancellation is not none)
+            or (now.withdrawn.has(it.region) and not was.withdrawn.has(it.region))
         })
     }
   }

@@ -4,7 +4,7 @@ import ./capacity { Percent, phone, tablet }
 
 // Ann has 60% of one kind of visitor, from five days ago until five days from now. She
 // canceled another campaign yesterday. A third has a gap yesterday, today and tomorrow, and Bo has
-// taken tomorrow's.
+// taken tomorrow's. A fourth was in regions 2, 3 and 4, and she withdrew it from 2 yesterday.
 fn sample_state() -> State {
   var sample = State { reached_day: -1 }
   sample.campaigns.insert("sale", campaign_of("ann", 60, first: -5, id: "sale"))
@@ -20,6 +20,7 @@ fn sample_state() -> State {
     },
   })
 
+  sample.campaigns.insert("tour", tour().withdrawn_from(2, -1))
   sample.regions.insert(1, Region { id: 1, name: "Europe" })
   sample
 }
@@ -41,6 +42,12 @@ fn patchy(missed: [Int]) -> Campaign {
   wanted = whole.booking.only_for(Set.of([tablet]))
   gaps = VisitorDays.of(wanted.audience, _ => Days.among(wanted.period, day => missed.has(day)))
   Campaign { ..whole, booking: wanted.without(gaps) }
+}
+
+fn tour() -> Campaign {
+  whole = campaign_of("ann", 60, first: -5, id: "tour")
+  audience = Set.of([2, 3, 4].map(region => Visitor { ..phone, region }))
+  Campaign { ..whole, booking: whole.booking.only_for(audience) }
 }
 
 // Returns the first rule that this user would break by making this edit to the sample, on day 0.
@@ -89,10 +96,32 @@ test "only a marketer fills gaps, and only their own" {
   expect broken_rule("ed", :editor, db => { _ = db.fill_gaps("patchy", 0) }) == rule
 }
 
-test "a campaign only gains visitor-days, and from today on" {
-  rule = "a campaign only gains visitor-days, and from today on"
+test "a fill only adds visitor-days, from today on and outside withdrawn regions" {
+  rule = "a fill only adds visitor-days, from today on and outside withdrawn regions"
   changed = each(patchy([0, 1]), patchy([-1, 0, 1, 2]), patchy([-2, -1, 0, 1]), patchy([-1, 1, 2]))
   expect broken_rule("ann", :marketer, db => db.campaigns.put("patchy", changed)) == rule
+  refilled = Campaign { ..tour(), withdrawn: Set.of([2]) }
+  expect broken_rule("ann", :marketer, db => db.campaigns.put("tour", refilled)) == rule
+}
+
+test "only its owner withdraws a campaign" {
+  rule = "only its owner withdraws a campaign"
+  expect broken_rule("ann", each(:viewer, :marketer), db => db.withdraw("tour", 3, 0)) is none
+  expect broken_rule("ed", :editor, db => db.withdraw("tour", 3, 0)) == rule
+}
+
+test "a withdrawal frees just its region, from today on and for good" {
+  rule = "a withdrawal frees just its region, from today on and for good"
+  expect broken_rule("ann", :marketer, db => db.withdraw("dropped", 1, 0)) == rule
+  saved = tour().withdrawn_from(2, -1)
+  changed = each(
+    saved.withdrawn_from(3, -1),
+    saved.withdrawn_from(3, 1),
+    Campaign { ..saved.withdrawn_from(3, 0).withdrawn_from(4, 0), withdrawn: Set.of([2, 3]) },
+    Campaign { ..tour().withdrawn_from(3, 0), withdrawn: Set.of([2, 3]) },
+    Campaign { ..saved, withdrawn: Set() },
+  )
+  expect broken_rule("ann", :marketer, db => db.campaigns.put("tour", changed)) == rule
 }
 
 fn canceled_on(day: Day, by_id: Str = "ann") -> Cancellation {
