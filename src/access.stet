@@ -83,3 +83,12 @@ pub fn refusal_to_fill(user: User, saved: Campaign, today: Day) -> Str? {
 
   refusal_to_change(user, saved, today)
 }
+
+// Returns why `user` may not withdraw a campaign from a region, or none if they may.
+pub fn refusal_to_withdraw(user: User, saved: Campaign, today: Day) -> Str? {
+  if saved.owner_id != user.id {
+    return "Only its owner can withdraw a campaign from a region."
+  }
+
+  refusal_to_change(user, saved, today)
+}

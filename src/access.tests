@@ -14,6 +14,7 @@ import ./preview
 import ./quote
 import ./reset
 import ./time_zone
+import ./withdrawals { withdraw_as }
 
 // This finds each export by itself, and fails if a user can change what's another's, or use what's
 // above their role. What everyone on staff may see is listed as shared.
@@ -92,7 +93,7 @@ const all_but_signing_in =
   "/_calls/* except /_calls/account/join /_calls/account/sign_in /_calls/reset/* /_calls/sign_out"
 
 const beyond_a_viewer = "/_calls/people/* /_calls/quote/* /_calls/requests/* /_calls/time_zone/set "
-  + "/_calls/campaigns/* /_calls/gaps/* /_calls/regions/* "
+  + "/_calls/campaigns/* /_calls/gaps/* /_calls/regions/* /_calls/withdrawals/* "
   + "except /_calls/campaigns/list /_calls/campaigns/details /_calls/regions/list"
 
 // This is called for each of two marketers, on one server.
@@ -116,6 +117,7 @@ fn set_up_users(name: Str) -> Customer {
   patchy = book_around(marketer, "Spring by {name}", march(11, 12, 1, [1]))
   cancel_as(marketer, in_the_way)
   fill_as(marketer, patchy, free_gaps(marketer, patchy))
+  withdraw_as(marketer, book(marketer, "Tour by {name}", march(8, 9, 1, [1, 2])), 2)
   Customer {
     people: [marketer],
     staff: [copy editor],

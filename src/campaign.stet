@@ -57,6 +57,9 @@ pub spec fn Campaign.share(self, visitor: Visitor, day: Int) -> Int {
 // Everyone who was asked for.
 pub fn Campaign.requested(self) -> Audience { @booking.audience.union(@refused) }
 
+// Everyone whom a campaign reaches on any day, in the regions that it hasn't left.
+pub fn Campaign.audience(self) -> Audience { @outside_withdrawn(@booking.audience) }
+
 // Returns those of `visitors` who aren't in a region from which a campaign has been withdrawn.
 pub fn Campaign.outside_withdrawn(self, visitors: Audience) -> Audience {
   visitors.filter(it => not @withdrawn.has(it.region))

@@ -6,7 +6,7 @@ import server/backend { Now, Tx, User }
 import ../share/audience { Audience, Visitor }
 import ../share/banner { Banner }
 import ../share/period { Day, date_of }
-import ../share/region { Region }
+import ../share/region { Region, RegionId }
 import ../share/visitor_days { VisitorDays }
 import ../share/wording
 import ./account
@@ -44,18 +44,21 @@ pub data Details {
   summary: Summary,
   audience: Audience,
   refused: Audience,
+  withdrawn: Set<RegionId>,  // The audiences and the gaps leave these regions out.
   gaps: VisitorDays,
   free_gaps: VisitorDays,  // those that could be filled now
   canceled: Canceled?,
   may_change: Bool,
   may_fill: Bool,
+  may_withdraw: Bool,
 }
 
 pub fn summarize(db: State, saved: Campaign, regions: [Region], today: Day) -> Summary {
   claim result.describes(saved)
 
-  audience = wording.describe(saved.booking.audience, regions).join("; ")
-  misses_days = not saved.booking.missed.is_empty()
+  reached = saved.audience()
+  audience = wording.describe(reached, regions).join("; ")
+  misses_days = reached.any(it => saved.booking.missed.days_of(it) is not none)
   Summary {
     id: saved.id,
     banner: saved.banner,
@@ -86,8 +89,15 @@ export query details(user: User, now: Now, db: State, id: Text) -> Details {
   claim if succeeds {
     db.saved(id) is some(it)
       and result.summary.describes(it)
-      and identical(result.audience, it.booking.audience)
-      and identical(result.refused, it.refused)
+      and identical(result.withdrawn, it.withdrawn)
+      and (every visitor: Visitor {
+        if it.withdrawn.has(visitor.region) {
+          not result.audience.has(visitor) and not result.refused.has(visitor)
+        } else {
+          result.audience.has(visitor) == it.booking.audience.has(visitor)
+            and result.refused.has(visitor) == it.refused.has(visitor)
+        }
+      })
       and every visitor: Visitor {
         every day: Int {
           result.gaps.has(visitor, day) == it.has_gap(visitor, day)
@@ -99,8 +109,9 @@ export query details(user: User, now: Now, db: State, id: Text) -> Details {
   (saved, today) = (db.campaign(user, id), db.today(now))
   Details {
     summary: summarize(db, saved, db.all_regions(), today),
-    audience: saved.booking.audience,
-    refused: saved.refused,
+    audience: saved.audience(),
+    refused: saved.outside_withdrawn(saved.refused),
+    withdrawn: saved.withdrawn,
     gaps: saved.gaps(),
     free_gaps: db.free_gaps(saved, today),
     canceled: saved.cancellation.map(it => Canceled {
@@ -110,6 +121,7 @@ export query details(user: User, now: Now, db: State, id: Text) -> Details {
     }),
     may_change: state.refusal_to_change(user, saved, today) is none,
     may_fill: state.refusal_to_fill(user, saved, today) is none,
+    may_withdraw: state.refusal_to_withdraw(user, saved, today) is none,
   }
 }
 

@@ -2,17 +2,15 @@ import tasks
 import test_tabs { css }
 import server/scenarios { TestClient, anonymous, kill, start, wait }
 import ./account { signed_in }
-import ./campaigns { Details }
 import ./helpers {
-  book, book_around, cancel_as, europe, europe_figures, flash, march, open_office, spring,
+  book, book_around, cancel_as, details_of, europe, europe_figures, flash, march, open_office,
+  spring,
 }
 import ./main { play }
 import ./people { invited }
 import ./regions
 
 with scenarios
-
-fn details_of(user: TestClient, id: Str) -> Details { user.send(Server.campaigns.details(id)) }
 
 pub fn free_gaps(user: TestClient, id: Str) -> VisitorDays { details_of(user, id).free_gaps }
 

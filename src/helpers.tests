@@ -11,7 +11,7 @@ import ./people { invited }
 import ./regions
 import ./requests { Offer, Request }
 import ./calendar
-import ./campaigns
+import ./campaigns { Details }
 import ./quote
 
 pub const europe = 1
@@ -66,11 +66,15 @@ pub fn flash() -> Request { march(12, 12, 100, [europe]) }
 
 pub fn spring() -> Request { march(10, 16, 40, [europe, asia]) }
 
-// The calendar's figures for Europe on Spring's days.
-pub fn europe_figures(user: TestClient) -> List<Int> {
-  month = user.send(Server.calendar.month(in_march(1).year_month(), europe, none, none))
-  month.regions[0].days[9..16].map(it => it.percent)
+// The calendar's figures for a region on some days in March, which are Spring's by default.
+pub fn figures(user: TestClient, region: RegionId, first: Int = 10, last: Int = 16) -> List<Int> {
+  month = user.send(Server.calendar.month(in_march(1).year_month(), region, none, none))
+  month.regions[0].days[first - 1..last].map(it => it.percent)
 }
+
+pub fn europe_figures(user: TestClient) -> List<Int> { figures(user, europe) }
+
+pub fn details_of(user: TestClient, id: Str) -> Details { user.send(Server.campaigns.details(id)) }
 
 // The number of kinds of visitor that a request would be offered.
 pub fn free_kinds(marketer: TestClient, request: Request) -> Int {

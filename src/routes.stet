@@ -15,6 +15,7 @@ import ./requests
 import ./reset
 import ./state { database }
 import ./time_zone
+import ./withdrawals
 
 pub fn config() -> http.Config {
   http.Config {
@@ -35,6 +36,7 @@ pub fn add(edit router: backend.Router) {
   requests.add_routes(edit router)
   reset.add_routes(edit router)
   time_zone.add_routes(edit router)
+  withdrawals.add_routes(edit router)
   backend.add_sign_out(edit router, database)
   router.background(() => account_mail.send_codes(database))
   router.background(() => account_mail.send_links(database))

@@ -1,0 +1,186 @@
+import tasks
+import server/scenarios { TestClient, anonymous, checkpoint, kill, start, wait }
+import ./account { joined, signed_in }
+import ./gaps { fill_as, free_gaps }
+import ./helpers {
+  americas, asia, book, book_around, cancel_as, details_of, europe, figures, flash, free_kinds,
+  in_march, march, open_office, spring,
+}
+import ./main { play }
+import ./people { invited }
+import ./preview
+import ./quote
+import ./regions
+import ./campaigns
+
+with scenarios
+
+pub fn withdraw_as(user: TestClient, id: Str, region: RegionId) {
+  user.send(Server.withdrawals.withdraw(id, region))
+}
+
+const booked_week: List<Int> = [40, 40, 40, 40, 40, 40, 40]
+const free_week: List<Int> = [0, 0, 0, 0, 0, 0, 0]
+
+// The campaigns that a new customer on a phone is shown on a day in March.
+fn previewed(user: TestClient, region: RegionId, day: Int) -> List<Text> {
+  mix = user.send(Server.preview.mix(in_march(day), region, :phone, :new)) else panic("it's listed")
+  mix.campaigns.map(it => it.id)
+}
+
+test "a withdrawal frees one region and changes nothing else, even after a restart" {
+  play(() => {
+    (ann, bo) = open_office()
+    id = book(ann, "Spring", spring())
+    (before, since) = (details_of(ann, id), checkpoint())
+    withdraw_as(ann, id, asia)
+    if each(false, true) {
+      kill()
+      start([])
+    }
+
+    after = details_of(bo, id)
+    expect after.summary == campaigns.Summary { ..before.summary, reaches: "Everyone in Europe" }
+    expect after.withdrawn == Set.of([asia]) and after.refused.is_empty()
+    expect after.gaps.is_empty() and after.free_gaps.is_empty()
+    expect figures(bo, europe) == booked_week and figures(bo, asia) == free_week
+    expect previewed(bo, europe, 12) == [id] and previewed(bo, asia, 12).is_empty()
+    expect free_kinds(bo, march(10, 16, 100, [asia])) == 6
+    wait(1m)
+    expect since.outgoing_calls("MAIL").is_empty()
+  })
+}
+
+test "someone else can fill their gaps with the room that was withdrawn" {
+  play(() => {
+    (ann, bo) = open_office()
+    id = book(ann, "Spring", spring())
+    his = book_around(bo, "App", march(15, 18, 70, [asia]))
+    expect details_of(bo, his).gaps.count() == 12 and free_gaps(bo, his).is_empty()
+    withdraw_as(ann, id, asia)
+    expect figures(bo, asia, 15, 18) == [0, 0, 70, 70] and free_gaps(bo, his).count() == 12
+    fill_as(bo, his, free_gaps(bo, his))
+    expect figures(bo, asia, 15, 18) == [70, 70, 70, 70]
+  })
+}
+
+test "a running campaign keeps the days that have passed, and a fill brings no others back" {
+  play(() => {
+    in_the_way = book(open_office().1, "Flash", march(15, 15, 100, [europe, asia]))
+    id = book_around(signed_in("ann"), "Spring", spring())
+    wait(24h * 11)
+    (ann, bo) = (signed_in("ann"), signed_in("bo"))
+    withdraw_as(ann, id, asia)
+    answer = bo.send(Server.quote.for_request(march(12, 16, 100, [asia])))
+    expect answer.rivals.map(it => it.id) == [in_the_way]
+
+    cancel_as(bo, in_the_way)
+    fill_as(ann, id, free_gaps(ann, id))
+    expect figures(bo, europe) == booked_week and figures(bo, asia) == [40, 40, 0, 0, 0, 0, 0]
+    expect previewed(bo, asia, 11) == [id] and previewed(bo, asia, 12).is_empty()
+    after = details_of(ann, id)
+    expect after.summary.reaches == "Everyone in Europe" and after.gaps.is_empty()
+    expect withdraw_as(ann, id, europe) fails e and e.message.ends_with("Cancel it instead.")
+  })
+}
+
+test "the last region that a campaign reaches can't be withdrawn, but one with only gaps can" {
+  play(() => {
+    (ann, bo) = open_office()
+    _ = book(bo, "Flash", flash())
+    id = book(ann, "Spring", spring())
+    expect withdraw_as(ann, id, asia) fails e
+      and e.message == "Asia is the last region that this campaign reaches. Cancel it instead."
+    before = details_of(ann, id)
+    expect before.gaps.count() == 42 and before.free_gaps.count() == 36
+
+    withdraw_as(ann, id, europe)
+    expect details_of(ann, id).gaps.is_empty() and free_gaps(ann, id).is_empty()
+    expect fill_as(ann, id, before.free_gaps) fails e
+      and e.message.starts_with("Nothing was filled")
+    expect figures(ann, europe) == [0, 0, 100, 0, 0, 0, 0] and figures(ann, asia) == booked_week
+  })
+}
+
+test "only its owner withdraws a campaign, even once they're a viewer" {
+  play(() => {
+    ((_, bo), (cy, cy_id), editor) = (open_office(), invited("cy", :marketer), signed_in("editor"))
+    id = book(cy, "Spring", spring())
+    for user in [bo, joined("vi"), copy editor] {
+      expect not details_of(user, id).may_withdraw
+      expect withdraw_as(user, id, asia) fails e and e.kind is :forbidden
+    }
+
+    expect withdraw_as(anonymous(), id, asia) fails e and e.kind is :signed_out
+    editor.send(Server.people.set_role(cy_id, :viewer))
+    expect details_of(cy, id).may_withdraw and figures(cy, asia) == booked_week
+    withdraw_as(cy, id, asia)
+    expect figures(cy, asia) == free_week
+  })
+}
+
+test "a campaign can be withdrawn on its last day, but not once it's canceled or has ended" {
+  play(() => {
+    id = book(open_office().0, "Spring", march(10, 16, 40, [europe, asia, americas]))
+    wait(24h * 15)
+    withdraw_as(signed_in("ann"), id, americas)
+    if each(true, false) { cancel_as(signed_in("ann"), id) } else { wait(24h) }
+    ann = signed_in("ann")
+    expect not details_of(ann, id).may_withdraw
+    expect withdraw_as(ann, id, asia) fails e and e.message.starts_with("That campaign has already")
+    expect details_of(ann, id).withdrawn == Set.of([americas])
+    expect figures(ann, americas) == [40, 40, 40, 40, 40, 40, 0]
+  })
+}
+
+test "of two withdrawals that together would leave no region, exactly one succeeds" {
+  play(() => {
+    (ann, _) = open_office()
+    id = book(ann, "Spring", spring())
+    racers = [europe, asia].map(it => ann.new_call(Server.withdrawals.withdraw(id, it)))
+    replies = simulate(only: [], () => tasks.map_index(2, i => racers[i].send()))
+    expect replies.count(reply => reply.status() < 300) == 1
+    expect replies.count(reply => reply.contains("Cancel it instead.")) == 1
+
+    (left, kept) = if replies[0].status() < 300 { (europe, asia) } else { (asia, europe) }
+    expect withdraw_as(ann, id, left) fails e and e.message.contains("already been withdrawn")
+    expect withdraw_as(ann, id, americas) fails e
+      and e.message.ends_with("didn't ask for Americas.")
+    expect withdraw_as(ann, id, 99) fails e and e.kind is :not_found
+    expect details_of(ann, id).withdrawn == Set.of([left])
+    expect figures(ann, left) == free_week and figures(ann, kept) == booked_week
+  })
+}
+
+test "a fill that races a withdrawal leaves nothing in that region" {
+  play(() => {
+    (ann, bo) = open_office()
+    id = spring_with_free_gaps(ann, bo)
+    racers = [
+      ann.new_call(Server.gaps.fill(id, calls.Seen.of(free_gaps(ann, id)))),
+      ann.new_call(Server.withdrawals.withdraw(id, asia)),
+    ]
+    replies = simulate(only: [], () => tasks.map_index(2, i => racers[i].send()))
+    expect replies[1].status() < 300 and figures(ann, asia) == free_week
+    expect figures(ann, europe)[2] == if replies[0].contains("Nothing was filled") { 0 } else { 40 }
+  })
+}
+
+// Books Spring around a day that's sold out in both of its regions, and then frees that day.
+fn spring_with_free_gaps(owner: TestClient, rival: TestClient) -> Text {
+  in_the_way = book(rival, "Flash", march(12, 12, 100, [europe, asia]))
+  id = book_around(owner, "Spring", spring())
+  cancel_as(rival, in_the_way)
+  id
+}
+
+test "a retired region can be withdrawn, and stays so when it's brought back" {
+  play(() => {
+    ((ann, _), editor) = (open_office(), signed_in("editor"))
+    id = book(ann, "Spring", spring())
+    editor.send(Server.regions.set_retired(asia, true))
+    withdraw_as(ann, id, asia)
+    editor.send(Server.regions.set_retired(asia, false))
+    expect figures(ann, asia) == free_week and free_gaps(ann, id).is_empty()
+  })
+}
