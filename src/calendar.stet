@@ -4,6 +4,7 @@ import server/backend { Now, User }
 import ../share/audience { Customer, Device, Segment, Visitor }
 import ../share/period { Period, date_of }
 import ../share/region { RegionId }
+import ./campaign { Campaign }
 import ./campaigns { Summary }
 import ./capacity { Booking, booked }
 import ./preview { Load }
@@ -89,10 +90,10 @@ export query month(
 
   var bars = List<Bar>()
   for saved in db.campaigns_during(user, days) {
-    if saved.booking.audience.any(visitor => segment.has(visitor))
-        and saved.days_within(days) is some(running) {
+    if saved.days_within(days) is some(running) and has_bar(saved, segment, running) {
       summary = campaigns.summarize(db, saved, regions, today)
-      bars.push(Bar { summary, days: running, reach: daily_reach(saved.booking, running) })
+      reach = if summary.misses_days { daily_reach(saved, running) } else { [] }
+      bars.push(Bar { summary, days: running, reach })
     }
   }
 
@@ -100,11 +101,23 @@ export query month(
   Month { days, regions: region_rows(db, segment, days), bars }
 }
 
-fn daily_reach(booking: Booking, days: Period) -> List<Reach> {
-  if booking.missed.is_empty() { return [] }
+// A region that a campaign has left keeps its bar in a month whose figures still include it.
+fn has_bar(saved: Campaign, segment: Segment, days: Period) -> Bool {
+  saved.booking.audience.any(it => {
+    segment.has(it)
+      and (not saved.withdrawn.has(it.region) or days.any(day => saved.booking.has(it, day)))
+  })
+}
+
+fn daily_reach(saved: Campaign, days: Period) -> List<Reach> {
+  audience = saved.audience()
+  booking = saved.booking
   List.filled_by(days.day_count(), i => {
-    reached = booking.audience.count(visitor => booking.has(visitor, days.first + i))
-    if reached == booking.audience.size { :everyone } else if reached > 0 { :part } else { :nobody }
+    day = days.first + i
+    if audience.all(it => booking.has(it, day)) { return :everyone }
+
+    // This counts the regions that it has since left, where it may have run that day.
+    if booking.audience.any(it => booking.has(it, day)) { :part } else { :nobody }
   })
 }
 

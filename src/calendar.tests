@@ -7,6 +7,7 @@ import ./helpers {
 import ./main { play }
 import ./regions
 import ./requests { Request }
+import ./withdrawals { withdraw_as }
 
 with scenarios, test_tabs
 
@@ -136,6 +137,36 @@ test "a bar's marks stay with their days in the next month" {
     expect daily_marks(tab) == "everyone everyone everyone"
     tab.click("Next month")
     expect daily_marks(tab) == "everyone nobody"
+  })
+}
+
+test "a withdrawn region has a campaign's bar only in a month in which it ran there" {
+  play(() => {
+    april_2 = time.Date { year: 2027, month: 4, day: 2 }
+    (ann, _) = open_office()
+    id = book(ann, "Sale", Request { ..march(1, 1, 30, [europe, asia, americas]), last: april_2 })
+    withdraw_as(ann, id, americas)
+    wait(48h)
+    withdraw_as(ann, id, asia)
+    tab = ann.open_tab("/")
+    expect tab.texts(css(".bar span")) == ["Everyone in Europe"] and daily_marks(tab) == ""
+    tab.type("Region", "Americas")
+    expect bars(tab).is_empty() and first_week(tab, 1) == ". . . . . . ."
+    tab.type("Region", "Asia")
+    expect bars(tab) == ["Sale 1-31"] and first_week(tab, 1) == "30 30 . . . . ."
+    tab.click("Next month")
+    expect tab.is_visible("April 2027") and bars(tab).is_empty()
+  })
+}
+
+test "a bar's marks don't count a withdrawn region as missed, or forget that it ran there" {
+  play(() => {
+    (ann, bo) = open_office()
+    for day in [2, 4] { _ = book(bo, "Flash", march(day, day, 100, [europe])) }
+    id = book_around(ann, "Sale", march(1, 5, 40, [europe, asia]))
+    wait(48h)
+    withdraw_as(ann, id, asia)
+    expect daily_marks(ann.open_tab("/")) == "everyone part everyone nobody everyone"
   })
 }
 
