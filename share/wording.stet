@@ -35,7 +35,7 @@ fn places(ids: [RegionId], listed: [Region]) -> Text {
   names_of(included)
 }
 
-fn names_of(regions: [Region]) -> Text {
+pub fn names_of(regions: [Region]) -> Text {
   names = regions.map(it => Text(it.name))
   if names.size <= 2 { return names.join(" and ") }
   "{names[..names.size - 1].join(", ")} and {names[names.size - 1]}"

@@ -1,4 +1,5 @@
 import tasks
+import test_tabs { BrowserTab, css }
 import server/scenarios { TestClient, anonymous, checkpoint, kill, start, wait }
 import ./account { joined, signed_in }
 import ./gaps { fill_as, free_gaps }
@@ -182,5 +183,112 @@ test "a retired region can be withdrawn, and stays so when it's brought back" {
     withdraw_as(ann, id, asia)
     editor.send(Server.regions.set_retired(asia, false))
     expect figures(ann, asia) == free_week and free_gaps(ann, id).is_empty()
+  })
+}
+
+fn withdraw_in(tab: BrowserTab, region: Str) {
+  tab.click("Withdraw from a region")
+  tab.type("Region", region)
+  tab.click("Yes, withdraw it")
+}
+
+test "an owner picks a region and confirms, and the page then says so to everyone" with test_tabs {
+  play(() => {
+    (ann, bo) = open_office()
+    address = "/campaigns/{book(ann, "Spring", spring())}"
+    signed_in("editor").send(Server.regions.set_retired(asia, each(false, true)))
+    tab = ann.open_tab(address)
+    tab.click("Withdraw from a region")
+    expect tab.texts(css("option")) == ["Choose a region", "Europe", "Asia"]
+    expect tab.screen().contains("this can't be undone")
+    tab.click("Yes, withdraw it")
+    expect not tab.screen().contains("Withdrawn from")
+
+    tab.type("Region", "Asia")
+    tab.click("Yes, withdraw it")
+    expect tab.is_focused("Withdraw from a region")
+    for reader in [tab, bo.open_tab(address)] {
+      expect reader.is_visible("Withdrawn from Asia") and not reader.screen().contains("miss days")
+      expect reader.texts(css(".phrases li")) == ["Everyone in Europe"]
+      expect reader.texts(css("h2, h3")) == ["Audience"]
+      expect reader.texts(css(".audience-grid tbody th")) == ["Europe"]
+    }
+  })
+}
+
+test "only its owner is offered a withdrawal, and only until it's canceled" with test_tabs {
+  play(() => {
+    ((_, bo), (cy, cy_id), editor) = (open_office(), invited("cy", :marketer), signed_in("editor"))
+    id = book(cy, "Spring", march(10, 16, 40, [europe, asia, americas]))
+    editor.send(Server.people.set_role(cy_id, :viewer))
+    for user in [bo, joined("vi"), editor] {
+      theirs = user.open_tab("/campaigns/{id}")
+      expect theirs.is_visible("Spring") and not theirs.is_visible("Withdraw from a region")
+    }
+
+    tab = cy.open_tab("/campaigns/{id}")
+    for region in ["Americas", "Asia"] { withdraw_in(tab, region) }
+    cancel_as(cy, id)
+    tab.reload()
+    expect tab.is_visible("Withdrawn from Asia and Americas")
+    expect not tab.is_visible("Withdraw from a region")
+  })
+}
+
+test "an owner is told to cancel in place of leaving the last region" with test_tabs {
+  play(() => {
+    (ann, bo) = open_office()
+    _ = book(bo, "Flash", flash())
+    tab = ann.open_tab("/campaigns/{book(ann, "Spring", spring())}")
+    withdraw_in(tab, "Asia")
+    expect tab.has_text(css("dialog form"), "Cancel it instead.")
+    tab.type("Region", "Europe")
+    tab.click("Yes, withdraw it")
+    expect tab.is_visible("Withdrawn from Europe") and tab.texts(css("h2, h3")) == ["Audience"]
+  })
+}
+
+test "gaps that were shown before a withdrawal aren't filled, and the rest then are"
+    with test_tabs {
+  play(() => {
+    (ann, bo) = open_office()
+    address = "/campaigns/{spring_with_free_gaps(ann, bo)}"
+    tab = ann.open_tab(address)
+    expect tab.is_visible("12 visitor-days to fill")
+    withdraw_in(ann.open_tab(address), "Asia")
+    tab.click("Fill these gaps")
+    expect tab.is_visible("6 visitor-days to fill") and figures(ann, europe, 12, 12) == [0]
+
+    wait(5s)
+    tab.click("Fill these gaps")
+    expect tab.texts(css("h2, h3")) == ["Audience"]
+    expect figures(ann, europe) == booked_week and figures(ann, asia) == free_week
+  })
+}
+
+test "if another tab withdraws the chosen region, no other is withdrawn in its place"
+    with test_tabs {
+  play(() => {
+    (ann, _) = open_office()
+    id = book(ann, "Spring", march(10, 16, 40, [europe, asia, americas]))
+    tab = ann.open_tab("/campaigns/{id}")
+    tab.click("Withdraw from a region")
+    tab.type("Region", "Asia")
+    withdraw_as(ann, id, asia)
+    wait(5s)
+    tab.click("Yes, withdraw it")
+    expect details_of(ann, id).withdrawn == Set.of([asia])
+  })
+}
+
+test "an owner is told of their withdrawal, whatever the network does" with test_tabs {
+  play(() => {
+    (ann, _) = open_office()
+    tab = ann.open_tab("/campaigns/{book(ann, "Spring", spring())}")
+    tab.set_network(each(:lost_request(1), :lost_reply(1), :repeat(5s)))
+    withdraw_in(tab, "Asia")
+    wait(45s)
+    expect tab.is_visible("Withdrawn from Asia") and not tab.is_visible("Yes, withdraw it")
+    expect not tab.screen().contains("already")
   })
 }

@@ -3,7 +3,9 @@ import calls { Seen }
 import editing { Draft }
 import widgets/dialog
 import ../../share/banner { Banner }
+import ../../share/region { Region }
 import ../../src/campaigns { Summary }
+import ../../src/withdrawals
 import ./banner_fields { BannerFields }
 import ./layout { Field }
 
@@ -30,6 +32,36 @@ pub view RewordDialog(summary: Summary, on.close) {
       </footer>
     </form>
   </dialog.Dialog>
+}
+
+pub view WithdrawDialog(summary: Summary, choices: [Region], on.close) {
+  <dialog.AlertDialog aria-label="Withdraw this campaign from a region?" on.close={on.close()}>
+    <form
+      on.submit={
+        await Server.withdrawals.withdraw(summary.id, form)
+        await on.close()
+      }
+    >
+      <h2>"Withdraw {summary.banner.name} from a region?"</h2>
+      <div>
+        <label>
+          "Region"
+          <select name="region" required>
+            <option value="">"Choose a region"</option>
+            for place in choices { <option value={place.id}>{place.name}</option> }
+          </select>
+        </label>
+      </div>
+      <p>
+        if summary.status is :running { "It comes off the homepage there today. " }
+        "Anyone can then book its share in that region, and this can't be undone."
+      </p>
+      <footer>
+        <button type="button" on.click={on.close()}>"Keep it"</button>
+        <button class="danger">"Yes, withdraw it"</button>
+      </footer>
+    </form>
+  </dialog.AlertDialog>
 }
 
 pub view CancelDialog(summary: Summary, seen: Seen<Banner>, on.close) {

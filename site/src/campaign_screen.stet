@@ -8,7 +8,7 @@ import ../../share/wording
 import ../../src/campaigns { Details }
 import ../../src/regions
 import ./audience_grid { AudienceGrid, UnaskedSquare }
-import ./campaign_dialogs { CancelDialog, RewordDialog }
+import ./campaign_dialogs { CancelDialog, RewordDialog, WithdrawDialog }
 import ./free_gaps { FreeGaps }
 import ./layout { Shell }
 import ./parts { BannerArt, StatusBadge, VisitorDayList }
@@ -24,12 +24,17 @@ view CampaignScreen(id: Text) at "/campaigns/{id}" in Shell {
       <h1>{@summary.banner.name}</h1>
       <p><StatusBadge status={@summary.status}/>" Booked by {@summary.owner}"</p>
     </hgroup>
-    if @details.may_change { <Actions summary={@summary}/> }
+    if @details.may_change { <Actions details={@details} listed={@listed}/> }
   </header>
   if @details.canceled is some(canceled) {
     <p class="alert danger">
       "{canceled.by} canceled this on {locale.date(canceled.date)}."
       if not canceled.reason.is_blank() { " “{canceled.reason}”" }
+    </p>
+  }
+  if not @details.withdrawn.is_empty() {
+    <p class="alert" role="status">
+      "Withdrawn from {wording.names_of(@listed.filter(it => @details.withdrawn.has(it.id)))}"
     </p>
   }
   <BannerArt headline={@summary.banner.headline} color={@summary.banner.color}/>
@@ -50,26 +55,38 @@ view CampaignScreen(id: Text) at "/campaigns/{id}" in Shell {
   </div>
 }
 
-view Actions(summary: campaigns.Summary) {
-  live decision = calls.deciding_on(summary.banner)
+view Actions(details: Details, listed: [Region]) {
+  live summary = details.summary
+  live decision = calls.deciding_on(@summary.banner)
   var is_rewording = false
+  var is_withdrawing = false
   var is_canceling = false
 
   <div class="row">
     <button on.click={@is_rewording = true}>"Edit wording"</button>
+    if details.may_withdraw {
+      <button on.click={@is_withdrawing = true}>"Withdraw from a region"</button>
+    }
     <button on.click={@is_canceling = true}>"Cancel campaign"</button>
   </div>
   if @is_rewording {
-    <RewordDialog summary={summary} on.close={@is_rewording = false}/>
+    <RewordDialog summary={@summary} on.close={@is_rewording = false}/>
+  }
+  if @is_withdrawing {
+    <WithdrawDialog summary={@summary} choices={remaining_regions(details, listed)} on.close={@is_withdrawing = false}/>
   }
   if @is_canceling {
-    <CancelDialog summary={summary} seen={@decision.seen} on.close={@is_canceling = false}/>
+    <CancelDialog summary={@summary} seen={@decision.seen} on.close={@is_canceling = false}/>
   }
 }
 
-view Reach(details: Details, listed: [Region]) {
-  live asked = regions_of(details.audience) + regions_of(details.refused)
+// The regions that were asked for, and haven't been withdrawn.
+fn remaining_regions(details: Details, listed: [Region]) -> List<Region> {
+  ids = regions_of(details.audience) + regions_of(details.refused)
+  listed.filter(it => ids.has(it.id))
+}
 
+view Reach(details: Details, listed: [Region]) {
   <div class="card columns">
     <div class="stack">
       <h2>"Audience"</h2>
@@ -85,7 +102,7 @@ view Reach(details: Details, listed: [Region]) {
       }
     </div>
     <div class="wide">
-      <AudienceGrid label="Audience" regions={listed.filter(it => @asked.has(it.id))}>
+      <AudienceGrid label="Audience" regions={remaining_regions(details, listed)}>
         view square(visitor) {
           if details.audience.has(visitor) {
             mark = if details.gaps.days_of(visitor) is none { "" } else { "*" }
