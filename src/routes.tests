@@ -1,15 +1,17 @@
 // Runs generated histories on the whole server and on a plain model, which is written from NOTES.md
 // and shares no logic with it. The model's days are those of March 2027.
 import server/scenarios { TestClient, kill, start, wait }
-import ../share/audience { Device }
+import ../share/audience { Device, Visitor }
 import ../share/period { Day }
+import ../share/region { RegionId }
 import ../share/visitor_days { VisitorDays }
 import ./account { signed_in }
 import ./gaps { fill_as, free_gaps }
-import ./helpers { accepting, cancel_as, europe, in_march, march, open_office }
+import ./helpers { accepting, asia, cancel_as, europe, in_march, march, open_office }
 import ./main { play }
 import ./quote { Quote }
 import ./time_zone { move_to }
+import ./withdrawals { withdraw_as }
 
 with scenarios
 
@@ -37,6 +39,14 @@ table Reach.devices(self) -> List<Device> {
   :both    => [:tablet, :phone]
 }
 
+type Places = only_europe | only_asia | both
+
+table Places.regions(self) -> List<RegionId> {
+  :only_europe => [europe]
+  :only_asia   => [asia]
+  :both        => [europe, asia]
+}
+
 table Start | days_ahead: Int {
   today     | 0
   tomorrow  | 1
@@ -50,16 +60,31 @@ data Wish {
   extra_days: Few,
   share: Share,
   reach: Reach,
+  places: Places,
   goes_around: Bool,
 }
 
-type Event = cancel(Person, Few) | fill(Person) | wait_15_hours | move(Zone) | restart
+// Every request is for new customers.
+fn kinds(places: Places, reach: Reach) -> List<Visitor> {
+  places.regions()
+    .flat_map(region => reach.devices().map(device => Visitor { region, device, customer: :new }))
+}
+
+fn Wish.visitors(self) -> List<Visitor> { kinds(@places, @reach) }
+
+type Event =
+  | cancel(Person, Few)
+  | fill(Person)
+  | withdraw(Person, Places)
+  | wait_15_hours
+  | move(Zone)
+  | restart
 
 // Each step is a request, and then something else that happens.
 type History = List<(Wish, Event)> where it.size <= 10
 
-// A visitor-day. Every request is for new customers in Europe.
-type Cell = (Device, Int)
+// A visitor-day.
+type Cell = (Visitor, Int)
 
 // `end` is the first day on which it doesn't run.
 data Entry {
@@ -68,29 +93,33 @@ data Entry {
   first: Int,
   end: Int,
   gaps: List<Cell> = [],
-  audience: Set<Device> = Set(),
+  audience: Set<Visitor> = Set(),
+  left_on: Map<RegionId, Int> = Map(),  // the day on which it was withdrawn from a region
   is_canceled: Bool = false,
 }
 
-fn Entry.runs(self, device: Device, day: Int) -> Bool {
-  @wish.reach.devices().has(device) and @first <= day < @end and not @gaps.has((device, day))
+fn Entry.runs(self, visitor: Visitor, day: Int) -> Bool {
+  if @left_on.get(visitor.region) is some(left) and day >= left { return false }
+  @first <= day < @end and @wish.visitors().has(visitor) and not @gaps.has((visitor, day))
 }
+
+fn Entry.listed_gaps(self) -> List<Cell> { @gaps.filter(it => not @left_on.has(it.0.region)) }
 
 fn Entry.days(self) -> List<Int> { List.filled_by(@end - @first, i => @first + i) }
 
 fn Entry.reach_on(self, day: Int) -> calendar.Reach {
   if @audience.all(it => @runs(it, day)) { return :everyone }
-  if @audience.any(it => @runs(it, day)) { :part } else { :nobody }
+  if @wish.visitors().any(it => @runs(it, day)) { :part } else { :nobody }
 }
 
 data Model { entries: List<Entry> = [], utc_hours: Int = 9, zone: Zone = :utc, today: Int = 1 }
 
-fn Model.load(self, device: Device, day: Int) -> Int {
-  @entries.filter(it => it.runs(device, day)).sum(it => it.wish.share.percent)
+fn Model.load(self, visitor: Visitor, day: Int) -> Int {
+  @entries.filter(it => it.runs(visitor, day)).sum(it => it.wish.share.percent)
 }
 
-fn Model.oversold_days(self, wanted: Entry, devices: [Device]) -> List<Int> {
-  wanted.days().filter(day => devices.any(it => @load(it, day) + wanted.wish.share.percent > 100))
+fn Model.oversold_days(self, wanted: Entry, visitors: [Visitor]) -> List<Int> {
+  wanted.days().filter(day => visitors.any(it => @load(it, day) + wanted.wish.share.percent > 100))
 }
 
 fn of_march(day: Day) -> Int { day - in_march(1).day_number() + 1 }
@@ -100,7 +129,7 @@ fn cells_of(days: VisitorDays) -> Set<Cell> {
   for line in days.lines() {
     for run in line.runs {
       for day in run.first..=run.last {
-        cells.extend(line.segment.devices.map(it => (it, of_march(day))))
+        cells.extend(line.segment.audience().map(it => (it, of_march(day))))
       }
     }
   }
@@ -111,7 +140,14 @@ fn cells_of(days: VisitorDays) -> Set<Cell> {
 fn Model.request(edit self, user: TestClient, wish: Wish) {
   first = max(1, @today + wish.start.days_ahead)
   wanted = Entry { wish, first, end: first + wish.extra_days + 1 }
-  request = march(first, wanted.end - 1, wish.share.percent, [europe], wish.reach.devices(), [:new])
+  request = march(
+    first,
+    wanted.end - 1,
+    wish.share.percent,
+    wish.places.regions(),
+    wish.reach.devices(),
+    [:new],
+  )
   asking = Server.quote.for_request(request)
   if first < @today {
     expect user.send(asking) fails e and e.message == "The first day has already passed."
@@ -120,17 +156,17 @@ fn Model.request(edit self, user: TestClient, wish: Wish) {
 
   answer = user.send(asking)
   @check_explanation(wanted, answer)
-  free = wish.reach.devices().filter(it => @oversold_days(wanted, [it]).is_empty())
-  expect answer.offer.audience.map(it => it.device) == free
-  partly_free = wish.reach.devices().filter(it => @oversold_days(wanted, [it]) != wanted.days())
+  free = wish.visitors().filter(it => @oversold_days(wanted, [it]).is_empty())
+  expect answer.offer.audience.keys() == free
+  partly_free = wish.visitors().filter(it => @oversold_days(wanted, [it]) != wanted.days())
   expect (answer.second_offer is none) == (partly_free == free)
   if wish.goes_around and answer.second_offer is some(second) {
-    missed = wish.reach.devices().flat_map(it => @oversold_days(wanted, [it]).map(day => (it, day)))
+    missed = wish.visitors().flat_map(it => @oversold_days(wanted, [it]).map(day => (it, day)))
     expect second.left_out.map(cells_of) == Set.of(missed)
     id = user.send(accepting(second))
     @entries.push(Entry { ..wanted, id, gaps: missed, audience: Set.of(partly_free) })
   } else if not free.is_empty() {
-    refused = wish.reach.devices().filter(it => not free.has(it))
+    refused = wish.visitors().filter(it => not free.has(it))
     missed = refused.flat_map(it => wanted.days().map(day => (it, day)))
     id = user.send(accepting(answer.offer))
     @entries.push(Entry { ..wanted, id, gaps: missed, audience: Set.of(free) })
@@ -140,23 +176,27 @@ fn Model.request(edit self, user: TestClient, wish: Wish) {
 }
 
 fn Model.check_explanation(self, wanted: Entry, answer: Quote) {
-  devices = wanted.wish.reach.devices()
-  expect answer.rooms.map(it => (it.visitor.device, some(it.percent)))
-    == devices.map(it => (it, wanted.days().map(day => 100 - @load(it, day)).min()))
+  visitors = wanted.wish.visitors()
+  expect answer.rooms.map(it => (it.visitor, some(it.percent)))
+    == visitors.map(it => (it, wanted.days().map(day => 100 - @load(it, day)).min()))
 
-  runs = answer.clashes.flat_map(it => it.days)
-  expect runs.flat_map(
-    run => List.filled_by(run.last - run.first + 1, i => of_march(run.first) + i)
-  ) == @oversold_days(wanted, devices)
+  clashing = answer.clashes.flat_map(it => it.segment.audience().keys())
+  oversold = visitors.filter(it => not @oversold_days(wanted, [it]).is_empty())
+  expect Set.of(clashing) == Set.of(oversold) and clashing.size == oversold.size
+  for clash in answer.clashes {
+    expect clash.days.flat_map(
+      run => List.filled_by(run.last - run.first + 1, i => of_march(run.first) + i)
+    ) == @oversold_days(wanted, clash.segment.audience().keys())
+  }
 
   rivals = @entries.filter(entry => {
-    devices.any(it => @oversold_days(wanted, [it]).any(day => entry.runs(it, day)))
+    visitors.any(it => @oversold_days(wanted, [it]).any(day => entry.runs(it, day)))
   })
 
   expect answer.rivals.map(it => it.id) == rivals.map(it => it.id)
 
   var moved = copy wanted
-  while not @oversold_days(moved, devices).is_empty() {
+  while not @oversold_days(moved, visitors).is_empty() {
     (moved.first, moved.end) = (moved.first + 1, moved.end + 1)
   }
 
@@ -175,8 +215,10 @@ fn Model.cancel(edit self, user: TestClient, by: Person, at: Int) {
 }
 
 fn Model.fillable(self, entry: Entry) -> List<Cell> {
-  entry.gaps.filter(((device, day)) => {
-    not entry.is_canceled and day >= @today and @load(device, day) + entry.wish.share.percent <= 100
+  entry.listed_gaps().filter(((visitor, day)) => {
+    not entry.is_canceled
+      and day >= @today
+      and @load(visitor, day) + entry.wish.share.percent <= 100
   })
 }
 
@@ -194,22 +236,40 @@ fn Model.fill(edit self, user: TestClient, by: Person, at: Int) {
   }
 }
 
+fn Model.withdraw(edit self, user: TestClient, by: Person, at: Int, region: RegionId) {
+  today = @today
+  edit entry = @entries[at]
+  is_allowed = by == entry.wish.by and not entry.is_canceled and today < entry.end
+  is_in_it = entry.wish.places.regions().has(region) and not entry.left_on.has(region)
+  if is_allowed and is_in_it and Set.of(entry.audience.map(it => it.region)) != Set.of([region]) {
+    withdraw_as(user, entry.id, region)
+    entry.left_on[region] = today
+    entry.audience.retain(it => it.region != region)
+  } else {
+    expect withdraw_as(user, entry.id, region) fails e
+      and e.kind == if is_allowed { :invalid } else { :forbidden }
+  }
+}
+
 fn Model.check_screens(self, user: TestClient) {
   for entry in @entries {
     details = user.send(Server.campaigns.details(entry.id))
-    expect Set.of(details.audience.map(it => it.device)) == entry.audience
-    expect cells_of(details.gaps) == Set.of(entry.gaps)
+    expect details.audience == entry.audience and details.withdrawn == Set.of(entry.left_on.keys())
+    expect cells_of(details.gaps) == Set.of(entry.listed_gaps())
     expect cells_of(details.free_gaps) == Set.of(@fillable(entry))
     expect details.summary.misses_days == entry.gaps.any(it => entry.audience.has(it.0))
   }
 
   expect user.send(Server.account.me()).today == in_march(@today)
-  for device in Reach.both.devices() {
-    month = user.send(Server.calendar.month(none, europe, device, none))
+  for visitor in kinds(:both, :both) {
+    Visitor { region, device, .. } = visitor
+    month = user.send(Server.calendar.month(none, region, device, none))
     expect month.regions[0].days.map(it => it.percent)
-      == List.filled_by(31, i => @load(device, i + 1))
-    drawn =
-      @entries.filter(it => it.audience.has(device) and it.first < it.end).sorted_by(it => it.first)
+      == List.filled_by(31, i => @load(visitor, i + 1))
+    drawn = @entries
+      .filter(it => it.first < it.end)
+      .filter(it => it.audience.has(visitor) or it.days().any(day => it.runs(visitor, day)))
+      .sorted_by(it => it.first)
     expect month.bars.map(it => (it.summary.id, of_march(it.days.first), of_march(it.days.last)))
       == drawn.map(it => (it.id, it.first, it.end - 1))
     for i, bar in month.bars {
@@ -221,8 +281,8 @@ fn Model.check_screens(self, user: TestClient) {
         }
     }
 
-    mix = user.send(Server.preview.mix(none, europe, device, :new)) else panic("Europe is listed")
-    shown = @entries.filter(it => it.runs(device, @today)).sorted_by(it => -it.wish.share.percent)
+    mix = user.send(Server.preview.mix(none, region, device, :new)) else panic("it's listed")
+    shown = @entries.filter(it => it.runs(visitor, @today)).sorted_by(it => -it.wish.share.percent)
     expect mix.campaigns.map(it => it.id) == shown.map(it => it.id)
   }
 }
@@ -241,6 +301,9 @@ test "the server agrees with a plain model" (history: History) {
         }
         :fill(by) => {
           for at in 0..model.entries.size { model.fill(users[Int(by)], by, at) }
+        }
+        :withdraw(by, places) => for region in places.regions() {
+          for at in 0..model.entries.size { model.withdraw(users[Int(by)], by, at, region) }
         }
         :wait_15_hours => {
           wait(15h)
