@@ -62,6 +62,7 @@ pub fn Campaign.audience(self) -> Audience { @outside_withdrawn(@booking.audienc
 
 // Returns those of `visitors` who aren't in a region from which a campaign has been withdrawn.
 pub fn Campaign.outside_withdrawn(self, visitors: Audience) -> Audience {
+  if @withdrawn.is_empty() { return visitors }  // A copy is quicker than building the set again.
   visitors.filter(it => not @withdrawn.has(it.region))
 }
 

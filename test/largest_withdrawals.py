@@ -1,0 +1,46 @@
+#!/usr/bin/env python3
+"""Withdraws the largest campaign from all 50 of its regions at once, on the built server.
+
+It's one of 100 that sell out the year between them, and it has to be left with one region.
+"""
+import json
+import urllib.error
+from concurrent.futures import ThreadPoolExecutor
+
+from largest import REQUEST, call, is_booked, running_server
+
+
+def is_withdrawn(campaign, region):
+    try:
+        call("withdrawals/withdraw", id=campaign, region=region)
+        return True
+    except urllib.error.HTTPError as refusal:
+        message = json.load(refusal)["message"]
+        assert message.endswith("Cancel it instead."), message
+        return False
+
+
+def main():
+    regions = REQUEST["segment"]["regions"]
+    with running_server():
+        for number in regions:
+            call("regions/add", name=f"Region {number}")
+        offer = call("quote/for_request", request=REQUEST)["offer"]
+        assert all(is_booked(offer, number) for number in range(100))
+        campaign = call("campaigns/list")[0]["id"]
+        with ThreadPoolExecutor(8) as threads:
+            answers = list(threads.map(lambda region: is_withdrawn(campaign, region), regions))
+        assert answers.count(False) == 1, answers
+        kept = regions[answers.index(False)]
+
+    # That server was killed, so this one has only what was saved.
+    with running_server():
+        details = call("campaigns/details", id=campaign)
+        assert details["summary"]["reaches"] == f"Everyone in Region {kept}"
+        assert (len(details["withdrawn"]), details["gaps"]["rows"]) == (49, [])
+        quote = call("quote/for_request", request=REQUEST)
+        assert [visitor["region"] for visitor in quote["refused"]] == [kept] * 6
+
+
+if __name__ == "__main__":
+    main()
