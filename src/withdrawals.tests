@@ -29,26 +29,52 @@ fn previewed(user: TestClient, region: RegionId, day: Int) -> List<Text> {
   mix.campaigns.map(it => it.id)
 }
 
+fn check_spring_leaves_asia(ann: TestClient, bo: TestClient, id: Str, is_restarted: Bool) {
+  (before, since) = (details_of(ann, id), checkpoint())
+  withdraw_as(ann, id, asia)
+  if is_restarted {
+    kill()
+    start([])
+  }
+
+  after = details_of(bo, id)
+  expect after.summary == campaigns.Summary { ..before.summary, reaches: "Everyone in Europe" }
+  expect after.withdrawn == Set.of([asia]) and after.refused.is_empty()
+  expect after.gaps.is_empty() and after.free_gaps.is_empty()
+  expect figures(bo, europe) == booked_week and figures(bo, asia) == free_week
+  expect previewed(bo, europe, 12) == [id] and previewed(bo, asia, 12).is_empty()
+  expect free_kinds(bo, march(10, 16, 100, [asia])) == 6
+  wait(1m)
+  expect since.outgoing_calls("MAIL").is_empty()
+}
+
 test "a withdrawal frees one region and changes nothing else, even after a restart" {
   play(() => {
     (ann, bo) = open_office()
-    id = book(ann, "Spring", spring())
-    (before, since) = (details_of(ann, id), checkpoint())
-    withdraw_as(ann, id, asia)
-    if each(false, true) {
-      kill()
-      start([])
-    }
+    check_spring_leaves_asia(
+      ann,
+      bo,
+      book(ann, "Spring", spring()),
+      is_restarted: each(false, true),
+    )
+  })
+}
 
-    after = details_of(bo, id)
-    expect after.summary == campaigns.Summary { ..before.summary, reaches: "Everyone in Europe" }
-    expect after.withdrawn == Set.of([asia]) and after.refused.is_empty()
-    expect after.gaps.is_empty() and after.free_gaps.is_empty()
-    expect figures(bo, europe) == booked_week and figures(bo, asia) == free_week
-    expect previewed(bo, europe, 12) == [id] and previewed(bo, asia, 12).is_empty()
-    expect free_kinds(bo, march(10, 16, 100, [asia])) == 6
-    wait(1m)
-    expect since.outgoing_calls("MAIL").is_empty()
+// The last build without withdrawals saved these, in a scene where Ann booked Spring.
+const old_state_0: [u8] = embed "../test/before_withdrawals/state.0"
+const old_state_1: [u8] = embed "../test/before_withdrawals/state.1"
+
+test "a campaign that was saved before there were withdrawals can be withdrawn" {
+  play(files: [("data/state.0", old_state_0), ("data/state.1", old_state_1)], () => {
+    // Every scene gives its calls the same keys, so let the store forget that one's.
+    wait(48h)
+    ann = signed_in("ann")
+    check_spring_leaves_asia(
+      ann,
+      signed_in("bo"),
+      ann.send(Server.campaigns.list())[0].id,
+      is_restarted: each(false, true),
+    )
   })
 }
 
