@@ -86,6 +86,11 @@ pub fn refusal_to_fill(user: User, saved: Campaign, today: Day) -> Str? {
 
 // Returns why `user` may not withdraw a campaign from a region, or none if they may.
 pub fn refusal_to_withdraw(user: User, saved: Campaign, today: Day) -> Str? {
+  claim (result is none)
+    == (saved.owner_id == user.id
+      and saved.cancellation is none
+      and today <= saved.booking.period.last)
+
   if saved.owner_id != user.id {
     return "Only its owner can withdraw a campaign from a region."
   }

@@ -58,10 +58,22 @@ pub spec fn Campaign.share(self, visitor: Visitor, day: Int) -> Int {
 pub fn Campaign.requested(self) -> Audience { @booking.audience.union(@refused) }
 
 // Everyone whom a campaign reaches on any day, in the regions that it hasn't left.
-pub fn Campaign.audience(self) -> Audience { @outside_withdrawn(@booking.audience) }
+pub fn Campaign.audience(self) -> Audience {
+  claim every it: Visitor { result.has(it) == @has_in_audience(it) }
+
+  @outside_withdrawn(@booking.audience)
+}
+
+pub spec fn Campaign.has_in_audience(self, visitor: Visitor) -> Bool {
+  @booking.audience.has(visitor) and not @withdrawn.has(visitor.region)
+}
 
 // Returns those of `visitors` who aren't in a region from which a campaign has been withdrawn.
 pub fn Campaign.outside_withdrawn(self, visitors: Audience) -> Audience {
+  claim every it: Visitor {
+    result.has(it) == (visitors.has(it) and not @withdrawn.has(it.region))
+  }
+
   if @withdrawn.is_empty() { return visitors }  // A copy is quicker than building the set again.
   visitors.filter(it => not @withdrawn.has(it.region))
 }
@@ -71,7 +83,9 @@ pub spec fn Campaign.asked_for(self, visitor: Visitor, day: Int) -> Bool {
 }
 
 pub spec fn Campaign.has_gap(self, visitor: Visitor, day: Int) -> Bool {
-  @asked_for(visitor, day) and share_of(@booking, visitor, day) == 0 and not @withdrawn.has(visitor.region)
+  @asked_for(visitor, day)
+    and share_of(@booking, visitor, day) == 0
+    and not @withdrawn.has(visitor.region)
 }
 
 // Returns those who may have a gap. Most campaigns have none, so this saves looking at each day.
@@ -130,13 +144,47 @@ pub fn Campaign.filled(self, gained: VisitorDays) -> Campaign {
 // Returns a campaign as it is once it has left a region. Days that have passed are never freed, so
 // it keeps those.
 pub fn Campaign.withdrawn_from(self, region: RegionId, today: Day) -> Campaign {
-  leaving = @booking.audience.filter(it => it.region == region)
-  freed = VisitorDays.of(leaving, _ => Days.among(@booking.period, day => day >= today))
-  booking = @booking.without(freed)
+  claim identical(result, Campaign {
+    ..self,
+    booking: result.booking,
+    refused: result.refused,
+    withdrawn: result.withdrawn,
+  })
+
+  claim result.booking.period == @booking.period and result.booking.percent == @booking.percent
+  claim every id: RegionId {
+    result.withdrawn.has(id) == (@withdrawn.has(id) or id == region)
+  }
+
+  claim every it: Visitor {
+    every day: Int {
+      result.booking.has(it, day)
+        == (@booking.has(it, day) and (it.region != region or day < today))
+    }
+  }
+
+  claim every it: Visitor {
+    (result.booking.audience.has(it) or result.refused.has(it))
+        == (@booking.audience.has(it) or @refused.has(it))
+      and (it.region == region or result.booking.audience.has(it) == @booking.audience.has(it))
+  }
+
+  period = @booking.period
+  audience = @booking.audience.filter(it => {
+    it.region != region or period.any(day => day < today and @booking.has(it, day))
+  })
+
+  missed = VisitorDays.of(audience, it => {
+    Days.among(
+      period,
+      day => @booking.missed.has(it, day) or (it.region == region and day >= today),
+    )
+  })
+
   Campaign {
     ..self,
-    refused: @requested().difference(booking.audience),
-    booking,
+    refused: @requested().difference(audience),
+    booking: Booking { ..@booking, audience, missed },
     withdrawn: @withdrawn.union(Set.of([region])),
   }
 }

@@ -73,7 +73,11 @@ view Actions(details: Details, listed: [Region]) {
     <RewordDialog summary={@summary} on.close={@is_rewording = false}/>
   }
   if @is_withdrawing {
-    <WithdrawDialog summary={@summary} choices={remaining_regions(details, listed)} on.close={@is_withdrawing = false}/>
+    <WithdrawDialog
+      summary={@summary}
+      choices={remaining_regions(details, listed)}
+      on.close={@is_withdrawing = false}
+    />
   }
   if @is_canceling {
     <CancelDialog summary={@summary} seen={@decision.seen} on.close={@is_canceling = false}/>
