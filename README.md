@@ -1,6 +1,6 @@
 # Banner Calendar
 
-A calendar for a company's homepage banner, in which campaigns clash only where they could reach the same kind of visitor. A marketer requests dates, a share of appearances, and an audience by region, device and new or returning customer. The app describes any part that's oversold and the campaigns in its way, and offers the rest as a smaller booking. A second offer books around the clashes, and has every visitor-day (one kind of visitor on one day) on which the share fits. What a campaign didn't get are its gaps, which its owner can fill once they have room. The app also suggests a lower share or later dates that would reach everyone. Anyone on staff can read the calendar, and preview the mix for one kind of visitor on any date.
+A calendar for a company's homepage banner, in which campaigns clash only where they could reach the same kind of visitor. A marketer requests dates, a share of appearances, and an audience by region, device and new or returning customer. The app describes any part that's oversold and the campaigns in its way, and offers the rest as a smaller booking. A second offer books around the clashes, and has every visitor-day (one kind of visitor on one day) on which the share fits. What a campaign didn't get are its gaps, which its owner can fill once they have room. Its owner can also withdraw it from a region, which frees that region from today on. The app also suggests a lower share or later dates that would reach everyone. Anyone on staff can read the calendar, and preview the mix for one kind of visitor on any date.
 
 It plans the banner, and doesn't serve it to the homepage. NOTES.md has the rules and the roles.
 
@@ -16,7 +16,8 @@ That command and the tests need Node 22.15 or later, and the tests of layout nee
 These hold for every change that the server can make, starting from an empty calendar. The proofs trust Stet's store to apply changes one at a time and to discard one that fails, and Stet's sign-in to say who is calling. They don't cover rows that a different program saved.
 - No kind of visitor is ever booked beyond 100% on any day. It's up to the editor to list regions that don't overlap.
 - Only its owner or an editor cancels or rewords a campaign, and a cancellation names whoever made it. A campaign's id, owner, dates, share and request never change, it's never removed, and a canceled one stays canceled.
-- A campaign never holds a visitor-day outside its request, never gains one that has passed, and loses one only by being canceled. Only its owner, while a marketer or an editor, changes its audience or adds to its days.
+- A campaign never holds a visitor-day outside its request, never gains one that has passed, and loses one only by being canceled, or withdrawn from that region. Only its owner changes its audience, and only while a marketer or an editor can they add to its days.
+- Only its owner withdraws a campaign from a region. That's never undone, and the campaign never gains a visitor-day there afterwards.
 - Only a marketer or an editor books, and in their own name. Only an editor changes the regions or the time zone.
 - Nothing changes how much any kind of visitor has booked on a day before today.
 - Once a campaign or the time zone has changed, today is never earlier than the day of that change, whatever the zone or the clock says later. A clock that's set back can still reopen the days since the last such change.
@@ -27,9 +28,10 @@ These hold for what the server answers, unless the call panics. They stop before
 - **A second offer** is made exactly when someone who is refused has room on a requested day. On each day, those whom it includes and leaves out never overlap, and together they equal the request. It leaves out exactly those who'd be oversold that day.
 - **Accepting either offer** succeeds exactly when the request would still get a quote, and the offer still has just what fits, and isn't empty. That saves one new campaign, with the offer's audience and visitor-days and the dates and share that were asked for, and changes no other.
 - **Filling gaps** succeeds exactly when its owner, as a marketer or an editor, sends just the gaps that are free now, and there are some. The campaign gains its full share on those and on nothing else, and no other campaign changes. Everyone in its audience then has at least one day.
+- **Withdrawing** succeeds exactly when its owner names a listed region that the campaign asked for and hasn't left, the campaign is neither canceled nor ended, and some of its audience is elsewhere. It then holds nothing there from today on, and the region leaves its audience and its gaps. Its wording, its earlier days, all that it holds in other regions and every other campaign stay as they were.
 - **Canceling** frees that campaign's share from today on, and changes no other. Its owner or an editor who has seen its current wording can always cancel, unless it has ended or is already canceled.
 - **Rewording** changes nothing but that campaign's name, headline and color.
-- **A campaign's details** have the wording, dates, share, audience, refused audience and gaps that are saved for it. Its free gaps are exactly those that have room for its full share, from today on and outside retired regions, and there are none if it's canceled.
+- **A campaign's details** have the wording, dates, share and withdrawn regions that are saved for it, and its audience, refused audience and gaps outside those regions. Its free gaps are exactly those that have room for its full share, from today on and outside retired regions, and there are none if it's canceled.
 - **The preview** is for the visitor and the date that were asked for, in any listed region. It lists exactly the campaigns that reach that visitor on that day, with their shares, and the rest of the 100% is unbooked. Each figure in its grid is what that kind of visitor has booked.
 - **The calendar** is given for any month that's asked for. Each region that takes bookings has a row, unless it's filtered out, with a figure for every day. That is what the region's fullest kind of visitor has booked that day, among those that the filters leave.
 - **The groups** in which an audience is described cover all of it, and nobody else.
@@ -39,22 +41,22 @@ Only an editor sets someone else's name. A change that broke that rule wouldn't 
 
 ## What's only tested
 - The date that it is in the chosen time zone.
-- All that the screens draw, including the words for an audience and the note that some of it misses days, and that the page sends back the offer or the gaps that it showed.
+- All that the screens draw, including the words for an audience and the note that some of it misses days, and that the page sends back the offer or the gaps that it showed, or the region that was chosen.
 - The counts of visitor-days, and the lines in which gaps are listed.
 - Which squares the preview's grid has, the month that the calendar opens on, its bars with their daily marks, its rows for retired regions, and the order of the preview's campaigns.
 - A clash's days, the campaigns in its way, and that the suggested share is the largest and the suggested dates are the earliest.
 - Someone who isn't signed in sees nothing, and only editors see email addresses or manage accounts. package.stet also limits which files may look up an account.
-- The limit on regions, their distinct names, and the mail to an owner.
-- Marketers who book or fill gaps at the same moment, lost replies, crashes and restarts.
+- The limit on regions, their distinct names, the mail to an owner, and that a withdrawal mails nobody.
+- Marketers who book, fill gaps or withdraw at the same moment, lost replies, crashes, restarts, and data that was saved before there were withdrawals.
 
-src/routes.tests compares the whole server with a plain model, over generated bookings by both offers, fills, cancellations, time zones and restarts. test/largest.py races the largest requests through the built server, and test/largest_gaps.py does that with every second day sold out.
+src/routes.tests compares the whole server with a plain model, over generated bookings by both offers, fills, withdrawals, cancellations, time zones and restarts. test/largest.py races the largest requests through the built server, and test/largest_gaps.py does that with every second day sold out. test/largest_withdrawals.py withdraws the largest campaign from all of its regions at once.
 
 ## Reading the code
 - **share/** has what both sides use. Start with audience.stet and visitor_days.stet.
 - **src/** is the server. capacity.stet splits a request, schedule.stet saves it, state.stet has the rules, today.stet keeps the date, and access.stet says who may do what. Most other files export what a screen calls, and the .tests file beside each one tests that screen too.
 - **site/** is the page, which starts in site/src/app.stet.
 
-The page uses Stet's look, data table, dialogs, menus, comboboxes, toasts, tooltips and icons. The calendar and the grid of visitors don't use extra/data_table, since they need cells and headers that span columns, and have nothing to sort. The regions are a plain list, since each has only a name. They don't use extra/sortable, since their order decides nothing.
+The page uses Stet's look, data table, dialogs, menus, comboboxes, toasts, tooltips and icons. The calendar and the grid of visitors don't use extra/data_table, since they need cells and headers that span columns, and have nothing to sort. The regions are a plain list, since each has only a name. They don't use extra/sortable, since their order decides nothing. The region to withdraw from is chosen in a plain select, as in the calendar's filter, since there are at most 50.
 
 ## Putting it online
 Stet's pages are experimental.
@@ -66,4 +68,4 @@ For a hosting service, run `stet release --verify --target x86_64-linux-gnu` and
 - ADMIN_EMAIL and ADMIN_PASSWORD add an editor. Use an address that's yours, since its mail can reset the password. If no editor can sign in, a new address adds another.
 - SMTP is the mail relay's HOST:PORT, and SMTP_LOGIN is user:password@HOST if it needs a login. MAIL_FROM is the sender's address, and SITE_URL is where a mail's links lead. Without these the server starts, but nobody can be invited. SMTP=log prints each mail instead.
 
-Keep the server's clock right, since a date that has been saved can't be turned back (NOTES.md). Take a backup before each upgrade, since an earlier release may refuse the newer data, as one from before the second offer does.
+Keep the server's clock right, since a date that has been saved can't be turned back (NOTES.md). Take a backup before each upgrade, since an earlier release may refuse the newer data, as one from before withdrawals does.
