@@ -168,6 +168,8 @@ pub fn State.fill_gaps(edit self, id: Str, today: Day) -> VisitorDays {
 }
 
 pub fn State.withdraw(edit self, id: Str, region: RegionId, today: Day) {
+  claim if keeps_terms((old self).saved(id), @saved(id)) returns is_kept { is_kept }
+
   saved = @campaigns.get(id) else panic("the caller has just found it")
   @campaigns.put(id, saved.withdrawn_from(region, today))
 }

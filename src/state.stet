@@ -173,8 +173,11 @@ pub State is saved_state.Stored {
       }
 
       proved require after.has_reached(today)
-        or (time_zone == before.time_zone
-          and every id: Text { before.campaigns.row(id) == campaigns.row(id) })
+        or (time_zone == before.time_zone and every id: Text {
+          // `identical` saves the prover from comparing the sets in the rows that weren't touched.
+          identical(before.campaigns.row(id), campaigns.row(id))
+            or before.campaigns.row(id) == campaigns.row(id)
+        })
     }
 
     // A campaign never holds a visitor-day outside its request, never gains one that has passed,
