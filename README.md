@@ -13,39 +13,49 @@ Open http://127.0.0.1:8081 and sign in with those. You're the editor, so list th
 That command and the tests need Node 22.15 or later, and the tests of layout need Chromium. To check a change, run `stet prove --thorough` and `stet test --thorough --scripts`. If it changes a saved type, run `stet accept` too.
 
 ## What's proved
-These hold for every change that the server can make, starting from an empty calendar. The proofs trust Stet's store to apply changes one at a time and to discard one that fails, and Stet's sign-in to say who is calling. They don't cover rows that a different program saved.
-- No kind of visitor is ever booked beyond 100% on any day. It's up to the editor to list regions that don't overlap.
-- Only its owner or an editor cancels or rewords a campaign, and a cancellation names whoever made it. A campaign's id, owner, dates, share and request never change, it's never removed, and a canceled one stays canceled.
-- A campaign never holds a visitor-day outside its request, never gains one that has passed, and loses one only by being canceled, or withdrawn from that region. Only its owner changes its audience, and only while a marketer or an editor can they add to its days.
-- Only its owner withdraws a campaign from a region. That's never undone, and the campaign never gains a visitor-day there afterwards.
-- Only a marketer or an editor books, and in their own name. Only an editor changes the regions or the time zone.
-- Nothing changes how much any kind of visitor has booked on a day before today.
-- Once a campaign or the time zone has changed, today is never earlier than the day of that change, whatever the zone or the clock says later. A clock that's set back can still reopen the days since the last such change.
+The proofs are about the server, and stop before the page draws its answers. They trust Stet's store to apply changes one at a time and to discard one that fails, and Stet's sign-in to say who is calling and in what role. They take "today" as the server works it out, which is only tested. They don't cover data that a different program saved.
 
-These hold for what the server answers, unless the call panics. They stop before the page draws it.
+These hold for every change that the server can make, starting from an empty calendar.
+- No kind of visitor is ever booked beyond 100% on any day. It's up to the editor to list regions that don't overlap.
+- Only a marketer or an editor books, and in their own name. Only an editor changes the regions or the time zone.
+- Only its owner or an editor cancels or rewords a campaign, and a cancellation records who made it. A canceled campaign stays canceled.
+- A campaign is never removed, and its id, owner, dates, share and request never change.
+- Only its owner changes a campaign's audience. To add visitor-days to it, they must still be a marketer or an editor.
+- A campaign never holds a visitor-day outside its request, and never gains one that has passed. It loses one only by being canceled, or withdrawn from that region.
+- Only its owner withdraws a campaign from a region. That's never undone, and the campaign never gains a visitor-day there afterwards.
+- Nothing changes how much any kind of visitor has booked on a day before today.
+- Today never goes back before the last day on which a campaign or the time zone changed, whatever the zone or the clock says later. A clock that's set back can still reopen the days since then.
+
+These hold for each answer that the server gives, unless an internal error (a panic) ends the call. A change that "succeeds" here must still pass the checks at run time, below.
 - **A request** from a marketer or an editor gets a quote if it starts today or later, lasts 1 to 366 days, reaches someone, repeats no choice, and names only regions that take bookings. No other does.
-- **A quote's** offered and refused audiences never overlap, and together they equal the request. It refuses exactly those whom the request would take past 100% on one of its days, and its clashes cover exactly those. It gives a free share for everyone in the request. No such share, and no dates that it suggests, would oversell anyone.
-- **A second offer** is made exactly when someone who is refused has room on a requested day. On each day, those whom it includes and leaves out never overlap, and together they equal the request. It leaves out exactly those who'd be oversold that day.
-- **Accepting either offer** succeeds exactly when the request would still get a quote, and the offer still has just what fits, and isn't empty. That saves one new campaign, with the offer's audience and visitor-days and the dates and share that were asked for, and changes no other.
+- **A quote's** offered and refused audiences never overlap, and together they equal the request. It refuses exactly those whom the request would take past 100% on one of its days, and its clashes cover exactly those.
+- **A quote's suggestions** never oversell anyone. They are a free share for each kind of visitor in the request, and any later dates. That they're the best possible is only tested.
+- **A second offer** is made exactly when someone who is refused has room on a requested day. On each day, it leaves out exactly those who'd be oversold, and includes the rest of the request and nobody else.
+- **Accepting either offer** succeeds exactly when the request would still get a quote, and the offer is still just what fits, and isn't empty. That saves one new campaign, with the offer's audience and visitor-days and the dates and share that were asked for, and changes no other.
 - **Filling gaps** succeeds exactly when its owner, as a marketer or an editor, sends just the gaps that are free now, and there are some. The campaign gains its full share on those and on nothing else, and no other campaign changes. Everyone in its audience then has at least one day.
-- **Withdrawing** succeeds exactly when its owner names a listed region that the campaign asked for and hasn't left, the campaign is neither canceled nor ended, and some of its audience is elsewhere. It then holds nothing there from today on, and the region leaves its audience and its gaps. Its wording, its earlier days, all that it holds in other regions and every other campaign stay as they were.
+- **Withdrawing** succeeds exactly when the owner of a campaign that's neither canceled nor ended names a listed region that it asked for and hasn't left, and some of its audience is in another region. Days that have passed count, so it may be left with none to run.
+- **A withdrawn campaign** holds nothing in that region from today on, and the region leaves its audience and its gaps. Its wording, its earlier days, all that it holds in other regions and every other campaign stay as they were.
 - **Canceling** frees that campaign's share from today on, and changes no other. Its owner or an editor who has seen its current wording can always cancel, unless it has ended or is already canceled.
-- **Rewording** changes nothing but that campaign's name, headline and color.
-- **A campaign's details** have the wording, dates, share and withdrawn regions that are saved for it, and its audience, refused audience and gaps outside those regions. Its free gaps are exactly those that have room for its full share, from today on and outside retired regions, and there are none if it's canceled.
+- **Rewording** changes nothing about any campaign but that one's name, headline and color. That it's accepted, and saves what was typed, is only tested.
+- **A campaign's details** have its saved wording, dates, share and withdrawn regions. Outside those regions, they have its audience, those who were refused and its gaps. The gaps that they call free are exactly those with room for its full share, from today on and outside retired regions. A canceled campaign has no free gaps.
 - **The preview** is for the visitor and the date that were asked for, in any listed region. It lists exactly the campaigns that reach that visitor on that day, with their shares, and the rest of the 100% is unbooked. Each figure in its grid is what that kind of visitor has booked.
 - **The calendar** is given for any month that's asked for. Each region that takes bookings has a row, unless it's filtered out, with a figure for every day. That is what the region's fullest kind of visitor has booked that day, among those that the filters leave.
-- **The groups** in which an audience is described cover all of it, and nobody else.
+- **An audience is described in groups,** which cover all of it and nobody else. That a list or a bar describes the right audience, and in the right words, is only tested.
 
 ## What's checked at run time
-Only an editor sets someone else's name. A change that broke that rule wouldn't be saved.
+A change that broke either of these rules wouldn't be saved. That the checks let every good change through is only tested.
+- Only an editor sets someone else's name.
+- No kind of visitor is booked beyond 100%. That's proved as well.
 
 ## What's only tested
 - The date that it is in the chosen time zone.
-- All that the screens draw, including the words for an audience and the note that some of it misses days, and that the page sends back the offer or the gaps that it showed, or the region that was chosen.
+- All that the screens draw, including the note that some of an audience misses days, and that the page sends back the offer or the gaps that it showed, or the region that was chosen.
+- Which campaigns are in the list of campaigns. Also each one's status, and the names that are shown for its owner and for whoever canceled it.
+- That nobody rewords or cancels a campaign whose wording has changed since they saw it.
 - The counts of visitor-days, and the lines in which gaps are listed.
 - Which squares the preview's grid has, the month that the calendar opens on, its bars with their daily marks, its rows for retired regions, and the order of the preview's campaigns.
-- A clash's days, the campaigns in its way, and that the suggested share is the largest and the suggested dates are the earliest.
-- Someone who isn't signed in sees nothing, and only editors see email addresses or manage accounts. package.stet also limits which files may look up an account.
+- A clash's days, the campaigns in its way, and that each free share is the largest and the suggested dates are the earliest.
+- Someone who isn't signed in sees nothing, and only editors see email addresses, give roles or manage accounts. package.stet also limits which files may look up an account.
 - The limit on regions, their distinct names, the mail to an owner, and that a withdrawal mails nobody.
 - Marketers who book, fill gaps or withdraw at the same moment, lost replies, crashes, restarts, and data that was saved before there were withdrawals.
 
