@@ -27,3 +27,29 @@ NOTES.md's open question, on the days that a withdrawn campaign has already run,
 - While a marketer names a week's booking by the first offer, someone sells out one of its days. The dialog says "The rest of this audience has just been booked", though the second offer behind it has 72 of the 84 visitor-days.
 - On a phone 390 pixels wide, a campaign named `spring_sale_2027_homepage_takeover` makes its page scroll sideways, since its heading doesn't wrap.
 - A request's dates, share and audience are lost on a reload, or on going to the calendar and back.
+
+## 2027-01-08, a second review, at 4f64983
+**No bug was found.** This one looked where the one above didn't, and that one's questions are still open.
+
+### What was tried
+- **The page's own words against a separate model,** in Chromium. Requests of 53 to 366 days among random rivals gave 22 bookings, 42 fills and 44 withdrawals, all by clicking. Each audience, clash, count and list of gaps was read back from the screen and agreed, after a live change and after a reload. So did the calendar's figures, and where its bars and daily marks are drawn.
+- **The page in use:** dates typed a key at a time, Back and reload, sorting and searching, five browser languages, Arabic names, twelve tabs, a 45-second outage before a booking and just after it, and a session that ends while a dialog is open.
+- **Accounts and mail,** through a test relay: odd and international addresses, a second invitation, old links after a disabling or a new password, 1,200 invitations, a demoted first editor after a restart, a reason that imitates a mail's end, and one full mailbox among good ones.
+- **Unfriendly callers:** another site's page that sends a withdrawal, screens fetched by a stranger, Back after signing out, and forged sets of gaps and time zones. None saw or changed anything that they shouldn't.
+- **Saved data:** an upgrade from 6540cd8, which is before gaps, with a mail waiting, and then a rollback (it's refused). Also a data folder that's linked or missing, a limit on file size, and files replaced while in use. No confirmed booking was lost.
+- **Load:** with 1,765 campaigns in 50 regions, the calendar, list, preview and booking screens each opened within 0.6 s, and twelve open pages took a fifth of a core.
+
+**Not tried:** README.md's Dockerfile and out/backup, since `stet deploy docker` needs a tool that wasn't installed. `stet release` passed, but its `--verify` needs another.
+
+### For the owner to decide
+Each of these was seen. None breaks a written rule, but each could hurt a user. The worst is first.
+1. **Splitting a region can sell its visitors twice.** Spring has 100% of Europe from 10 to 16 January. An editor retires Europe, and lists Western Europe and Eastern Europe. Another marketer is offered 100% of both on those days, with no clash, and books it. Spring runs on, so the same people are booked to 200%. README.md and the Regions screen both leave overlaps to the editor, but these are the natural steps for a split, and nothing says which campaigns still hold the old region, or until when. Should Retire list them, or should a new region be able to take over an old one's bookings?
+2. **Renaming a region changes what its campaigns say they booked.** After Asia is renamed Japan, a campaign for "Everyone in Europe and Asia" reads "Everyone in Europe and Japan". Nothing asks first, or shows the old name. That's right for a typo, but not for a narrower market. NOTES.md doesn't mention renaming.
+3. **An editor's rewording leaves no trace.** An editor changes the headline of Ann's campaign to "90% off". It's still "Booked by Ann", nothing says who changed it, and she isn't mailed, as she would be for a cancellation.
+4. **Mail that the relay refuses is dropped, and only the log says so.** With a 550 from the relay, the editor still reads "They'll get a link by email". A cancellation's mail is also given up after one try, so an owner may not learn that their campaign is off.
+5. **Every editor that ADMIN_EMAIL adds is called "Editor", for good.** With two of them, a cancellation's record and its mail don't tell staff which one made it. Nobody's name can be changed once they've joined, and two people can have the same one.
+
+### Smaller things on the page
+- **An open offer freezes once its request can't be booked.** With Book open for Europe and Asia, an editor retires Asia, and someone then sells out Europe. A notice says "Asia no longer takes bookings", but the offer still says "There's room for your whole audience", with Europe 100% free, until the request is edited. The offer also stays when its first day passes. Booking it is refused, so nothing wrong is saved.
+- Typing a time zone's usual name, such as `America/New_York`, gives "No matches", since the list has a space in place of the underscore.
+- Searching Campaigns for "40%" finds nothing, though the Share column shows "40%". Searching for "40" works.
