@@ -166,3 +166,98 @@ test "an invitation that's sent as its sender is disabled or demoted doesn't las
     expect replies[1].status() < 300 and listed_names(first) == ["Editor", "eve"]
   })
 }
+
+// ## Any history of accounts, beside a plain model
+
+// Eve and Fay start as editors, and the others have no account.
+type Colleague = eve | fay | pat | quin
+type Guest = pat | quin
+
+// The first editor does all but the inviting and the accepting.
+type Event =
+  | accept(Guest)
+  | disable(Colleague)
+  | enable(Colleague)
+  | set_role(Colleague, Role)
+  | withdraw(Guest)
+  | restart
+
+// Each step is an invitation, and then something else that happens.
+data Step { sender: Colleague, guest: Guest, role: Role, event: Event }
+type History = List<Step> where it.size <= 8
+
+// `sender` is none once they've accepted.
+data Account { role: Role, is_disabled: Bool = false, sender: Text? = none, code: Text = "" }
+
+data Model { accounts: Map<Text, Account>, codes: List<Text> = [] }
+
+fn Model.is_editor(self, name: Str) -> Bool {
+  @accounts.get(name) is some(it)
+    and it.role is :editor
+    and not it.is_disabled
+    and it.sender is none
+}
+
+fn Model.invite(edit self, sender: Str, guest: Str, role: Role) {
+  is_taken = @accounts.get(guest) is some(it) and (it.sender is none or it.is_disabled)
+  if is_taken or not @is_editor(sender) { return }
+  code = invite_as(signed_in(sender), guest, role)
+  @codes.push(code)
+  @accounts[guest] = Account { role, sender: Text(sender), code }
+}
+
+fn Model.apply(edit self, first: TestClient, event: Event) {
+  match event {
+    :accept(guest) => if edit @accounts.get(guest.name) is some(it) and it.code != "" {
+      accept(it.code)
+      (it.sender, it.code) = (none, "")
+    }
+    :disable(who) => if edit @accounts.get(who.name) is some(it) {
+      first.send(Server.people.set_disabled(id_of(first, who.name), true))
+      (it.is_disabled, it.code) = (true, "")
+    }
+    :enable(who) => if edit @accounts.get(who.name) is some(it) {
+      first.send(Server.people.set_disabled(id_of(first, who.name), false))
+      it.is_disabled = false
+    }
+    :set_role(who, role) => if edit @accounts.get(who.name) is some(it) {
+      first.send(Server.people.set_role(id_of(first, who.name), role))
+      it.role = role
+    }
+    :withdraw(guest) => if @accounts.get(guest.name)?.sender is not none {
+      first.send(Server.people.withdraw(id_of(first, guest.name)))
+      @accounts.retain((name, _) => name != guest.name)
+    }
+    :restart => {
+      kill()
+      start([])
+    }
+  }
+
+  editors = @accounts.keys().filter(name => @is_editor(name))
+  @accounts.retain((_, it) => not (it.sender is some(sender) and not editors.has(sender)))
+}
+
+test "a link works only while its latest sender has been an editor ever since" (history: History)
+    with scenarios {
+  set_time_limit(5m)
+  play(() => {
+    for name in ["eve", "fay"] { _ = invited(name, :editor) }
+    first = signed_in("editor")
+    var model = Model {
+      accounts: Map.of(["eve", "fay"], name => (Text(name), Account { role: :editor })),
+    }
+
+    for step in history {
+      model.invite(step.sender.name, step.guest.name, step.role)
+      model.apply(first, step.event)
+      others = first.send(Server.people.list()).filter(it => it.may_change)
+      expect others.map(it => (it.name, it.role, it.is_disabled, it.is_invited))
+        == model.accounts.map((name, it) => (name, it.role, it.is_disabled, it.sender is not none))
+    }
+
+    for code in model.codes {
+      expect is_dead(code) == not model.accounts.any((_, it) => it.code == code)
+    }
+  })
+}
