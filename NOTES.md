@@ -16,7 +16,8 @@ A *kind of visitor* is one region, one device (desktop, tablet or phone), and ei
 8. A campaign never holds a visitor-day outside its request, never gains one that has passed, and loses one only by being canceled, or withdrawn from that region. It holds nothing in a gap.
 9. Withdrawing changes nothing that the campaign holds in other regions, and no other campaign.
 10. A withdrawal is never undone, and a campaign never gains a visitor-day in a region from which it was withdrawn.
-11. Each person may do only what their role allows:
+11. Nobody joins by an invitation whose sender has since been disabled or demoted, unless it was sent before senders were saved.
+12. Each person may do only what their role allows:
 
 | Who | May |
 |-|-|
@@ -46,7 +47,7 @@ A *kind of visitor* is one region, one device (desktop, tablet or phone), and ei
 - A campaign's bar tells apart the days on which it reaches all, some or none of its whole audience. The filters only choose which bars are drawn, by that audience, so a campaign has a bar even in a month that it misses entirely. A region from which it's withdrawn shows its bar only in the months in which it ran there.
 - An owner who has been made a viewer can still reword and cancel their campaigns, and withdraw them from regions.
 - There can be several editors. They manage the accounts, and there's nobody above them.
-- An invitation works for a week, even if the editor who sent it has been disabled or demoted.
+- An invitation works for a week. Disabling or demoting an editor withdraws, in the same step, every invitation of theirs that hasn't been accepted, whatever its role. Enabling or promoting them brings none back. If an address was invited more than once, the latest sender counts.
 - A campaign never reaches a region that was listed after it was booked.
 - There are at most 50 regions, and no two have the same name, counting retired ones. Names are compared without their capitals, their invisible characters or the spaces at their ends, and a run of spaces of any kind counts as one. Any other difference makes another name, so "North America" and "NorthAmerica" can both be listed.
 - A region is retired and never deleted. It then takes no new bookings, and the campaigns that already reach it run on. So an audience is only said to be in "all regions" if it's in the retired ones too.

@@ -8,7 +8,11 @@ It plans the banner, and doesn't serve it to the homepage. NOTES.md has the rule
 
     ADMIN_EMAIL=you@example.com ADMIN_PASSWORD=… stet run --watch
 
-Open http://127.0.0.1:8081 and sign in with those. You're the editor, so list the regions, and then invite your colleagues under People. `stet run` prints each mail instead of sending it. Any editor can demote or disable another. When one leaves, also look there for any account or invitation that you don't recognize.
+Open http://127.0.0.1:8081 and sign in with those. You're the editor, so list the regions, and then invite your colleagues under People. `stet run` prints each mail instead of sending it.
+
+Any editor can demote or disable another, which withdraws the invitations that they sent. That has two limits, so when an editor leaves, also look under People for anyone whom you don't recognize.
+- An account stays once its invitation has been accepted.
+- An invitation stays if it was sent before the upgrade that added this rule, since its sender wasn't saved.
 
 That command and the tests need Node 22.15 or later, and the tests of layout need Chromium. To check a change, run `stet prove --thorough` and `stet test --thorough --scripts`. If it changes a saved type, run `stet accept` too.
 
@@ -43,8 +47,9 @@ These hold for each answer that the server gives, unless an internal error (a pa
 - **An audience is described in groups,** which cover all of it and nobody else. That a list or a bar describes the right audience, and in the right words, is only tested.
 
 ## What's checked at run time
-A change that broke either of these rules wouldn't be saved. That the checks let every good change through is only tested.
+A change that broke any of these rules wouldn't be saved. That the checks let every good change through is only tested.
 - Only an editor sets someone else's name.
+- The saved sender of each open invitation is an editor who isn't disabled. That the latest sender is the one who's saved, and that a withdrawn link fails, is only tested.
 - No kind of visitor is booked beyond 100%. That's proved as well.
 
 ## What's only tested

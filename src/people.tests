@@ -76,7 +76,7 @@ fn accept(code: Str) {
 }
 
 fn is_dead(code: Str) -> Bool {
-  accept(code) catch e { return e.code == "bad_code" }
+  accept(code) catch e { return e.code == "bad-link" }
   false
 }
 
@@ -164,6 +164,22 @@ test "an invitation that's sent as its sender is disabled or demoted doesn't las
     ]
     replies = simulate(only: [], () => tasks.map_index(2, i => racers[i].send()))
     expect replies[1].status() < 300 and listed_names(first) == ["Editor", "eve"]
+  })
+}
+
+// The last build that didn't save senders saved these, in a scene where Eve invited P as an editor.
+const old_state_0: [u8] = embed "../test/before_senders/state.0"
+const old_state_1: [u8] = embed "../test/before_senders/state.1"
+const old_code = "14f298811f907c5f6dcef0fd164d99en"
+
+test "an invitation from before senders were saved stays, unless it's sent again" with scenarios {
+  play(files: [("data/state.0", old_state_0), ("data/state.1", old_state_1)], () => {
+    // Every scene gives its calls the same keys, so let the store forget that one's.
+    wait(48h)
+    (first, is_sent_again) = (signed_in("editor"), each(false, true))
+    code = if is_sent_again { invite_as(signed_in("eve"), "p", :editor) } else { Text(old_code) }
+    first.send(Server.people.set_disabled(id_of(first, "eve"), true))
+    expect listed_names(first).has("p") == not is_sent_again and is_dead(code) == is_sent_again
   })
 }
 

@@ -18,6 +18,7 @@ import ../share/region { Region, RegionId }
 import ../share/visitor_days { VisitorDays }
 import ./campaign { Campaign, Cancellation, Status }
 import ./capacity { Booking, Split }
+import ./people
 import ./roles { Role }
 
 pub type UserName = Text
@@ -26,6 +27,10 @@ pub type UserName = Text
 pub type State {
   // By user id. Colleagues are shown these, and not email addresses.
   pub names: store.Table<Text, UserName> = store.Table(),
+
+  // Who last sent each invitation that hasn't been accepted, by the id of whoever is invited. One
+  // that was sent before senders were saved has no row.
+  pub senders: store.Table<Text, Text> = store.Table(),
   pub regions: store.Table<RegionId, Region> = store.Table(),
   pub time_zone: Text = "UTC",
 
@@ -61,11 +66,15 @@ pub State is saved_state.Stored {
   // This runs after every change, and nothing is saved if a rule is broken. Each `proved require`
   // also shows that no mutation can break its rule, including any that's added later.
   fn rules(before: State, after: State, edit tx: saved_state.Tx) {
-    State { names, regions, time_zone, reached_day, campaigns } = after
+    State { names, senders, regions, time_zone, reached_day, campaigns } = after
     is_editor = tx.role >= Role.editor.rank()
 
     only_own_name = names.all_changes(before.names, (member_id, _, _) => member_id == tx.user_id)
     tx.guard_rule("only an editor can set someone else's name", only_own_name or is_editor)
+
+    // This looks at every sender, since a change to an account touches none of these rows.
+    are_editors = Set.of(senders.all().values()).all(id => people.may_invite(tx.members, id))
+    tx.guard_rule("an open invitation's sender is an editor who isn't disabled", are_editors)
 
     editor_lists =
       regions.all_changes(before.regions, (_, _, region) => { is_editor and region is not none })

@@ -66,6 +66,11 @@ test "only an editor can set someone else's name" {
   expect broken_rule("bo", :editor, db => db.names.put("ann", "Ann")) is none
 }
 
+test "an open invitation's sender is an editor who isn't disabled" {
+  rule = "an open invitation's sender is an editor who isn't disabled"
+  expect broken_rule("ed", :editor, db => db.senders.put("pat", "nobody")) == rule
+}
+
 test "only an editor lists regions, and none is removed" {
   rule = "only an editor lists regions, and none is removed"
   asia = Region { id: each(1, 2), name: "Asia" }
