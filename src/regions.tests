@@ -1,8 +1,10 @@
-import test_tabs { css }
-import server/scenarios { anonymous }
+import test_tabs { BrowserTab, css }
+import server/scenarios { anonymous, wait }
 import ./account { signed_in }
+import ./helpers { asia, book, book_around, cancel_as, europe, march, open_office, spring }
 import ./main { play }
 import ./people { invited }
+import ./withdrawals { withdraw_as }
 
 with scenarios
 
@@ -128,5 +130,59 @@ test "a marketer can only read the regions, and a stranger can't do that" {
     expect ann.send(Server.regions.rename(1, Edit.of("Europe", "EU"))) fails e
       and e.kind is :forbidden
     expect anonymous().send(Server.regions.list()) fails e and e.kind is :signed_out
+  })
+}
+
+// ## Retired regions that are still booked
+
+// What the Regions screen says under each region that has a note.
+pub fn booking_notes(tab: BrowserTab) -> List<Text> {
+  tab.texts(css(".list li:has(.still-booked) :is(strong, .still-booked > *)"))
+}
+
+pub fn note_until(region: Str, day: Int) -> List<Text> {
+  [
+    region,
+    "Still booked until Mar {day}, 2027",
+    "A region that overlaps it could be oversold until then.",
+  ]
+}
+
+test "a retired region says until when it's still booked, and warns of overselling" with test_tabs {
+  play(() => {
+    (ann, bo) = open_office()
+    (id, late) = (book(ann, "Spring", spring()), book(bo, "Late", march(18, 20, 10, [europe])))
+    tab = signed_in("editor").open_tab("/regions")
+    expect booking_notes(tab).is_empty()
+    for name in ["Europe", "Americas"] { tab.click("Retire {name}") }
+    expect booking_notes(tab) == note_until("Europe", 20)
+    cancel_as(bo, late)
+    wait(5s)
+    expect booking_notes(tab) == note_until("Europe", 16)
+
+    match each("withdraw", "restore", "wait") {
+      "withdraw" => withdraw_as(ann, id, europe)
+      "restore" => tab.click("Restore Europe")
+      else => {
+        wait(24h * 15 + 14h + 59m)  // It's a minute to midnight on March 16.
+        expect booking_notes(tab) == note_until("Europe", 16)
+        wait(1m)
+      }
+    }
+
+    wait(5s)
+    expect booking_notes(tab).is_empty() and tab.is_visible("Retired")
+  })
+}
+
+test "a gap doesn't keep a retired region booked, even if it's free" with test_tabs {
+  play(() => {
+    ((ann, bo), editor) = (open_office(), signed_in("editor"))
+    in_the_way = book(bo, "Flash", march(16, 16, 100, [europe]))
+    _ = book_around(ann, "Spring", spring())
+    cancel_as(bo, in_the_way)
+    for id in [europe, asia] { editor.send(Server.regions.set_retired(id, true)) }
+    expect booking_notes(editor.open_tab("/regions"))
+      == note_until("Europe", 15) + note_until("Asia", 16)
   })
 }
