@@ -1,5 +1,6 @@
 // Runs generated histories on the whole server and on a plain model, which is written from NOTES.md
 // and shares no logic with it. The model's days are those of March 2027.
+import test_tabs
 import server/scenarios { TestClient, kill, start, wait }
 import ../share/audience { Device, Visitor }
 import ../share/period { Day }
@@ -10,6 +11,7 @@ import ./gaps { fill_as, free_gaps }
 import ./helpers { accepting, asia, cancel_as, europe, in_march, march, open_office }
 import ./main { play }
 import ./quote { Quote }
+import ./regions { booking_notes, note_until }
 import ./time_zone { move_to }
 import ./withdrawals { withdraw_as }
 
@@ -287,7 +289,20 @@ fn Model.check_screens(self, user: TestClient) {
   }
 }
 
-test "the server agrees with a plain model" (history: History) {
+// Once it's retired, a region gives the last day that anyone holds there, unless that has passed.
+fn Model.check_retiring(self, editor: TestClient) {
+  var notes = List<Text>()
+  for (region, name) in [(europe, "Europe"), (asia, "Asia")] {
+    editor.send(Server.regions.set_retired(region, true))
+    visitors = kinds(:both, :both).filter(it => it.region == region)
+    held = List.filled_by(31, i => i + 1).filter(day => visitors.any(it => @load(it, day) > 0))
+    if held.last() is some(last) and last >= @today { notes.extend(note_until(name, last)) }
+  }
+
+  expect booking_notes(editor.open_tab("/regions")) == notes
+}
+
+test "the server agrees with a plain model" (history: History) with test_tabs {
   set_time_limit(5m)
   play(() => {
     (ann, bo) = open_office()
@@ -322,5 +337,7 @@ test "the server agrees with a plain model" (history: History) {
       model.today = max(model.today, 1 + (model.utc_hours + model.zone.hours).floor_div(24))
       model.check_screens(users[0])
     }
+
+    model.check_retiring(users[2])
   })
 }
