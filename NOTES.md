@@ -51,3 +51,4 @@ A *kind of visitor* is one region, one device (desktop, tablet or phone), and ei
 - A campaign never reaches a region that was listed after it was booked.
 - There are at most 50 regions, and no two have the same name, counting retired ones. Names are compared without their capitals, their invisible characters or the spaces at their ends, and a run of spaces of any kind counts as one. Any other difference makes another name, so "North America" and "NorthAmerica" can both be listed.
 - A region is retired and never deleted. It then takes no new bookings, and the campaigns that already reach it run on. So an audience is only said to be in "all regions" if it's in the retired ones too.
+- Under Regions, a retired region in which any campaign holds a day from today on gives the last such day, and warns that an overlapping region could be oversold until then. Gaps don't count. It's only a warning, and limits no booking.

@@ -16,6 +16,14 @@ Any editor can demote or disable another, which withdraws the invitations that t
 
 That command and the tests need Node 22.15 or later, and the tests of layout need Chromium. To check a change, run `stet prove --thorough` and `stet test --thorough --scripts`. If it changes a saved type, run `stet accept` too.
 
+## Splitting a region
+The app can't know which regions overlap, so it keeps to 100% in each listed region by itself. Campaigns run on in a retired region, and a new region that covers the same visitors can be sold again on those days. The app warns of that under Regions, and doesn't prevent it.
+
+To split a region safely, or to merge some:
+1. Retire the old region. If campaigns still hold it, it says "Still booked until" and the last such day.
+2. Wait until that note has gone. To be rid of it sooner, search Campaigns for the region's name, and have their owners withdraw or cancel them.
+3. Only then list the new regions, and don't restore the old one while they take bookings or are still booked.
+
 ## What's proved
 The proofs are about the server, and stop before the page draws its answers. They trust Stet's store to apply changes one at a time and to discard one that fails, and Stet's sign-in to say who is calling and in what role. They take "today" as the server works it out, which is only tested. They don't cover data that a different program saved.
 
@@ -44,6 +52,7 @@ These hold for each answer that the server gives, unless an internal error (a pa
 - **A campaign's details** have its saved wording, dates, share and withdrawn regions. Outside those regions, they have its audience, those who were refused and its gaps. The gaps that they call free are exactly those with room for its full share, from today on and outside retired regions. A canceled campaign has no free gaps.
 - **The preview** is for the visitor and the date that were asked for, in any listed region. It lists exactly the campaigns that reach that visitor on that day, with their shares, and the rest of the 100% is unbooked. Each figure in its grid is what that kind of visitor has booked.
 - **The calendar** is given for any month that's asked for. Each region that takes bookings has a row, unless it's filtered out, with a figure for every day. That is what the region's fullest kind of visitor has booked that day, among those that the filters leave.
+- **A retired region** is given a "still booked" date exactly when something is booked there from today on, and that's the last such day. No other region is given one.
 - **An audience is described in groups,** which cover all of it and nobody else. That a list or a bar describes the right audience, and in the right words, is only tested.
 
 ## What's checked at run time

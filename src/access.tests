@@ -29,6 +29,7 @@ test "each route keeps users apart" with scenarios {
     :shared("/_calls/preview/mix"),
     :shared("/_calls/quote/for_request"),
     :shared("/_calls/regions/list"),
+    :shared("/_calls/regions/still_booked"),
     :shared("/_calls/time_zone/choices"),
   ])
 }
@@ -94,7 +95,8 @@ const all_but_signing_in =
 
 const beyond_a_viewer = "/_calls/people/* /_calls/quote/* /_calls/requests/* /_calls/time_zone/set "
   + "/_calls/campaigns/* /_calls/gaps/* /_calls/regions/* /_calls/withdrawals/* "
-  + "except /_calls/campaigns/list /_calls/campaigns/details /_calls/regions/list"
+  + "except /_calls/campaigns/list /_calls/campaigns/details /_calls/regions/list "
+  + "/_calls/regions/still_booked"
 
 // This is called for each of two marketers, on one server.
 fn set_up_users(name: Str) -> Customer {
@@ -123,7 +125,7 @@ fn set_up_users(name: Str) -> Customer {
     staff: [copy editor],
     staff_only: [
       "/_calls/people/*",
-      "/_calls/regions/* except /_calls/regions/list",
+      "/_calls/regions/* except /_calls/regions/list /_calls/regions/still_booked",
       "/_calls/time_zone/set",
     ],
     refused: [

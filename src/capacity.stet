@@ -1,7 +1,8 @@
 // How much of the banner each kind of visitor has left, and so which part of a request fits.
-import ../share/audience { Audience, Visitor }
+import ../share/audience { Audience, Visitor, visitors_from }
 import ../share/days { Days }
-import ../share/period { Period }
+import ../share/period { Day, Period }
+import ../share/region { RegionId }
 import ../share/visitor_days { VisitorDays }
 
 pub type Percent = Int where 1 <= it <= 100, "Choose a share from 1 to 100."
@@ -19,6 +20,37 @@ pub fn Booking.has(self, visitor: Visitor, day: Int) -> Bool {
   claim result == (share_of(self, visitor, day) > 0)
 
   @period.has(day) and @audience.has(visitor) and not @missed.has(visitor, day)
+}
+
+// Returns the last day on which a booking reaches one kind of visitor, if it ever does.
+pub fn Booking.last_day_for(self, visitor: Visitor) -> Day? {
+  claim if result is some(last) { @has(visitor, last) }
+  claim every day: Int {
+    if @has(visitor, day) { result is some(last) and day <= last }
+  }
+
+  if not @audience.has(visitor) { return none }
+  missed = @missed.days_of(visitor) else return @period.last
+  for day in reverse @period.first..=@period.last {
+    if not missed.has(day) { return day }
+  }
+
+  none
+}
+
+// The same for any kind of visitor in a region.
+pub fn Booking.last_day_in(self, region: RegionId) -> Day? {
+  claim if result is some(last) {
+    any it: Visitor { it.region == region and @has(it, last) }
+  }
+
+  claim every it: Visitor {
+    every day: Int {
+      if it.region == region and @has(it, day) { result is some(last) and day <= last }
+    }
+  }
+
+  visitors_from(region).filter_map(it => @last_day_for(it)).max()
 }
 
 // Whether everyone in its audience is reached on some day.
@@ -107,6 +139,35 @@ fn raise(edit loads: List<Int>, first: Int, last: Int, percent: Int, skips: fn(I
   for at in first..=last {
     if not skips(at) { loads[at] += percent }
   }
+}
+
+// Returns the last day on which any kind of visitor in a region has something booked.
+pub fn last_booked_day(bookings: [Booking], region: RegionId) -> Day? {
+  claim if result is some(last) {
+    any it: Visitor { it.region == region and booked(bookings, it, last) > 0 }
+  }
+
+  claim every it: Visitor {
+    every day: Int {
+      if it.region == region and booked(bookings, it, day) > 0 {
+        result is some(last) and day <= last
+      }
+    }
+  }
+
+  proof booked_by_someone(bookings)
+  bookings.filter_map(it => it.last_day_in(region)).max()
+}
+
+proof fn booked_by_someone(bookings: [Booking]) {
+  claim every it: Visitor {
+    every day: Int {
+      booked(bookings, it, day) >= 0
+        and (booked(bookings, it, day) > 0) == any booking in bookings { booking.has(it, day) }
+    }
+  }
+
+  if bookings.size > 0 { booked_by_someone(bookings[..bookings.size - 1]) }
 }
 
 pub spec fn fits(bookings: [Booking], wanted: Booking, visitor: Visitor) -> Bool {

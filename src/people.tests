@@ -101,6 +101,7 @@ test "disabling or demoting an editor withdraws their open invitations, for good
     expect office.is_visible("s@example.com") and not office.is_visible("p@example.com")
     expect is_dead(p) and is_dead(q)
 
+    office.close()
     wait(11m)
     since = checkpoint()
     for name in ["p", "q"] {

@@ -1,14 +1,55 @@
 // The editor's list of regions.
 import calls { Edit }
 import unicode
-import server/backend { Staff, User }
+import server/backend { Now, Staff, User }
+import ../share/audience { Visitor }
+import ../share/period { Day }
 import ../share/region { Region, RegionId, RegionName }
+import ./capacity
 import ./state { State }
 
 // Each region adds six kinds of visitor to the work of checking a request.
 const max_regions = 50
 
 export query list(_: User, db: State) -> List<Region> { db.all_regions() }
+
+// Returns the last booked day of each retired region that has one from today on. Until then, its
+// visitors could be sold again under another region's name.
+export query still_booked(_: User, now: Now, db: State) -> Map<RegionId, Day> {
+  // Each date is a retired region's, hasn't passed, and has something booked there.
+  claim succeeds and every id, last in result {
+    last >= db.today(now)
+      and (any place in db.all_regions() { place.id == id and place.is_retired })
+      and (any it: Visitor { it.region == id and db.booked(it, last) > 0 })
+  }
+
+  // No retired region has anything booked after its date, or from today on if it has none.
+  claim succeeds and every place in db.all_regions() {
+    every it: Visitor {
+      every day: Int {
+        if place.is_retired
+            and it.region == place.id
+            and day >= db.today(now)
+            and db.booked(it, day) > 0 {
+          result.get(place.id) is some(last) and day <= last
+        }
+      }
+    }
+  }
+
+  today = db.today(now)
+  bookings = db.bookings_between(today, Int.max_value())
+  var found = Map<RegionId, Day>()
+  for place in db.all_regions() {
+    if place.is_retired
+        and capacity.last_booked_day(bookings, place.id) is some(last)
+        and last >= today {
+      found[place.id] = last
+    }
+  }
+
+  found
+}
 
 export mutation add(_: Staff, edit db: State, name: RegionName) {
   if db.regions.size() >= max_regions {

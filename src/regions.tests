@@ -152,7 +152,7 @@ test "a retired region says until when it's still booked, and warns of overselli
   play(() => {
     (ann, bo) = open_office()
     (id, late) = (book(ann, "Spring", spring()), book(bo, "Late", march(18, 20, 10, [europe])))
-    tab = signed_in("editor").open_tab("/regions")
+    var tab = signed_in("editor").open_tab("/regions")
     expect booking_notes(tab).is_empty()
     for name in ["Europe", "Americas"] { tab.click("Retire {name}") }
     expect booking_notes(tab) == note_until("Europe", 20)
@@ -164,7 +164,9 @@ test "a retired region says until when it's still booked, and warns of overselli
       "withdraw" => withdraw_as(ann, id, europe)
       "restore" => tab.click("Restore Europe")
       else => {
+        tab.close()
         wait(24h * 15 + 14h + 59m)  // It's a minute to midnight on March 16.
+        tab = signed_in("editor").open_tab("/regions")
         expect booking_notes(tab) == note_until("Europe", 16)
         wait(1m)
       }

@@ -32,8 +32,13 @@ pub proof fn new_calendar_is_never_oversold() { claim State {}.is_never_oversold
 
 // Returns every booking that's held on any day of a period.
 pub fn State.bookings_during(self, period: Period) -> List<Booking> {
+  @bookings_between(period.first, period.last)
+}
+
+// The same for any run of days, which may be longer than a period can be.
+pub fn State.bookings_between(self, first: Int, last: Int) -> List<Booking> {
   claim every visitor: Visitor {
-    every day in period.first..=period.last {
+    every day in first..=last {
       capacity.booked(result, visitor, day) == @booked(visitor, day)
     }
   }
@@ -42,13 +47,15 @@ pub fn State.bookings_during(self, period: Period) -> List<Booking> {
   var found = List<Booking>()
   for done, (_, saved) in rows {
     invariant every visitor: Visitor {
-      every day in period.first..=period.last {
+      every day in first..=last {
         capacity.booked(found, visitor, day)
           == rows[..done].sum(((_, it)) => it.share(visitor, day))
       }
     }
 
-    if saved.held() is some(held) and held.period.overlap(period) is not none { found.push(held) }
+    if saved.held() is some(held) and first <= held.period.last and held.period.first <= last {
+      found.push(held)
+    }
   }
 
   found

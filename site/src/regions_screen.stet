@@ -1,6 +1,8 @@
 // The list of regions, which only an editor can change.
 import editing { Draft }
-import ../../share/region { Region }
+import locale
+import ../../share/period { Day, date_of }
+import ../../share/region { Region, RegionId }
 import ../../src/account
 import ../../src/regions
 import ../../src/time_zone
@@ -10,6 +12,7 @@ import ./time_zone_form { TimeZoneForm }
 view RegionsScreen() at "/regions" in Shell {
   live me = await Server.account.me()
   live listed = await Server.regions.list()
+  live last_days = await Server.regions.still_booked()
   live zone = await Server.time_zone.current()
 
   <title>"Regions"</title>
@@ -20,19 +23,21 @@ view RegionsScreen() at "/regions" in Shell {
     </hgroup>
   </header>
   <div class="columns">
-    <RegionList listed={@listed} may_change={@me.is_editor}/>
+    <RegionList listed={@listed} last_days={@last_days} may_change={@me.is_editor}/>
     if @me.is_editor { <div><TimeZoneForm current={@zone}/></div> }
   </div>
 }
 
-view RegionList(listed: [Region], may_change: Bool) {
+view RegionList(listed: [Region], last_days: Map<RegionId, Day>, may_change: Bool) {
   <div class="card stack wide">
     if may_change { <NewRegionForm/> }
     if listed.is_empty() {
       <p class="empty">"No regions yet. Marketers can book as soon as there's one."</p>
     } else {
       <ul class="list">
-        for place in listed { <RegionRow place={place} may_change={may_change}/> }
+        for place in listed {
+          <RegionRow place={place} booked_until={last_days.get(place.id)} may_change={may_change}/>
+        }
       </ul>
       <small class="muted">
         "A retired region takes no new bookings. Campaigns that already reach it run on."
@@ -54,14 +59,22 @@ view NewRegionForm() {
   </form>
 }
 
-view RegionRow(place: Region, may_change: Bool) {
+view RegionRow(place: Region, booked_until: Day?, may_change: Bool) {
   var is_renaming = false
 
   <li tabindex="-1">
     if @is_renaming {
       <RenameForm place={place} on.close={@is_renaming = false}/>
     } else {
-      <div><strong class.muted={place.is_retired}>{place.name}</strong></div>
+      <div>
+        <strong class.muted={place.is_retired}>{place.name}</strong>
+        if booked_until is some(day) {
+          <div class="still-booked">
+            <span class="warning">"Still booked until {locale.date(date_of(day))}"</span>
+            <small>"A region that overlaps it could be oversold until then."</small>
+          </div>
+        }
+      </div>
       if place.is_retired { <span class="badge">"Retired"</span> }
       if may_change {
         <button class="ghost" aria-label="Rename {place.name}" on.click={@is_renaming = true}>
