@@ -129,6 +129,71 @@ test "the last region that a campaign reaches can't be withdrawn, but one with o
   })
 }
 
+// Ann's Spring holds Asia on every day, and Europe only on the 10th. Returns its id, and that of
+// Bo's campaign, which has the rest of Europe.
+fn spring_mostly_in_asia(today: Int, regions: List<RegionId> = [europe, asia]) -> (Text, Text) {
+  (ann, bo) = open_office()
+  in_the_way = book(bo, "Takeover", march(11, 16, 100, [europe]))
+  id = book_around(ann, "Spring", march(10, 16, 40, regions))
+  expect details_of(ann, id).gaps.count() == 36
+  wait(24h * (today - 1))
+  (id, in_the_way)
+}
+
+const nothing_left =
+  "Asia is the only region in which this campaign has days left to run. Cancel it instead."
+
+test "a withdrawal that would leave nothing to run is refused, even if there are free gaps" {
+  play(() => {
+    (id, in_the_way) = spring_mostly_in_asia(today: each(12, 11, 16))
+    ann = signed_in("ann")
+    expect withdraw_as(ann, id, asia) fails e and e.message == nothing_left
+    cancel_as(signed_in("bo"), in_the_way)
+    expect withdraw_as(ann, id, asia) fails e and e.message == nothing_left
+    withdraw_as(ann, id, europe)
+    expect figures(ann, asia) == booked_week and figures(ann, europe, 10, 10) == [40]
+  })
+}
+
+test "it's allowed once those gaps are filled, or while the other region's day is today" {
+  play(() => {
+    today = each(12, 10)
+    (id, in_the_way) = spring_mostly_in_asia(today)
+    ann = signed_in("ann")
+    if today == 12 {
+      cancel_as(signed_in("bo"), in_the_way)
+      expect free_gaps(ann, id).count() == 30
+      fill_as(ann, id, free_gaps(ann, id))
+    }
+
+    withdraw_as(ann, id, asia)
+    expect figures(ann, asia, today, 16).all(it => it == 0)
+  })
+}
+
+test "a withdrawal that frees nothing is allowed, even if the campaign has nothing left to run" {
+  play(() => {
+    (ann, bo) = open_office()
+    _ = book(bo, "Takeover", march(11, 16, 100, [europe, asia]))
+    id = book_around(ann, "Spring", spring())
+    wait(24h * 11)
+    withdraw_as(signed_in("ann"), id, asia)
+    expect withdraw_as(signed_in("ann"), id, europe) fails e
+      and e.message == "Europe is the last region that this campaign reaches. Cancel it instead."
+  })
+}
+
+test "of two withdrawals that together would leave nothing to run, exactly one succeeds" {
+  play(() => {
+    (id, _) = spring_mostly_in_asia(today: 12, regions: [europe, asia, americas])
+    ann = signed_in("ann")
+    racers = [asia, americas].map(it => ann.new_call(Server.withdrawals.withdraw(id, it)))
+    replies = simulate(only: [], () => tasks.map_index(2, i => racers[i].send()))
+    expect replies.count(reply => reply.status() < 300) == 1
+    expect replies.count(reply => reply.contains("days left to run. Cancel it instead.")) == 1
+  })
+}
+
 test "only its owner withdraws a campaign, even once they're a viewer" {
   play(() => {
     ((_, bo), (cy, cy_id), editor) = (open_office(), invited("cy", :marketer), signed_in("editor"))
@@ -271,6 +336,15 @@ test "an owner is told to cancel in place of leaving the last region" with test_
     tab.type("Region", "Europe")
     tab.click("Yes, withdraw it")
     expect tab.is_visible("Withdrawn from Europe") and tab.texts(css("h2, h3")) == ["Audience"]
+  })
+}
+
+test "an owner is told to cancel in place of giving up the last days to run" with test_tabs {
+  play(() => {
+    (id, _) = spring_mostly_in_asia(today: 12)
+    tab = signed_in("ann").open_tab("/campaigns/{id}")
+    withdraw_in(tab, "Asia")
+    expect tab.is_visible(nothing_left) and not tab.screen().contains("Withdrawn from")
   })
 }
 
