@@ -54,6 +54,13 @@ pub spec fn Campaign.share(self, visitor: Visitor, day: Int) -> Int {
   if is_canceled { 0 } else { share_of(@booking, visitor, day) }
 }
 
+// Whether a campaign holds any visitor-day from `today` on.
+pub spec fn Campaign.has_days_left(self, today: Day) -> Bool {
+  any it: Visitor {
+    any day: Int { day >= today and @share(it, day) > 0 }
+  }
+}
+
 // Everyone who was asked for.
 pub fn Campaign.requested(self) -> Audience { @booking.audience.union(@refused) }
 

@@ -124,6 +124,8 @@ fn Model.oversold_days(self, wanted: Entry, visitors: [Visitor]) -> List<Int> {
   wanted.days().filter(day => visitors.any(it => @load(it, day) + wanted.wish.share.percent > 100))
 }
 
+fn march_days() -> List<Int> { List.filled_by(31, i => i + 1) }
+
 fn of_march(day: Day) -> Int { day - in_march(1).day_number() + 1 }
 
 fn cells_of(days: VisitorDays) -> Set<Cell> {
@@ -243,7 +245,11 @@ fn Model.withdraw(edit self, user: TestClient, by: Person, at: Int, region: Regi
   edit entry = @entries[at]
   is_allowed = by == entry.wish.by and not entry.is_canceled and today < entry.end
   is_in_it = entry.wish.places.regions().has(region) and not entry.left_on.has(region)
-  if is_allowed and is_in_it and Set.of(entry.audience.map(it => it.region)) != Set.of([region]) {
+  is_last_region = Set.of(entry.audience.map(it => it.region)) == Set.of([region])
+  still_to_reach = entry.wish.visitors()
+    .filter(it => march_days().any(day => day >= today and entry.runs(it, day)))
+  has_last_days = Set.of(still_to_reach.map(it => it.region)) == Set.of([region])
+  if is_allowed and is_in_it and not is_last_region and not has_last_days {
     withdraw_as(user, entry.id, region)
     entry.left_on[region] = today
     entry.audience.retain(it => it.region != region)
@@ -295,7 +301,7 @@ fn Model.check_retiring(self, editor: TestClient) {
   for (region, name) in [(europe, "Europe"), (asia, "Asia")] {
     editor.send(Server.regions.set_retired(region, true))
     visitors = kinds(:both, :both).filter(it => it.region == region)
-    held = List.filled_by(31, i => i + 1).filter(day => visitors.any(it => @load(it, day) > 0))
+    held = march_days().filter(day => visitors.any(it => @load(it, day) > 0))
     if held.last() is some(last) and last >= @today { notes.extend(note_until(name, last)) }
   }
 

@@ -199,6 +199,16 @@ pub State is saved_state.Stored {
       }
     }
 
+    // Nothing but a cancellation takes away a campaign's last visitor-days from today on.
+    if not tx.skips_proof {
+      proved require every id: Text {
+        if before.campaigns.row(id) is some(was) and was.has_days_left(today) {
+          campaigns.row(id) is some(now)
+            and (now.cancellation is not none or now.has_days_left(today))
+        }
+      }
+    }
+
     // The guard tests the campaigns that have changed, and the proof is about all of them.
     has_room = campaigns.all_new_values(
       before.campaigns,
