@@ -1,8 +1,5 @@
 # Notes
 
-## Open questions
-- Should withdrawing a running campaign also erase the days that it has already run in that region? The ticket says that it "then holds nothing" there, but rule 7 says that days that have passed are never freed. Rule 7 is kept, so those days stay in the region's figures and previews, as they do after a cancellation.
-
 ## Rules that always hold
 A *kind of visitor* is one region, one device (desktop, tablet or phone), and either a new or a returning customer. A *visitor-day* is one kind of visitor on one day. A *gap* is a visitor-day that a campaign asked for and didn't get, by either offer, unless it has been withdrawn from that region.
 
@@ -14,7 +11,7 @@ A *kind of visitor* is one region, one device (desktop, tablet or phone), and ei
 6. Nobody books or cancels in someone else's name. A campaign's owner, dates, share and request never change, and a canceled one stays canceled. Its audience changes only when its gaps are filled, or it's withdrawn from a region.
 7. Days that have passed are never booked or freed, and no change of time zone brings one back. A clock that's set back can, within the limit below.
 8. A campaign never holds a visitor-day outside its request, never gains one that has passed, and loses one only by being canceled, or withdrawn from that region. It holds nothing in a gap.
-9. Withdrawing changes nothing that the campaign holds in other regions, and no other campaign.
+9. Withdrawing changes nothing that the campaign holds in other regions, and no other campaign. It never takes away a campaign's last visitor-days from today on.
 10. A withdrawal is never undone, and a campaign never gains a visitor-day in a region from which it was withdrawn.
 11. Nobody joins by an invitation whose sender has since been disabled or demoted, unless it was sent before senders were saved.
 12. Each person may do only what their role allows:
@@ -40,8 +37,8 @@ A *kind of visitor* is one region, one device (desktop, tablet or phone), and ei
 - An offer holds nothing. If it has shrunk or grown by the time it's accepted, the marketer is shown the new one. The same goes for the gaps that are shown as free.
 - A campaign's dates and status are those of its request, even if it reaches nobody on its first or last day. Its audience is everyone it reaches on any day, outside the regions from which it's withdrawn. Canceling changes neither its audience nor its list of gaps.
 - A gap can be filled if it's today or later, outside retired regions, and has room for the full share, and its campaign is neither canceled nor ended. All such gaps are filled in one step, and never automatically. A gap gives no priority over other bookings.
-- A campaign that's neither canceled nor ended can be withdrawn from any region that was asked for, even one that's retired or in which it got nothing. That frees the region from today on. Its dates, share, wording and status stay as they are, and nobody is mailed.
-- A withdrawal is refused if the region wasn't asked for, is already withdrawn, or is the last in the campaign's audience. For the last, the owner is told to cancel instead. Another region counts even if its days there have all passed, but not if it has only gaps there.
+- A campaign that's neither canceled nor ended can be withdrawn from any region that was asked for, even one that's retired or in which it got nothing. That frees the region from today on, and the days that it has already run there stay. Its dates, share, wording and status stay as they are, and nobody is mailed.
+- A withdrawal is refused if the region wasn't asked for, is already withdrawn, is the last in the campaign's audience, or has the last visitor-days that the campaign holds from today on. For those last two, the owner is told to cancel instead. Gaps count for neither, even free ones. A withdrawal that frees nothing is allowed even if nothing is left to run, so long as another region is in the audience.
 - The days listed under an oversold group are those on which any of that group is oversold. Later dates are suggested only if they end within 366 days of the requested start.
 - The calendar's figure for a region is that of its most booked kind of visitor, among those that the filters leave.
 - A campaign's bar tells apart the days on which it reaches all, some or none of its whole audience. The filters only choose which bars are drawn, by that audience, so a campaign has a bar even in a month that it misses entirely. A region from which it's withdrawn shows its bar only in the months in which it ran there.

@@ -35,6 +35,7 @@ These hold for every change that the server can make, starting from an empty cal
 - Only its owner changes a campaign's audience. To add visitor-days to it, they must still be a marketer or an editor.
 - A campaign never holds a visitor-day outside its request, and never gains one that has passed. It loses one only by being canceled, or withdrawn from that region.
 - Only its owner withdraws a campaign from a region. That's never undone, and the campaign never gains a visitor-day there afterwards.
+- A campaign that holds visitor-days from today on still has some after any change but its cancellation.
 - Nothing changes how much any kind of visitor has booked on a day before today.
 - Today never goes back before the last day on which a campaign or the time zone changed, whatever the zone or the clock says later. A clock that's set back can still reopen the days since then.
 
@@ -45,7 +46,7 @@ These hold for each answer that the server gives, unless an internal error (a pa
 - **A second offer** is made exactly when someone who is refused has room on a requested day. On each day, it leaves out exactly those who'd be oversold, and includes the rest of the request and nobody else.
 - **Accepting either offer** succeeds exactly when the request would still get a quote, and the offer is still just what fits, and isn't empty. That saves one new campaign, with the offer's audience and visitor-days and the dates and share that were asked for, and changes no other.
 - **Filling gaps** succeeds exactly when its owner, as a marketer or an editor, sends just the gaps that are free now, and there are some. The campaign gains its full share on those and on nothing else, and no other campaign changes. Everyone in its audience then has at least one day.
-- **Withdrawing** succeeds exactly when the owner of a campaign that's neither canceled nor ended names a listed region that it asked for and hasn't left, and some of its audience is in another region. Days that have passed count, so it may be left with none to run.
+- **Withdrawing** succeeds exactly when the owner of a campaign that's neither canceled nor ended names a listed region that it asked for and hasn't left, some of its audience is in another region, and this one doesn't have all of the visitor-days that it has left to run, if there are any.
 - **A withdrawn campaign** holds nothing in that region from today on, and the region leaves its audience and its gaps. Its wording, its earlier days, all that it holds in other regions and every other campaign stay as they were.
 - **Canceling** frees that campaign's share from today on, and changes no other. Its owner or an editor who has seen its current wording can always cancel, unless it has ended or is already canceled.
 - **Rewording** changes nothing about any campaign but that one's name, headline and color. That it's accepted, and saves what was typed, is only tested.

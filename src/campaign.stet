@@ -61,6 +61,20 @@ pub spec fn Campaign.has_days_left(self, today: Day) -> Bool {
   }
 }
 
+// Whether a campaign holds visitor-days from `today` on, and all of them are in one region.
+pub fn Campaign.runs_only_in(self, region: RegionId, today: Day) -> Bool {
+  claim result
+    == (@has_days_left(today) and every it: Visitor {
+      every day: Int {
+        if day >= today and @share(it, day) > 0 { it.region == region }
+      }
+    })
+
+  held = @held() else return false
+  remaining = held.audience.filter(it => held.last_day_for(it) is some(last) and last >= today)
+  not remaining.is_empty() and remaining.all(it => it.region == region)
+}
+
 // Everyone who was asked for.
 pub fn Campaign.requested(self) -> Audience { @booking.audience.union(@refused) }
 

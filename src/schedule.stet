@@ -176,6 +176,15 @@ pub fn State.fill_gaps(edit self, id: Str, today: Day) -> VisitorDays {
 
 pub fn State.withdraw(edit self, id: Str, region: RegionId, today: Day) {
   claim if keeps_terms((old self).saved(id), @saved(id)) returns is_kept { is_kept }
+  claim every it: Visitor {
+    every day: Int { @booked(it, day) <= (old self).booked(it, day) }
+  }
+
+  claim if (old self).saved(id) is some(was)
+      and was.has_days_left(today)
+      and not was.runs_only_in(region, today) {
+    @saved(id) is some(now) and now.has_days_left(today)
+  }
 
   saved = @campaigns.get(id) else panic("the caller has just found it")
   @campaigns.put(id, saved.withdrawn_from(region, today))

@@ -61,7 +61,8 @@ export mutation withdraw(user: User, edit db: State, edit tx: Tx, id: Text, regi
       and (any it: Visitor {
         it.region == region and was.asked_for(it, was.booking.period.first)
       })
-      and (any it: Visitor { it.region != region and was.has_in_audience(it) }))
+      and (any it: Visitor { it.region != region and was.has_in_audience(it) })
+      and not was.runs_only_in(region, (old db).today(tx.now)))
 
   (saved, today) = (db.campaign(user, id), db.today(tx.now))
   if state.refusal_to_withdraw(user, saved, today) is some(reason) { fail calls.forbidden(reason) }
@@ -76,6 +77,12 @@ export mutation withdraw(user: User, edit db: State, edit tx: Tx, id: Text, regi
 
   if saved.audience().all(it => it.region == region) {
     fail calls.invalid("{name} is the last region that this campaign reaches. Cancel it instead.")
+  }
+
+  if saved.runs_only_in(region, today) {
+    fail calls.invalid(
+      "{name} is the only region in which this campaign has days left to run. Cancel it instead."
+    )
   }
 
   db.withdraw(id, region, today)
