@@ -352,6 +352,70 @@ test "if the clashes go while they name their campaign, the new offer is the who
   })
 }
 
+// ## A request that can no longer be booked
+
+// The reason is all that's left of the answer, and nothing else on the page has gone wrong.
+fn check_refused(tab: BrowserTab, reason: Str) {
+  expect tab.texts(css("#answer")) == [reason]
+  expect tab.count(css(".square, .offer, dialog[open]")) == 0
+  expect tab.screen().split_text(reason).list().size == 2
+}
+
+test "an open offer gives way to the reason while one of its regions is retired" {
+  play(() => {
+    ((ann, bo), editor) = (open_office(), signed_in("editor"))
+    tab = asking_for_spring(ann)
+    if each(false, true) { name_it(tab, "Book this audience") }
+    editor.send(Server.regions.set_retired(asia, true))
+    wait(5s)
+    check_refused(tab, "Asia no longer takes bookings.")
+    _ = book(bo, "Takeover", march(10, 16, 100, [europe]))
+    wait(1m)
+    check_refused(tab, "Asia no longer takes bookings.")
+
+    editor.send(Server.regions.set_retired(asia, false))
+    wait(5s)
+    expect tab.is_visible("There's room for 6 of your 12 kinds of visitor")
+    expect not tab.screen().contains("no longer") and not tab.is_visible("Book it")
+  })
+}
+
+test "an open offer gives way to the reason once its first day has passed" {
+  play(() => {
+    (ann, _) = open_office()
+    wait(14h + 59m)
+    tab = asking_for_spring(ann, first: 1, last: 7)
+    expect tab.is_visible("There's room for your whole audience")
+    if each(false, true) { name_it(tab, "Book this audience") }
+    wait(65s)
+    check_refused(tab, "The first day has already passed.")
+    tab.type("First day", "2027-03-02")
+    expect tab.texts(css(".tally")) == ["72 of 72 visitor-days"]
+  })
+}
+
+test "a booking that crosses with its region's retirement is reported as it went" {
+  play(() => {
+    ((ann, _), editor) = (open_office(), signed_in("editor"))
+    (tab, is_in_time) = (asking_for_spring(ann), each(false, true))
+    name_it(tab, "Book this audience")
+    tab.set_network(
+      if is_in_time { :late_reply(3s) } else { :late_request(3s) },
+      only: "requests/book",
+    )
+    tab.click("Book it")
+    wait(1s)
+    editor.send(Server.regions.set_retired(asia, true))
+    wait(10s)
+    expect ann.send(Server.campaigns.list()).size == if is_in_time { 1 } else { 0 }
+    if is_in_time {
+      expect tab.address().starts_with("/campaigns/")
+    } else {
+      expect tab.texts(css("#answer")) == ["Asia no longer takes bookings."]
+    }
+  })
+}
+
 test "the largest request is booked around every second day, and its screens open" {
   set_time_limit(5m)
   play(() => {
