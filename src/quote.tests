@@ -1,6 +1,6 @@
 // These scenes use the screen where a marketer requests the banner.
 import test_tabs { BrowserTab, css }
-import server/scenarios { TestClient, wait }
+import server/scenarios { TestClient, move_clock, wait }
 import ./account { signed_in }
 import ./helpers { americas, asia, book, cancel_as, europe, flash, in_march, march, open_office }
 import ./main { play }
@@ -412,6 +412,63 @@ test "a booking that crosses with its region's retirement is reported as it went
       expect tab.address().starts_with("/campaigns/")
     } else {
       expect tab.texts(css("#answer")) == ["Asia no longer takes bookings."]
+    }
+  })
+}
+
+// What can happen while Book is open. Only `choose` is done on that page.
+type Event =
+  | retire_asia
+  | retire_all
+  | restore_all
+  | demote
+  | promote
+  | next_day
+  | sell_out_europe
+  | choose
+
+type Events = List<Event> where it.size <= 8
+
+test "whatever happens, an open request shows its current offer or else why it has none" (
+  events: Events,
+) {
+  set_time_limit(5m)
+  play(() => {
+    ((_, bo), (cy, cy_id), editor) = (open_office(), invited("cy", :marketer), signed_in("editor"))
+    tab = asking_for_spring(cy, first: 2, last: 20)
+    var retired = List<Int>(), is_viewer = false, today = 1, is_sold_out = false
+    for event in events {
+      match event {
+        :retire_asia => if retired.is_empty() { retired = [asia] }
+        :retire_all => retired = [europe, asia, americas]
+        :restore_all => retired = []
+        :demote | :promote => is_viewer = event is :demote
+        :next_day => {
+          move_clock(24h)
+          today += 1
+        }
+        :sell_out_europe => if not is_sold_out and not retired.has(europe) {
+          _ = book(bo, "Flash", flash())
+          is_sold_out = true
+        }
+        :choose => if tab.is_visible("Book this audience") and not tab.is_visible("Book it") {
+          tab.click("Book this audience")
+        }
+      }
+
+      editor.send(Server.people.set_role(cy_id, if is_viewer { :viewer } else { :marketer }))
+      for id in 1..=3 { editor.send(Server.regions.set_retired(id, retired.has(id))) }
+      wait(5s)
+      if is_viewer {
+        check_refused(tab, "Only marketers can book the banner. Ask an editor to make you one.")
+      } else if today > 2 {
+        check_refused(tab, "The first day has already passed.")
+      } else if retired.first() is some(id) {
+        check_refused(tab, "{if id == asia { "Asia" } else { "Europe" }} no longer takes bookings.")
+      } else {
+        given: List<Int> = if is_sold_out { [114, 222] } else { [228] }
+        expect tab.texts(css(".offer .tally")) == given.map(it => Text("{it} of 228 visitor-days"))
+      }
     }
   })
 }
