@@ -14,7 +14,8 @@ A *kind of visitor* is one region, one device (desktop, tablet or phone), and ei
 9. Withdrawing changes nothing that the campaign holds in other regions, and no other campaign. It never takes away a campaign's last visitor-days from today on.
 10. A withdrawal is never undone, and a campaign never gains a visitor-day in a region from which it was withdrawn.
 11. Nobody joins by an invitation whose sender has since been disabled or demoted, unless it was sent before senders were saved.
-12. Each person may do only what their role allows:
+12. The Book page doesn't go on showing an offer for a request that can't be booked.
+13. Each person may do only what their role allows:
 
 | Who | May |
 |-|-|
@@ -35,6 +36,7 @@ A *kind of visitor* is one region, one device (desktop, tablet or phone), and ei
 - There's no limit on campaigns, and no archive. Every one is kept, even if it's canceled.
 - The second offer, "Book around the clashes", is made only if a refused kind of visitor has room on some requested day.
 - An offer holds nothing. If it has shrunk or grown by the time it's accepted, the marketer is shown the new one. The same goes for the gaps that are shown as free.
+- If an open request can't be booked any more, as when one of its regions is retired, its first day passes or its marketer is made a viewer, the reason replaces its offers and free shares, and its naming dialog closes. The request stays, and its current offer appears if it becomes bookable again.
 - A campaign's dates and status are those of its request, even if it reaches nobody on its first or last day. Its audience is everyone it reaches on any day, outside the regions from which it's withdrawn. Canceling changes neither its audience nor its list of gaps.
 - A gap can be filled if it's today or later, outside retired regions, and has room for the full share, and its campaign is neither canceled nor ended. All such gaps are filled in one step, and never automatically. A gap gives no priority over other bookings.
 - A campaign that's neither canceled nor ended can be withdrawn from any region that was asked for, even one that's retired or in which it got nothing. That frees the region from today on, and the days that it has already run there stay. Its dates, share, wording and status stay as they are, and nobody is mailed.

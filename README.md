@@ -40,7 +40,7 @@ These hold for every change that the server can make, starting from an empty cal
 - Today never goes back before the last day on which a campaign or the time zone changed, whatever the zone or the clock says later. A clock that's set back can still reopen the days since then.
 
 These hold for each answer that the server gives, unless an internal error (a panic) ends the call. A change that "succeeds" here must still pass the checks at run time, below.
-- **A request** from a marketer or an editor gets a quote if it starts today or later, lasts 1 to 366 days, reaches someone, repeats no choice, and names only regions that take bookings. No other does.
+- **A request** from a marketer or an editor gets a quote if it starts today or later, lasts 1 to 366 days, reaches someone, repeats no choice, and names only regions that take bookings. Any other request of theirs is answered with a reason in its place, and nobody else gets a quote.
 - **A quote's** offered and refused audiences never overlap, and together they equal the request. It refuses exactly those whom the request would take past 100% on one of its days, and its clashes cover exactly those.
 - **A quote's suggestions** never oversell anyone. They are a free share for each kind of visitor in the request, and any later dates. That they're the best possible is only tested.
 - **A second offer** is made exactly when someone who is refused has room on a requested day. On each day, it leaves out exactly those who'd be oversold, and includes the rest of the request and nobody else.
@@ -65,6 +65,7 @@ A change that broke any of these rules wouldn't be saved. That the checks let ev
 ## What's only tested
 - The date that it is in the chosen time zone.
 - All that the screens draw, including the note that some of an audience misses days, and that the page sends back the offer or the gaps that it showed, or the region that was chosen.
+- That an open Book page follows the server's answer, and the words of each reason.
 - Which campaigns are in the list of campaigns. Also each one's status, and the names that are shown for its owner and for whoever canceled it.
 - That nobody rewords or cancels a campaign whose wording has changed since they saw it.
 - The counts of visitor-days, and the lines in which gaps are listed.

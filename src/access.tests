@@ -4,14 +4,15 @@ import server/scenarios { Reply, TestClient, anonymous, checkpoint }
 import server/two_worlds
 import ./account { joined, mailed_code, signed_in }
 import ./gaps { fill_as, free_gaps }
-import ./helpers { accepting, book, book_around, cancel_as, in_march, march, offer_for, reword_as }
+import ./helpers {
+  accepting, book, book_around, cancel_as, in_march, march, offer_for, quoted, reword_as,
+}
 import ./main { play }
 import ./people { invited }
 import ./regions
 import ./calendar
 import ./campaigns
 import ./preview
-import ./quote
 import ./reset
 import ./time_zone
 import ./withdrawals { withdraw_as }
@@ -65,7 +66,7 @@ test "nor does a campaign give away the address of whoever booked or canceled it
         () => ann_joins_and_books(editor, "amy"),
       )
 
-      expect bo.send(Server.quote.for_request(march(1, 9, 60, [1]))).rivals.size == 1
+      expect quoted(bo, march(1, 9, 60, [1])).rivals.size == 1
       expect bo.send(Server.preview.mix(none, 1, :phone, :new))?.unbooked == 40
       expect anonymous().send(Server.preview.mix(none, 1, :phone, :new)) fails _
       expect bo.send(Server.time_zone.set(Edit.of("UTC", "Asia/Tokyo"))) fails _
@@ -114,7 +115,7 @@ fn set_up_users(name: Str) -> Customer {
   reword_as(marketer, dropped, marketer.send(Server.campaigns.details(dropped)).summary.banner)
   cancel_as(marketer, dropped)
 
-  room = marketer.send(Server.quote.for_request(march(12, 12, 1, [1]))).rooms[0].percent
+  room = quoted(marketer, march(12, 12, 1, [1])).rooms[0].percent
   in_the_way = book(marketer, "Flash by {name}", march(12, 12, room, [1]))
   patchy = book_around(marketer, "Spring by {name}", march(11, 12, 1, [1]))
   cancel_as(marketer, in_the_way)

@@ -12,7 +12,7 @@ import ./regions
 import ./requests { Offer, Request }
 import ./calendar
 import ./campaigns { Details }
-import ./quote
+import ./quote { Quote }
 
 pub const europe = 1
 pub const asia = 2
@@ -40,8 +40,16 @@ pub fn march(
   Request { first: in_march(first), last: in_march(last), percent, segment }
 }
 
+// Fails with the reason if the request can't be booked.
+pub fn quoted(marketer: TestClient, request: Request) -> Quote {
+  match marketer.send(Server.quote.for_request(request)) {
+    :quoted(answer) => answer
+    :unbookable(reason) => fail calls.invalid(reason)
+  }
+}
+
 pub fn offer_for(marketer: TestClient, request: Request) -> Offer {
-  marketer.send(Server.quote.for_request(request)).offer
+  quoted(marketer, request).offer
 }
 
 pub fn accepting(offer: Offer, name: CampaignName = "Sale") -> ExportCall<Text> {
@@ -54,7 +62,7 @@ pub fn book(marketer: TestClient, name: CampaignName, request: Request) -> Text 
 }
 
 pub fn second_offer_for(marketer: TestClient, request: Request) -> Offer {
-  marketer.send(Server.quote.for_request(request)).second_offer else panic("there's only one offer")
+  quoted(marketer, request).second_offer else panic("there's only one offer")
 }
 
 pub fn book_around(marketer: TestClient, name: CampaignName, request: Request) -> Text {

@@ -26,7 +26,22 @@ pub data Quote {
   later_fit: Period?,     // the next dates on which nobody would be refused
 }
 
-export query for_request(user: User, now: Now, db: State, request: Request) -> Quote {
+// A request can stop being bookable while it's on the screen. A page keeps the last result of a
+// query that fails, so the reason has to be a result too.
+pub type Answer = quoted(Quote) | unbookable(reason: Text)
+
+export query for_request(user: User, now: Now, db: State, request: Request) -> Answer {
+  claim succeeds == (user.role >= Role.marketer.rank())
+  claim if succeeds { (result is :quoted(_)) == request.is_sensible(db, now) }
+  claim if succeeds and result is :quoted(sent) {
+    if quote_for(user, now, db, request) returns made { identical(sent, made) }
+  }
+
+  state.check_may_book(user)
+  :quoted(quote_for(user, now, db, request) catch problem { return :unbookable(problem.message) })
+}
+
+fn quote_for(user: User, now: Now, db: State, request: Request) -> Quote {
   // Each kind of visitor in the request is either offered or refused, and nobody else is.
   claim if succeeds {
     every it: Visitor {
@@ -99,9 +114,8 @@ export query for_request(user: User, now: Now, db: State, request: Request) -> Q
     }
   }
 
-  claim succeeds == (user.role >= Role.marketer.rank() and request.is_sensible(db, now))
+  claim succeeds == request.is_sensible(db, now)
 
-  state.check_may_book(user)
   wanted = requests.checked(db, now, request)
   bookings = db.bookings_during(wanted.period)
   Split { offered, refused } = capacity.split(bookings, wanted)

@@ -4,14 +4,13 @@ import server/scenarios { anonymous, kill, start, wait }
 import ./account { signed_in }
 import ./helpers {
   accepting, asia, book_around, europe, europe_figures, flash, free_kinds, in_march, march,
-  offer_for, open_office, second_offer_for, spring,
+  offer_for, open_office, quoted, second_offer_for, spring,
 }
 import ./main { play }
 import ./people { invited }
 import ./regions
 import ./campaigns
 import ./preview
-import ./quote
 
 with scenarios
 
@@ -158,7 +157,7 @@ test "the second offer books one campaign, which holds nothing in its gap" {
     }
 
     expect europe_figures(ann) == [40, 40, 100, 40, 40, 40, 40]
-    answer = bo.send(Server.quote.for_request(march(10, 16, 10, [europe])))
+    answer = quoted(bo, march(10, 16, 10, [europe]))
     expect answer.rivals.map(it => it.banner.name) == ["Flash"]
 
     wait(24h * 13)
@@ -172,7 +171,7 @@ test "there's no second offer unless someone who is refused has room on some day
     (ann, bo) = open_office()
     _ = helpers.book(bo, "Flash", flash())
     for request in [march(12, 12, 40, [europe, asia]), march(10, 16, 40, [asia]), flash()] {
-      expect ann.send(Server.quote.for_request(request)).second_offer is none
+      expect quoted(ann, request).second_offer is none
     }
   })
 }

@@ -8,7 +8,7 @@ import ../share/region { RegionId }
 import ../share/visitor_days { VisitorDays }
 import ./account { signed_in }
 import ./gaps { fill_as, free_gaps }
-import ./helpers { accepting, asia, cancel_as, europe, in_march, march, open_office }
+import ./helpers { accepting, asia, cancel_as, europe, in_march, march, open_office, quoted }
 import ./main { play }
 import ./quote { Quote }
 import ./regions { booking_notes, note_until }
@@ -152,13 +152,12 @@ fn Model.request(edit self, user: TestClient, wish: Wish) {
     wish.reach.devices(),
     [:new],
   )
-  asking = Server.quote.for_request(request)
   if first < @today {
-    expect user.send(asking) fails e and e.message == "The first day has already passed."
+    expect quoted(user, request) fails e and e.message == "The first day has already passed."
     return
   }
 
-  answer = user.send(asking)
+  answer = quoted(user, request)
   @check_explanation(wanted, answer)
   free = wish.visitors().filter(it => @oversold_days(wanted, [it]).is_empty())
   expect answer.offer.audience.keys() == free

@@ -5,12 +5,11 @@ import ./account { joined, signed_in }
 import ./gaps { fill_as, free_gaps }
 import ./helpers {
   americas, asia, book, book_around, cancel_as, details_of, europe, figures, flash, free_kinds,
-  in_march, march, open_office, spring,
+  in_march, march, open_office, quoted, spring,
 }
 import ./main { play }
 import ./people { invited }
 import ./preview
-import ./quote
 import ./regions
 import ./campaigns
 
@@ -98,7 +97,7 @@ test "a running campaign keeps the days that have passed, and a fill brings no o
     wait(24h * 11)
     (ann, bo) = (signed_in("ann"), signed_in("bo"))
     withdraw_as(ann, id, asia)
-    answer = bo.send(Server.quote.for_request(march(12, 16, 100, [asia])))
+    answer = quoted(bo, march(12, 16, 100, [asia]))
     expect answer.rivals.map(it => it.id) == [in_the_way]
 
     cancel_as(bo, in_the_way)

@@ -65,6 +65,10 @@ def running_server():
         server.wait()
 
 
+def quoted(request):
+    return call("quote/for_request", request=request)["quoted"]
+
+
 def is_booked(offer, number):
     try:
         call("requests/book", seen=offer, banner={"name": f"Sale {number}", "headline": "Hello"})
@@ -79,14 +83,14 @@ def main():
     with running_server():
         for number in REQUEST["segment"]["regions"]:
             call("regions/add", name=f"Region {number}")
-        offer = call("quote/for_request", request=REQUEST)["offer"]
+        offer = quoted(REQUEST)["offer"]
         with ThreadPoolExecutor(8) as threads:
             booked = sum(threads.map(lambda number: is_booked(offer, number), range(120)))
         assert booked == 100, booked
 
     # That server was killed, so this one has only what was saved.
     with running_server():
-        quote = call("quote/for_request", request=REQUEST)
+        quote = quoted(REQUEST)
         assert (len(quote["refused"]), len(quote["rivals"])) == (300, 100)
         mix = call("preview/mix", date=str(LAST), region=50, device="phone", customer="new")
         assert (len(mix["campaigns"]), mix["unbooked"]) == (100, 0)

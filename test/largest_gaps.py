@@ -6,7 +6,7 @@ Every second day of the 366 is sold out for all 300 kinds of visitor.
 from concurrent.futures import ThreadPoolExecutor
 from datetime import timedelta
 
-from largest import FIRST, LAST, REQUEST, call, is_booked, running_server
+from largest import FIRST, LAST, REQUEST, call, is_booked, quoted, running_server
 
 FLASH = {"name": "Flash", "headline": "Today only", "color": "rose"}
 
@@ -17,7 +17,7 @@ def count(visitor_days):
 
 def sell_out(day):
     request = {**REQUEST, "first": str(day), "last": str(day), "percent": 100}
-    offer = call("quote/for_request", request=request)["offer"]
+    offer = quoted(request)["offer"]
     return call("requests/book", seen=offer, banner=FLASH)
 
 
@@ -26,7 +26,7 @@ def main():
         for number in REQUEST["segment"]["regions"]:
             call("regions/add", name=f"Region {number}")
         flashes = [sell_out(FIRST + timedelta(days=offset)) for offset in range(1, 366, 2)]
-        quote = call("quote/for_request", request=REQUEST)
+        quote = quoted(REQUEST)
         offer = quote["second_offer"]
         assert (quote["offer"]["audience"], count(offer["left_out"])) == ([], 54_900)
         with ThreadPoolExecutor(8) as threads:

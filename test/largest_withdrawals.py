@@ -7,7 +7,7 @@ import json
 import urllib.error
 from concurrent.futures import ThreadPoolExecutor
 
-from largest import REQUEST, call, is_booked, running_server
+from largest import REQUEST, call, is_booked, quoted, running_server
 
 
 def is_withdrawn(campaign, region):
@@ -25,7 +25,7 @@ def main():
     with running_server():
         for number in regions:
             call("regions/add", name=f"Region {number}")
-        offer = call("quote/for_request", request=REQUEST)["offer"]
+        offer = quoted(REQUEST)["offer"]
         assert all(is_booked(offer, number) for number in range(100))
         campaign = call("campaigns/list")[0]["id"]
         with ThreadPoolExecutor(8) as threads:
@@ -38,7 +38,7 @@ def main():
         details = call("campaigns/details", id=campaign)
         assert details["summary"]["reaches"] == f"Everyone in Region {kept}"
         assert (len(details["withdrawn"]), details["gaps"]["rows"]) == (49, [])
-        quote = call("quote/for_request", request=REQUEST)
+        quote = quoted(REQUEST)
         assert [visitor["region"] for visitor in quote["refused"]] == [kept] * 6
 
 

@@ -24,6 +24,15 @@ view BookingScreen(
   live me = await Server.account.me()
   live listed = await Server.regions.list()
   live open_ids = @listed.filter(it => not it.is_retired).map(it => it.id)
+  live can_start = @me.may_book and not @open_ids.is_empty()
+
+  // A request that has been started stays, so that its offer can come back.
+  var has_started = false
+  task keep_request {
+    run while @can_start
+
+    @has_started = true
+  }
 
   <title>"Book the banner"</title>
   <header>
@@ -32,17 +41,17 @@ view BookingScreen(
       <p>"You only compete with campaigns that reach the same kind of visitor on the same day."</p>
     </hgroup>
   </header>
-  if not @me.may_book {
-    <p class="empty">"Only marketers can book the banner. Ask an editor to make you one."</p>
-  } else if @open_ids.is_empty() {
-    <p class="empty">"An editor has to list a region before anyone can book."</p>
-  } else {
+  if @can_start or @has_started {
     <Planner
       today={@me.today}
       start={day else @me.today}
       suggested={Segment.everyone_in(@open_ids).narrowed(region, device, customer)}
       listed={@listed}
     />
+  } else if not @me.may_book {
+    <p class="empty">"Only marketers can book the banner. Ask an editor to make you one."</p>
+  } else {
+    <p class="empty">"An editor has to list a region before anyone can book."</p>
   }
 }
 
@@ -103,14 +112,16 @@ view ShareField(edit percent: Percent?) {
   </div>
 }
 
-// The last quote stays, dimmed and out of reach, until the one for this request has come.
+// The last answer stays, dimmed and out of reach, until the one for this request has come.
 view Answer(request: Request, listed: [Region], on.lower: Percent, on.move: Period) {
   live latest = Server.quote.for_request(request)
   live shown = calls.keep_previous(@latest)
 
   if @latest.failure is some(problem) {
     <p class="alert warning" role="status">{problem.message}</p>
-  } else if @shown.value is some(answer) {
+  } else if @shown.value is some(:unbookable(reason)) {
+    <p class="alert warning" class.stale={@shown.is_stale} role="status">{reason}</p>
+  } else if @shown.value is some(:quoted(answer)) {
     <div class="card stack" class.stale={@shown.is_stale} inert={@shown.is_stale}>
       <QuotePanel
         answer={answer}
