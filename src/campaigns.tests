@@ -1,4 +1,4 @@
-import test_tabs { css }
+import test_tabs { BrowserTab, css }
 import server/scenarios { anonymous, wait }
 import ./account { signed_in }
 import ./helpers {
@@ -8,6 +8,7 @@ import ./helpers {
 import ./main { play }
 import ./people { invited }
 import ./regions
+import ./withdrawals { withdraw_as }
 
 with scenarios
 
@@ -196,5 +197,58 @@ test "an owner rewords a campaign, and then sees why the editor canceled it" wit
     wait(5s)
     expect tab.is_visible("Editor canceled this on Mar 1, 2027. “It isn't.”")
     expect not tab.is_visible("Cancel campaign")
+  })
+}
+
+// ## Searching the table
+
+// Returns the names of the campaigns that a search lists, in alphabetical order.
+fn found_by(tab: BrowserTab, search: Str) -> List<Text> {
+  tab.type(css("input[type=search]"), search)
+  wait(1s)
+  tab.texts(css("tbody .row-link")).sorted()
+}
+
+test "a region's name finds the campaigns whose audience includes it" with test_tabs {
+  play(() => {
+    ((ann, _), editor) = (open_office(), signed_in("editor"))
+    for name in ["Africa", "Oceania"] { editor.send(Server.regions.add(name)) }
+    world = book(ann, "World", march(10, 16, 10, [1, 2, 3, 4, 5]))
+    _ = book(ann, "Most", march(10, 16, 10, [1, 3, 4, 5]))
+    _ = book(ann, "Local", march(10, 16, 10, [asia]))
+    _ = book(ann, "Home", march(10, 16, 10, [europe]))
+    tab = ann.open_tab("/campaigns")
+    for is_retired in [false, true] {
+      editor.send(Server.regions.set_retired(asia, is_retired))
+      expect found_by(tab, "Asia") == ["Local", "World"]
+      expect found_by(tab, "Europe") == ["Home", "Most", "World"]
+    }
+
+    expect tab.texts(css("tbody td:nth-child(5)"))
+      == ["Everyone in all regions", "Everyone in all regions except Asia", "Everyone in Europe"]
+    withdraw_as(ann, world, asia)
+    expect found_by(tab, "Asia") == ["Local"]
+  })
+}
+
+test "searches by name, owner, share, device and customer find just those" with test_tabs {
+  play(() => {
+    ((ann, _), editor) = (open_office(), signed_in("editor"))
+    for name in ["New Zealand", "Phone Islands", "Zone 15"] {
+      editor.send(Server.regions.add(name))
+    }
+
+    _ = book(ann, "World", march(10, 16, 20, [1, 2, 3, 4, 5, 6], [:tablet], [:returning]))
+    _ = book(invited("eric", :marketer).0, "Zeal", march(10, 16, 15, [europe], [:phone], [:new]))
+    tab = ann.open_tab("/campaigns")
+    for search in ["zeal", "eric", "15", "phone", "new", "new phone Europe"] {
+      expect found_by(tab, search) == ["Zeal"]
+    }
+
+    for search in ["world", "ann", "tablet", "returning", "all regions"] {
+      expect found_by(tab, search) == ["World"]
+    }
+
+    expect found_by(tab, "upcoming") == ["World", "Zeal"] and found_by(tab, "desktop").is_empty()
   })
 }
