@@ -1,5 +1,6 @@
 import test_tabs { BrowserTab, css }
 import server/scenarios { anonymous, wait }
+import ../share/audience { Device }
 import ./account { signed_in }
 import ./helpers {
   americas, asia, book, book_around, cancel_as, europe, flash, free_kinds, march, open_office,
@@ -250,5 +251,68 @@ test "searches by name, owner, share, device and customer find just those" with 
     }
 
     expect found_by(tab, "upcoming") == ["World", "Zeal"] and found_by(tab, "desktop").is_empty()
+  })
+}
+
+// These names are inside one another, or inside other words of the table, or differ only by an
+// accent. They're listed in this order.
+table Place      | label: Str {
+  europe         | "Europe"
+  western_europe | "Western Europe"
+  western_asia   | "Western\u{a0}Asia"
+  asia           | "Asia"
+  us             | "US"
+  canada         | "CA"
+  reunion        | "Reunion"
+  accented       | "Réunion"
+}
+
+fn Place.id(self) -> Int { Int(self) + 1 }
+
+// A campaign in two places or in all the others, which may then be withdrawn from one.
+data Plan { places: (Place, Place), is_all_but: Bool, leaves: Place, is_on_phone: Bool }
+
+type Plans = List<Plan> where it.size <= 4
+
+test "every region finds exactly the campaigns that include it, or whose name or owner has it" (
+  plans: Plans,
+  retired: Place,
+) with test_tabs {
+  set_time_limit(5m)
+  play(() => {
+    (editor, (gus, _)) = (signed_in("editor"), invited("gus", :marketer))
+    for place in Place.all { editor.send(Server.regions.add(place.label)) }
+    _ = book(gus, "Asia week", march(10, 16, 10, [Place.europe.id()], [:tablet]))
+    var booked: List<(Text, List<Place>, Bool)> = [("Asia week", [:europe], false)]
+    for i, plan in plans {
+      var audience =
+        Place.all.filter(it => (it == plan.places.0 or it == plan.places.1) != plan.is_all_but)
+      device: Device = if plan.is_on_phone { :phone } else { :tablet }
+      id = book(
+        editor,
+        "Sale {i}",
+        march(10, 16, 10, audience.map(it => it.id()), [device], [:new]),
+      )
+      if audience.size > 1 and audience.has(plan.leaves) {
+        withdraw_as(editor, id, plan.leaves.id())
+        audience.retain(it => it != plan.leaves)
+      }
+
+      booked.push((Text("Sale {i}"), audience, plan.is_on_phone))
+    }
+
+    editor.send(Server.regions.set_retired(retired.id(), true))
+    tab = gus.open_tab("/campaigns")
+    for place in Place.all {
+      typed = place.label.replace("\u{a0}", " ").lower_ascii()
+      including =
+        booked.filter(it => it.1.has(place) or (it.0 == "Asia week" and place is :asia | :us))
+      expect found_by(tab, typed) == including.map(it => it.0)
+      expect found_by(tab, "phone {place.label}") == including.filter(it => it.2).map(it => it.0)
+    }
+
+    // The start of a word finds each region that has it.
+    expect found_by(tab, "West")
+      == booked.filter(it => it.1.has(:western_europe) or it.1.has(:western_asia)).map(it => it.0)
   })
 }
