@@ -51,3 +51,5 @@ A *kind of visitor* is one region, one device (desktop, tablet or phone), and ei
 - There are at most 50 regions, and no two have the same name, counting retired ones. Names are compared without their capitals, their invisible characters or the spaces at their ends, and a run of spaces of any kind counts as one. Any other difference makes another name, so "North America" and "NorthAmerica" can both be listed.
 - A region is retired and never deleted. It then takes no new bookings, and the campaigns that already reach it run on. So an audience is only said to be in "all regions" if it's in the retired ones too.
 - Under Regions, a retired region in which any campaign holds a day from today on gives the last such day, and warns that an overlapping region could be oversold until then. Gaps don't count. It's only a warning, and limits no booking.
+- Searching Campaigns for a region's name finds every campaign whose audience includes that region, retired or not, and no other, unless the campaign's name or owner matches. "Europe" doesn't mean "Western Europe". Other words beside the name narrow the search.
+- A search for just the start of a word in regions' names, such as "West", finds the campaigns in any of them. But if that's also found in a device, a customer, or some campaign's name, owner, share, status or first day, it's an ordinary search of the table's words.

@@ -66,7 +66,7 @@ A change that broke any of these rules wouldn't be saved. That the checks let ev
 - The date that it is in the chosen time zone.
 - All that the screens draw, including the note that some of an audience misses days, and that the page sends back the offer or the gaps that it showed, or the region that was chosen.
 - That an open Book page follows the server's answer, and the words of each reason.
-- Which campaigns are in the list of campaigns. Also each one's status, and the names that are shown for its owner and for whoever canceled it.
+- Which campaigns are in the list of campaigns, and which a search finds. Also each one's status, and the names that are shown for its owner and for whoever canceled it.
 - That nobody rewords or cancels a campaign whose wording has changed since they saw it.
 - The counts of visitor-days, and the lines in which gaps are listed.
 - Which squares the preview's grid has, the month that the calendar opens on, its bars with their daily marks, its rows for retired regions, and the order of the preview's campaigns.

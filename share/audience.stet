@@ -124,7 +124,10 @@ pub fn regions_of(audience: Audience) -> List<RegionId> {
 
   var regions = List<RegionId>()
   for visitor in audience {
-    if not regions.has(visitor.region) { regions.push(visitor.region) }
+    // A region's visitors are usually next to each other, which saves most of the searching.
+    if regions.last() != visitor.region and not regions.has(visitor.region) {
+      regions.push(visitor.region)
+    }
   }
 
   regions.sorted()

@@ -3,7 +3,7 @@ import calls { Edit, Seen }
 import fields
 import time
 import server/backend { Now, Tx, User }
-import ../share/audience { Audience, Visitor }
+import ../share/audience { Audience, Visitor, regions_of }
 import ../share/banner { Banner }
 import ../share/period { Day, date_of }
 import ../share/region { Region, RegionId }
@@ -24,7 +24,8 @@ pub data Summary {
   last: time.Date,
   percent: Int,
   reaches: Text,
-  misses_days: Bool,  // whether any of that audience does
+  regions: List<RegionId>,  // those in that audience
+  misses_days: Bool,        // whether any of that audience does
   status: Status,
 }
 
@@ -67,6 +68,7 @@ pub fn summarize(db: State, saved: Campaign, regions: [Region], today: Day) -> S
     last: date_of(saved.booking.period.last),
     percent: saved.booking.percent,
     reaches: if misses_days { "{audience}. Some of them miss days" } else { audience },
+    regions: regions_of(reached),
     misses_days,
     status: saved.status(today),
   }

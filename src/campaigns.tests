@@ -229,6 +229,9 @@ test "a region's name finds the campaigns whose audience includes it" with test_
       == ["Everyone in all regions", "Everyone in all regions except Asia", "Everyone in Europe"]
     withdraw_as(ann, world, asia)
     expect found_by(tab, "Asia") == ["Local"]
+    expect found_by(tab, "Oceania Asia").is_empty() and not tab.screen().contains("Nobody has")
+    tab.click("Reset")
+    expect tab.count(css("tbody .row-link")) == 4
   })
 }
 

@@ -37,7 +37,8 @@ fn check_spring_leaves_asia(ann: TestClient, bo: TestClient, id: Str, is_restart
   }
 
   after = details_of(bo, id)
-  expect after.summary == campaigns.Summary { ..before.summary, reaches: "Everyone in Europe" }
+  expect after.summary
+    == campaigns.Summary { ..before.summary, reaches: "Everyone in Europe", regions: [europe] }
   expect after.withdrawn == Set.of([asia]) and after.refused.is_empty()
   expect after.gaps.is_empty() and after.free_gaps.is_empty()
   expect figures(bo, europe) == booked_week and figures(bo, asia) == free_week
