@@ -188,3 +188,13 @@ test "a gap doesn't keep a retired region booked, even if it's free" with test_t
       == note_until("Europe", 15) + note_until("Asia", 16)
   })
 }
+
+test "a phone shows all of a retired region's note" with test_tabs {
+  play(() => {
+    _ = book(open_office().0, "Spring", spring())
+    tab = signed_in("editor").open_tab("/regions")
+    tab.click("Retire Europe")
+    tab.resize(390, 800)
+    expect tab.bounding_box(css(".still-booked")).width >= 300.0
+  })
+}

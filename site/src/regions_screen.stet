@@ -66,15 +66,7 @@ view RegionRow(place: Region, booked_until: Day?, may_change: Bool) {
     if @is_renaming {
       <RenameForm place={place} on.close={@is_renaming = false}/>
     } else {
-      <div>
-        <strong class.muted={place.is_retired}>{place.name}</strong>
-        if booked_until is some(day) {
-          <div class="still-booked">
-            <span class="warning">"Still booked until {locale.date(date_of(day))}"</span>
-            <small>"A region that overlaps it could be oversold until then."</small>
-          </div>
-        }
-      </div>
+      <div><strong class.muted={place.is_retired}>{place.name}</strong></div>
       if place.is_retired { <span class="badge">"Retired"</span> }
       if may_change {
         <button class="ghost" aria-label="Rename {place.name}" on.click={@is_renaming = true}>
@@ -89,6 +81,12 @@ view RegionRow(place: Region, booked_until: Day?, may_change: Bool) {
           {verb}
         </button>
       }
+    }
+    if booked_until is some(day) {
+      <p class="still-booked">
+        <span class="warning">"Still booked until {locale.date(date_of(day))}"</span>
+        <span class="muted">"A region that overlaps it could be oversold until then."</span>
+      </p>
     }
   </li>
 }
