@@ -73,9 +73,9 @@ A change that broke any of these rules wouldn't be saved. That the checks let ev
 - A clash's days, the campaigns in its way, and that each free share is the largest and the suggested dates are the earliest.
 - Someone who isn't signed in sees nothing, and only editors see email addresses, give roles or manage accounts. package.stet also limits which files may look up an account.
 - The limit on regions, their distinct names, the mail to an owner, and that a withdrawal mails nobody.
-- Marketers who book, fill gaps or withdraw at the same moment, lost replies, crashes, restarts, and data that was saved before there were withdrawals.
+- Marketers who book, fill gaps or withdraw at the same moment, invitations that are sent or accepted as their sender is disabled, lost replies, crashes, restarts, and data that was saved before there were withdrawals or saved senders.
 
-src/routes.tests compares the whole server with a plain model, over generated bookings by both offers, fills, withdrawals, cancellations, time zones and restarts. test/largest.py races the largest requests through the built server, and test/largest_gaps.py does that with every second day sold out. test/largest_withdrawals.py withdraws the largest campaign from all of its regions at once.
+src/routes.tests compares the whole server with a plain model, over generated bookings by both offers, fills, withdrawals, cancellations, time zones and restarts. test/largest.py races the largest requests through the built server, and test/largest_gaps.py does that with every second day sold out. test/largest_withdrawals.py withdraws the largest campaign from all of its regions at once, and test/largest_invitations.py disables an editor who has 5,000 open invitations. Generated histories also check who can join (src/people.tests), what an open Book page shows (src/quote.tests) and what a region's name finds (src/campaigns.tests).
 
 ## Reading the code
 - **share/** has what both sides use. Start with audience.stet and visitor_days.stet.
@@ -94,4 +94,4 @@ For a hosting service, run `stet release --verify --target x86_64-linux-gnu` and
 - ADMIN_EMAIL and ADMIN_PASSWORD add an editor. Use an address that's yours, since its mail can reset the password. If no editor can sign in, a new address adds another.
 - SMTP is the mail relay's HOST:PORT, and SMTP_LOGIN is user:password@HOST if it needs a login. MAIL_FROM is the sender's address, and SITE_URL is where a mail's links lead. Without these the server starts, but nobody can be invited. SMTP=log prints each mail instead.
 
-Keep the server's clock right, since a date that has been saved can't be turned back (NOTES.md). Take a backup before each upgrade, since an earlier release may refuse the newer data, as one from before withdrawals does.
+Keep the server's clock right, since a date that has been saved can't be turned back (NOTES.md). Take a backup before each upgrade, since an earlier release may refuse the newer data, as one from before invitations had saved senders does.

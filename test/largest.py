@@ -42,10 +42,10 @@ def call(export, **arguments):
         return json.load(reply)
 
 
-def sign_in_once_started():
+def sign_in_once_started(editor):
     for _ in range(300):
         try:
-            return call("account/sign_in", **EDITOR)
+            return call("account/sign_in", **editor)
         except urllib.error.URLError as error:
             if not isinstance(error.reason, ConnectionRefusedError):
                 raise
@@ -54,11 +54,11 @@ def sign_in_once_started():
 
 
 @contextmanager
-def running_server():
-    settings = {"ADMIN_EMAIL": EDITOR["email"], "ADMIN_PASSWORD": EDITOR["password"]}
+def running_server(editor=EDITOR):
+    settings = {"ADMIN_EMAIL": editor["email"], "ADMIN_PASSWORD": editor["password"]}
     server = subprocess.Popen([os.environ["PROGRAM"]], env={**os.environ, **settings})
     try:
-        sign_in_once_started()
+        sign_in_once_started(editor)
         yield
     finally:
         server.kill()

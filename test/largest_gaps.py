@@ -4,7 +4,7 @@
 Every second day of the 366 is sold out for all 300 kinds of visitor.
 """
 from concurrent.futures import ThreadPoolExecutor
-from datetime import timedelta
+from datetime import date, timedelta
 
 from largest import FIRST, LAST, REQUEST, call, is_booked, quoted, running_server
 
@@ -50,6 +50,13 @@ def main():
         assert count(call("campaigns/details", id=unfilled)["gaps"]) == 54_900
         mix = call("preview/mix", date=str(LAST), region=50, device="phone", customer="new")
         assert [campaign["id"] for campaign in mix["campaigns"]] == [filled]
+
+        # Without that one, the last day is a gap for everyone.
+        call("campaigns/cancel", id=filled, seen=mix["campaigns"][0]["banner"], reason="")
+        for region in REQUEST["segment"]["regions"]:
+            call("regions/set_retired", id=region, is_retired=True)
+        last_day = (LAST - date(1970, 1, 1)).days - 1
+        assert [day for _, day in call("regions/still_booked")] == [last_day] * 50
 
 
 if __name__ == "__main__":
