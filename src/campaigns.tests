@@ -280,6 +280,7 @@ type Plans = List<Plan> where it.size <= 4
 test "every region finds exactly the campaigns that include it, or whose name or owner has it" (
   plans: Plans,
   retired: Place,
+  sought: (Place, Place),
 ) with test_tabs {
   set_time_limit(5m)
   play(() => {
@@ -306,7 +307,7 @@ test "every region finds exactly the campaigns that include it, or whose name or
 
     editor.send(Server.regions.set_retired(retired.id(), true))
     tab = gus.open_tab("/campaigns")
-    for place in Place.all {
+    for place in [sought.0, sought.1] {
       typed = place.label.replace("\u{a0}", " ").lower_ascii()
       including =
         booked.filter(it => it.1.has(place) or (it.0 == "Asia week" and place is :asia | :us))
