@@ -394,6 +394,21 @@ test "an open offer gives way to the reason once its first day has passed" {
   })
 }
 
+test "an old offer doesn't come back while a request that can't be booked is edited" {
+  play(() => {
+    (_, (cy, cy_id), editor) = (open_office(), invited("cy", :marketer), signed_in("editor"))
+    tab = asking_for_spring(cy)
+    editor.send(
+      each(Server.regions.set_retired(asia, true), Server.people.set_role(cy_id, :viewer))
+    )
+    wait(5s)
+    tab.set_network(:late_reply(3s), only: "quote/for_request")
+    tab.type("Share of appearances", "5")
+    wait(1s)
+    expect tab.count(css(".square, .offer")) == 0
+  })
+}
+
 test "a booking that crosses with its region's retirement is reported as it went" {
   play(() => {
     ((ann, _), editor) = (open_office(), signed_in("editor"))
