@@ -44,6 +44,7 @@ view BookingScreen(
   if @can_start or @has_started {
     <Planner
       today={@me.today}
+      may_book={@me.may_book}
       start={day else @me.today}
       suggested={Segment.everyone_in(@open_ids).narrowed(region, device, customer)}
       listed={@listed}
@@ -55,7 +56,13 @@ view BookingScreen(
   }
 }
 
-view Planner(today: time.Date, start: time.Date, suggested: Segment, listed: [Region]) {
+view Planner(
+  today: time.Date,
+  may_book: Bool,
+  start: time.Date,
+  suggested: Segment,
+  listed: [Region],
+) {
   var first: time.Date? = start
   var last: time.Date? = start.plus_days(6)
   var percent: Percent? = 25
@@ -76,7 +83,9 @@ view Planner(today: time.Date, start: time.Date, suggested: Segment, listed: [Re
     if @first is some(first) and @last is some(last) and @percent is some(percent) {
       // A suggestion's button goes once it's pressed, so this takes the focus from it.
       <div id="answer" role="group" aria-label="What's on offer" tabindex="-1">
+        // The key makes it forget its last offer if they're made a viewer.
         <Answer
+          key={may_book}
           request={Request { first, last, percent, segment: @segment }}
           listed={listed}
           on.lower={
