@@ -10,11 +10,12 @@ It plans the banner, and doesn't serve it to the homepage. NOTES.md has the rule
 
 Open http://127.0.0.1:8081 and sign in with those. You're the editor, so list the regions, and then invite your colleagues under People. `stet run` prints each mail instead of sending it.
 
-Any editor can demote or disable another, which withdraws the invitations that they sent. That has two limits, so when an editor leaves, also look under People for anyone whom you don't recognize.
+That command and the tests need Node 22.15 or later, and the tests of layout need Chromium. To check a change, run `stet prove --thorough` and `stet test --thorough --scripts`. If it changes a saved type, run `stet accept` too.
+
+## When an editor leaves
+Any editor can demote or disable another, which withdraws every invitation that the other was the last to send. That has two limits, so also look under People for anyone whom you don't recognize.
 - An account stays once its invitation has been accepted.
 - An invitation stays if it was sent before the upgrade that added this rule, since its sender wasn't saved.
-
-That command and the tests need Node 22.15 or later, and the tests of layout need Chromium. To check a change, run `stet prove --thorough` and `stet test --thorough --scripts`. If it changes a saved type, run `stet accept` too.
 
 ## Splitting a region
 The app can't know which regions overlap, so it keeps to 100% in each listed region by itself. Campaigns run on in a retired region, and a new region that covers the same visitors can be sold again on those days. The app warns of that under Regions, and doesn't prevent it.

@@ -69,6 +69,7 @@ Invitation is backend.Change {
   }
 }
 
+// `State.rules` asks this of each open invitation's sender.
 pub fn may_invite(accounts: members.Members, id: Str) -> Bool {
   accounts.get(id) is some(it) and it.role >= Role.editor.rank() and not it.disabled
 }

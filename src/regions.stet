@@ -19,15 +19,18 @@ export query still_booked(_: User, now: Now, db: State) -> Map<RegionId, Day> {
   // Each date is a retired region's, hasn't passed, and has something booked there.
   claim succeeds and every id, last in result {
     last >= db.today(now)
-      and (any place in db.all_regions() { place.id == id and place.is_retired })
+      and (any key: RegionId {
+        db.regions.row(key) is some(place) and place.id == id and place.is_retired
+      })
       and (any it: Visitor { it.region == id and db.booked(it, last) > 0 })
   }
 
   // No retired region has anything booked after its date, or from today on if it has none.
-  claim succeeds and every place in db.all_regions() {
+  claim succeeds and every key: RegionId {
     every it: Visitor {
       every day: Int {
-        if place.is_retired
+        if db.regions.row(key) is some(place)
+            and place.is_retired
             and it.region == place.id
             and day >= db.today(now)
             and db.booked(it, day) > 0 {
@@ -40,7 +43,27 @@ export query still_booked(_: User, now: Now, db: State) -> Map<RegionId, Day> {
   today = db.today(now)
   bookings = db.bookings_between(today, Int.max_value())
   var found = Map<RegionId, Day>()
-  for place in db.all_regions() {
+  listed = db.all_regions()
+  prove every key: RegionId {
+    if db.regions.row(key) is some(place) {
+      any it in listed { identical(it, place) }
+    }
+  }
+
+  for done, place in listed {
+    invariant every earlier in listed[..done] {
+      every it: Visitor {
+        every day: Int {
+          if earlier.is_retired
+              and it.region == earlier.id
+              and day >= today
+              and db.booked(it, day) > 0 {
+            found.get(earlier.id) is some(last) and day <= last
+          }
+        }
+      }
+    }
+
     if place.is_retired
         and capacity.last_booked_day(bookings, place.id) is some(last)
         and last >= today {

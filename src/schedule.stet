@@ -32,6 +32,12 @@ pub proof fn new_calendar_is_never_oversold() { claim State {}.is_never_oversold
 
 // Returns every booking that's held on any day of a period.
 pub fn State.bookings_during(self, period: Period) -> List<Booking> {
+  claim every visitor: Visitor {
+    every day in period.first..=period.last {
+      capacity.booked(result, visitor, day) == @booked(visitor, day)
+    }
+  }
+
   @bookings_between(period.first, period.last)
 }
 
