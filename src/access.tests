@@ -3,9 +3,9 @@ import server/access_test { Customer }
 import server/scenarios { Reply, TestClient, anonymous, checkpoint }
 import server/two_worlds
 import ./account { joined, mailed_code, signed_in }
-import ./gaps { fill_as, free_gaps }
 import ./helpers {
-  accepting, book, book_around, cancel_as, in_march, march, offer_for, quoted, reword_as,
+  accepting, book, book_around, cancel_as, fill_as, free_gaps, in_march, march, offer_for, quoted,
+  reword_as, withdraw_as,
 }
 import ./main { play }
 import ./people { invited }
@@ -15,7 +15,6 @@ import ./campaigns
 import ./preview
 import ./reset
 import ./time_zone
-import ./withdrawals { withdraw_as }
 
 // This finds each export by itself, and fails if a user can change what's another's, or use what's
 // above their role. What everyone on staff may see is listed as shared.

@@ -3,11 +3,11 @@ import server/scenarios { anonymous, wait }
 import ./account { signed_in }
 import ./helpers {
   americas, asia, book, book_around, cancel_as, europe, flash, march, open_office, spring,
+  withdraw_as,
 }
 import ./main { play }
 import ./regions
 import ./requests { Request }
-import ./withdrawals { withdraw_as }
 
 with scenarios, test_tabs
 

@@ -4,12 +4,11 @@ import ../share/audience { Device }
 import ./account { signed_in }
 import ./helpers {
   americas, asia, book, book_around, cancel_as, europe, flash, free_kinds, march, open_office,
-  reword_as, spring,
+  reword_as, spring, withdraw_as,
 }
 import ./main { play }
 import ./people { invited }
 import ./regions
-import ./withdrawals { withdraw_as }
 
 with scenarios
 

@@ -3,8 +3,8 @@ import test_tabs { css }
 import server/scenarios { TestClient, anonymous, kill, start, wait }
 import ./account { signed_in }
 import ./helpers {
-  book, book_around, cancel_as, details_of, europe, europe_figures, flash, march, open_office,
-  spring,
+  accepting, asia, book, book_around, cancel_as, details_of, europe, figures, fill_as, flash,
+  free_gaps, march, offer_for, open_office, spring, spring_with_free_gaps,
 }
 import ./main { play }
 import ./people { invited }
@@ -12,24 +12,10 @@ import ./regions
 
 with scenarios
 
-pub fn free_gaps(user: TestClient, id: Str) -> VisitorDays { details_of(user, id).free_gaps }
-
-pub fn fill_as(user: TestClient, id: Str, shown: VisitorDays) {
-  user.send(Server.gaps.fill(id, Seen.of(shown)))
-}
-
-// Books Spring around Flash, and then cancels Flash.
-fn spring_with_a_free_gap(owner: TestClient, rival: TestClient) -> Text {
-  in_the_way = book(rival, "Flash", flash())
-  id = book_around(owner, "Spring", spring())
-  cancel_as(rival, in_the_way)
-  id
-}
-
 test "only its owner fills a campaign's gaps, and only while a marketer or an editor" {
   play(() => {
     ((_, bo), (cy, cy_id), editor) = (open_office(), invited("cy", :marketer), signed_in("editor"))
-    id = spring_with_a_free_gap(cy, bo)
+    id = spring_with_free_gaps(cy, bo, [europe])
     shown = free_gaps(cy, id)
     editor.send(Server.people.set_role(cy_id, :viewer))
     for user in [copy bo, copy editor, copy cy] {
@@ -38,10 +24,10 @@ test "only its owner fills a campaign's gaps, and only while a marketer or an ed
     }
 
     expect fill_as(anonymous(), id, shown) fails e and e.kind is :signed_out
-    expect europe_figures(cy) == [40, 40, 0, 40, 40, 40, 40]
+    expect figures(cy, europe) == [40, 40, 0, 40, 40, 40, 40]
     editor.send(Server.people.set_role(cy_id, each(:marketer, :editor)))
     fill_as(cy, id, shown)
-    expect europe_figures(cy) == [40, 40, 40, 40, 40, 40, 40]
+    expect figures(cy, europe) == [40, 40, 40, 40, 40, 40, 40]
     expect details_of(cy, id).summary.reaches == "Everyone in Europe and Asia"
     expect fill_as(cy, id, free_gaps(cy, id)) fails e and e.message.starts_with("None of its gaps")
   })
@@ -66,7 +52,7 @@ test "a first offer's gaps are filled from today on, and not in a retired region
     tab.reload()
     tab.click("Fill these gaps")
     expect tab.texts(css(".gaps li > *")) == ["Everyone in Europe", "Mar 10 – Mar 12, 2027"]
-    expect europe_figures(ann) == [0, 0, 0, 40, 40, 40, 40]
+    expect figures(ann, europe) == [0, 0, 0, 40, 40, 40, 40]
     after = details_of(ann, id)
     expect after.gaps.count() == 18 and after.free_gaps.is_empty() and after.refused.is_empty()
     expect after.summary.reaches == "Everyone in Europe and Asia. Some of them miss days"
@@ -77,7 +63,7 @@ test "nothing is filled if more has come free, or if a day that was shown has pa
   play(() => {
     (ann, bo) = open_office()
     in_the_way = book(bo, "Flash", march(3, 3, 100, [europe]))
-    id = book(ann, "Sale", march(1, 3, 40, [europe, helpers.asia]))
+    id = book(ann, "Sale", march(1, 3, 40, [europe, asia]))
     shown = free_gaps(ann, id)
     expect shown.count() == 12
     if each(true, false) { cancel_as(bo, in_the_way) } else { wait(15h) }
@@ -89,7 +75,7 @@ test "nothing is filled if more has come free, or if a day that was shown has pa
 test "a campaign that's canceled or has ended has nothing to fill" with test_tabs {
   play(() => {
     (ann, bo) = open_office()
-    id = spring_with_a_free_gap(ann, bo)
+    id = spring_with_free_gaps(ann, bo, [europe])
     shown = free_gaps(ann, id)
     if each(true, false) { cancel_as(ann, id) } else { wait(24h * 16) }
     owner = signed_in("ann")
@@ -114,32 +100,32 @@ test "of two marketers who fill the same gap together, exactly one succeeds" {
     replies = simulate(only: [], () => tasks.map_index(2, i => marketers[i].post_call(fills[i])))
     expect replies.count(reply => reply.status() < 300) == 1
     expect replies.count(reply => reply.contains("Nothing was filled")) == 1
-    expect europe_figures(ann) == [0, 60, 60, 60, 0, 0, 0]
+    expect figures(ann, europe) == [0, 60, 60, 60, 0, 0, 0]
     kill()
     start([])
-    expect europe_figures(ann) == [0, 60, 60, 60, 0, 0, 0]
+    expect figures(ann, europe) == [0, 60, 60, 60, 0, 0, 0]
   })
 }
 
 test "of a fill and a booking that race for a gap, exactly one succeeds" {
   play(() => {
     (ann, bo) = open_office()
-    id = spring_with_a_free_gap(ann, bo)
+    id = spring_with_free_gaps(ann, bo, [europe])
     racers = [
       ann.new_call(Server.gaps.fill(id, Seen.of(free_gaps(ann, id)))),
-      bo.new_call(helpers.accepting(helpers.offer_for(bo, march(12, 12, 70, [europe])))),
+      bo.new_call(accepting(offer_for(bo, march(12, 12, 70, [europe])))),
     ]
     replies = simulate(only: [], () => tasks.map_index(2, i => racers[i].send()))
     expect replies.count(reply => reply.status() < 300) == 1
     expect replies.count(reply => reply.contains("what's free has just changed")) == 1
-    expect europe_figures(ann)[2] == if replies[0].status() < 300 { 40 } else { 70 }
+    expect figures(ann, europe)[2] == if replies[0].status() < 300 { 40 } else { 70 }
   })
 }
 
 test "an owner whose free gaps shrink fills nothing, and then fills the rest" with test_tabs {
   play(() => {
     (ann, bo) = open_office()
-    address = "/campaigns/{spring_with_a_free_gap(ann, bo)}"
+    address = "/campaigns/{spring_with_free_gaps(ann, bo, [europe])}"
     (tab, onlooker) = (ann.open_tab(address), bo.open_tab(address))
     expect tab.is_visible("6 visitor-days to fill")
     expect onlooker.is_visible("6 visitor-days to fill")
@@ -173,11 +159,11 @@ test "an owner whose free gaps shrink fills nothing, and then fills the rest" wi
 test "an owner is told that their gaps are filled, whatever the network does" with test_tabs {
   play(() => {
     (ann, bo) = open_office()
-    tab = ann.open_tab("/campaigns/{spring_with_a_free_gap(ann, bo)}")
+    tab = ann.open_tab("/campaigns/{spring_with_free_gaps(ann, bo, [europe])}")
     tab.set_network(each(:lost_request(1), :lost_reply(1), :repeat(5s)))
     tab.click("Fill these gaps")
     expect scenarios.becomes_true(45s, () => tab.is_visible("Those gaps are filled."))
     wait(10s)
-    expect tab.texts(css("h2, h3")) == ["Audience"] and europe_figures(ann)[2] == 40
+    expect tab.texts(css("h2, h3")) == ["Audience"] and figures(ann, europe)[2] == 40
   })
 }

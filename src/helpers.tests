@@ -1,10 +1,12 @@
 // What the scenes share. Each scene starts on Monday, March 1, 2027.
 import calls { Edit, ExportCall, Seen }
+import test_tabs { BrowserTab, css }
 import time
 import server/scenarios { TestClient }
 import ../share/audience { Customer, Device, Segment }
 import ../share/banner { Banner, CampaignName }
 import ../share/region { RegionId }
+import ../share/visitor_days { VisitorDays }
 import ./account { signed_in }
 import ./capacity { Percent }
 import ./people { invited }
@@ -13,6 +15,11 @@ import ./requests { Offer, Request }
 import ./calendar
 import ./campaigns { Details }
 import ./quote { Quote }
+import ./gaps
+import ./time_zone
+import ./withdrawals
+
+// ## The office
 
 pub const europe = 1
 pub const asia = 2
@@ -24,6 +31,13 @@ pub fn open_office() -> (TestClient, TestClient) {
   for name in ["Europe", "Asia", "Americas"] { editor.send(Server.regions.add(name)) }
   (invited("ann", :marketer).0, invited("bo", :marketer).0)
 }
+
+pub fn set_time_zone(zone: Text) {
+  editor = signed_in("editor")
+  _ = editor.send(Server.time_zone.set(Edit.of(editor.send(Server.time_zone.current()), zone)))
+}
+
+// ## Requests
 
 pub fn in_march(day: Int) -> time.Date { time.Date { year: 2027, month: 3, day } }
 
@@ -40,6 +54,13 @@ pub fn march(
   Request { first: in_march(first), last: in_march(last), percent, segment }
 }
 
+// Flash sells out Europe on one day of Spring.
+pub fn flash() -> Request { march(12, 12, 100, [europe]) }
+
+pub fn spring() -> Request { march(10, 16, 40, [europe, asia]) }
+
+// ## Booking
+
 // Fails with the reason if the request can't be booked.
 pub fn quoted(marketer: TestClient, request: Request) -> Quote {
   match marketer.send(Server.quote.for_request(request)) {
@@ -50,6 +71,11 @@ pub fn quoted(marketer: TestClient, request: Request) -> Quote {
 
 pub fn offer_for(marketer: TestClient, request: Request) -> Offer {
   quoted(marketer, request).offer
+}
+
+// The number of kinds of visitor that a request would be offered.
+pub fn free_kinds(marketer: TestClient, request: Request) -> Int {
+  offer_for(marketer, request).audience.size
 }
 
 pub fn accepting(offer: Offer, name: CampaignName = "Sale") -> ExportCall<Text> {
@@ -69,10 +95,38 @@ pub fn book_around(marketer: TestClient, name: CampaignName, request: Request) -
   marketer.send(accepting(second_offer_for(marketer, request), name))
 }
 
-// Flash sells out Europe on one day of Spring.
-pub fn flash() -> Request { march(12, 12, 100, [europe]) }
+// Books Spring around March 12, which is sold out in some regions, and then frees that day.
+pub fn spring_with_free_gaps(
+  owner: TestClient,
+  rival: TestClient,
+  sold_out: List<RegionId>,
+) -> Text {
+  in_the_way = book(rival, "Flash", march(12, 12, 100, sold_out))
+  id = book_around(owner, "Spring", spring())
+  cancel_as(rival, in_the_way)
+  id
+}
 
-pub fn spring() -> Request { march(10, 16, 40, [europe, asia]) }
+// ## Changing a campaign
+
+pub fn cancel_as(user: TestClient, id: Str) {
+  shown = copy details_of(user, id).summary.banner
+  user.send(Server.campaigns.cancel(id, Seen.of(shown), ""))
+}
+
+pub fn reword_as(user: TestClient, id: Str, was: Banner) {
+  _ = user.send(Server.campaigns.reword(id, Edit.of(was, Banner { ..was, headline: "New words" })))
+}
+
+pub fn fill_as(user: TestClient, id: Str, shown: VisitorDays) {
+  user.send(Server.gaps.fill(id, Seen.of(shown)))
+}
+
+pub fn withdraw_as(user: TestClient, id: Str, region: RegionId) {
+  user.send(Server.withdrawals.withdraw(id, region))
+}
+
+// ## Reading back
 
 // The calendar's figures for a region on some days in March, which are Spring's by default.
 pub fn figures(user: TestClient, region: RegionId, first: Int = 10, last: Int = 16) -> List<Int> {
@@ -80,20 +134,19 @@ pub fn figures(user: TestClient, region: RegionId, first: Int = 10, last: Int = 
   month.regions[0].days[first - 1..last].map(it => it.percent)
 }
 
-pub fn europe_figures(user: TestClient) -> List<Int> { figures(user, europe) }
-
 pub fn details_of(user: TestClient, id: Str) -> Details { user.send(Server.campaigns.details(id)) }
 
-// The number of kinds of visitor that a request would be offered.
-pub fn free_kinds(marketer: TestClient, request: Request) -> Int {
-  offer_for(marketer, request).audience.size
+pub fn free_gaps(user: TestClient, id: Str) -> VisitorDays { details_of(user, id).free_gaps }
+
+// What the Regions screen says under each region that has a note.
+pub fn booking_notes(tab: BrowserTab) -> List<Text> {
+  tab.texts(css(".list li:has(.still-booked) :is(strong, .still-booked > *)"))
 }
 
-pub fn cancel_as(user: TestClient, id: Str) {
-  shown = copy user.send(Server.campaigns.details(id)).summary.banner
-  user.send(Server.campaigns.cancel(id, Seen.of(shown), ""))
-}
-
-pub fn reword_as(user: TestClient, id: Str, was: Banner) {
-  _ = user.send(Server.campaigns.reword(id, Edit.of(was, Banner { ..was, headline: "New words" })))
+pub fn note_until(region: Str, day: Int) -> List<Text> {
+  [
+    region,
+    "Still booked until Mar {day}, 2027",
+    "A region that overlaps it could be oversold until then.",
+  ]
 }

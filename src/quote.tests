@@ -2,7 +2,11 @@
 import test_tabs { BrowserTab, css }
 import server/scenarios { TestClient, move_clock, wait }
 import ./account { signed_in }
-import ./helpers { americas, asia, book, cancel_as, europe, flash, in_march, march, open_office }
+import ./capacity { Percent }
+import ./helpers {
+  accepting, americas, asia, book, cancel_as, europe, figures, flash, in_march, march, open_office,
+  spring,
+}
 import ./main { play }
 import ./people { invited }
 import ./regions
@@ -10,12 +14,19 @@ import ./requests { Offer, Request }
 
 with scenarios, test_tabs
 
-// Asks for everyone from March 8 to 14.
-fn asking_for(marketer: TestClient, percent: Int) -> BrowserTab {
-  tab = marketer.open_tab("/book?day=2027-03-08")
-  tab.type("Share of appearances", "{percent}")
+// Opens the Book screen, and enters a request's dates, share and regions.
+fn asking_for(marketer: TestClient, request: Request) -> BrowserTab {
+  tab = marketer.open_tab("/book?day={request.first}")
+  tab.type("Last day", "{request.last}")
+  tab.type("Share of appearances", "{request.percent}")
+  for (id, name) in [(europe, "Europe"), (asia, "Asia"), (americas, "Americas")] {
+    if not request.segment.regions.has(id) { tab.click("Remove: {name}") }
+  }
+
   tab
 }
+
+fn everywhere(percent: Percent) -> Request { march(8, 14, percent, [europe, asia, americas]) }
 
 // New customers on phones in Asia have 70% booked on March 10 and 11, and 50% on the 9th and 12th.
 fn crowd(bo: TestClient) {
@@ -28,7 +39,7 @@ test "the oversold part is described, and the rest is offered" {
   play(() => {
     (ann, bo) = open_office()
     crowd(bo)
-    tab = asking_for(ann, 50)
+    tab = asking_for(ann, everywhere(50))
     expect tab.is_visible("There's room for 17 of your 18 kinds of visitor")
     expect tab.texts(css(".square")).chunks(6).map(row => row.join(" "))
       == ["100% 100% 100% 100% 100% 100%", "80% 95% 80% 95% 30% 50%", "80% 100% 80% 100% 80% 100%"]
@@ -49,7 +60,7 @@ test "a lower share or later dates reach the whole audience" {
   play(() => {
     (ann, bo) = open_office()
     crowd(bo)
-    tab = asking_for(ann, 50)
+    tab = asking_for(ann, everywhere(50))
     (button, terms) = each(
       ("Lower to 30%", "30% of appearances, Mar 8 – Mar 14, 2027"),
       ("Move to Mar 12 – Mar 18, 2027", "50% of appearances, Mar 12 – Mar 18, 2027"),
@@ -65,7 +76,7 @@ test "taking a suggestion keeps the keyboard's focus by the offer" {
   play(() => {
     (ann, bo) = open_office()
     crowd(bo)
-    tab = asking_for(ann, 50)
+    tab = asking_for(ann, everywhere(50))
     tab.set_network(:late_reply(2s), only: "quote/for_request")
     tab.press_in(each("Lower to 30%", "Move to Mar 12 – Mar 18, 2027"), "enter")
     wait(5s)
@@ -77,7 +88,7 @@ test "taking a suggestion keeps the keyboard's focus by the offer" {
 
 test "the Regions field has room for its hint" {
   play(() => {
-    tab = asking_for(open_office().0, 50)
+    tab = asking_for(open_office().0, everywhere(50))
     for width in [390, 1280] {
       tab.resize(width, 800)
       expect tab.bounding_box(css("#regions")).width >= 120.0
@@ -87,7 +98,7 @@ test "the Regions field has room for its hint" {
 
 test "the audience is chosen by region, device and customer" {
   play(() => {
-    tab = asking_for(open_office().0, 50)
+    tab = asking_for(open_office().0, everywhere(50))
     tab.click("Clear")
     expect tab.is_visible("Choose at least one region, one device and one kind of customer.")
     tab.type(css("#regions"), "asi")
@@ -111,7 +122,7 @@ test "a new request leaves out a retired region" {
   play(() => {
     (ann, _) = open_office()
     signed_in("editor").send(Server.regions.set_retired(asia, true))
-    expect asking_for(ann, 50).texts(css("th[scope=row]")) == ["Europe", "Americas"]
+    expect ann.open_tab("/book").texts(css("th[scope=row]")) == ["Europe", "Americas"]
   })
 }
 
@@ -119,7 +130,7 @@ test "an audience that's sold out has no offer, and no lower share" {
   play(() => {
     (ann, bo) = open_office()
     _ = book(bo, "Takeover", march(8, 14, 100, [europe, asia, americas]))
-    tab = asking_for(ann, 1)
+    tab = asking_for(ann, everywhere(1))
     expect tab.is_visible("There's no room for any of this audience")
     expect tab.texts(css("#answer button")) == ["Move to Mar 15 – Mar 21, 2027"]
   })
@@ -127,7 +138,8 @@ test "an audience that's sold out has no offer, and no lower share" {
 
 test "each mistake in a request is explained" {
   play(() => {
-    tab = asking_for(open_office().0, 101)
+    tab = asking_for(open_office().0, everywhere(50))
+    tab.type("Share of appearances", "101")
     expect tab.is_visible("Enter both dates, and a share from 1 to 100, to see what's free.")
     tab.type("Share of appearances", "100")
     tab.type("Last day", "2027-03-07")
@@ -150,7 +162,7 @@ test "a marketer books the smaller audience" {
   play(() => {
     (ann, bo) = open_office()
     _ = book(bo, "Takeover", march(14, 14, 100, [asia]))
-    tab = asking_for(ann, 50)
+    tab = asking_for(ann, everywhere(50))
     name_it(tab, "Book the smaller audience")
     tab.click("teal")
     expect tab.is_visible("50% of appearances, Mar 8 – Mar 14, 2027")
@@ -165,7 +177,7 @@ test "a marketer books the smaller audience" {
 test "of two marketers who book together, the slower is shown a new offer" {
   play(() => {
     (ann, bo) = open_office()
-    tab = asking_for(ann, 60)
+    tab = asking_for(ann, everywhere(60))
     name_it(tab, "Book this audience")
     tab.set_network(:late_request(2s))
     tab.click("Book it")
@@ -185,7 +197,7 @@ test "of two marketers who book together, the slower is shown a new offer" {
 test "a marketer is told if the rest is taken while they name their campaign" {
   play(() => {
     (ann, bo) = open_office()
-    tab = asking_for(ann, 60)
+    tab = asking_for(ann, everywhere(60))
     name_it(tab, "Book this audience")
     _ = book(bo, "App", march(9, 12, 50, [europe, asia, americas]))
     wait(5s)
@@ -197,7 +209,7 @@ test "a marketer is told if the rest is taken while they name their campaign" {
 test "a marketer whose booking was saved with no reply isn't told that someone else took it" {
   play(() => {
     (ann, _) = open_office()
-    tab = asking_for(ann, 60)
+    tab = asking_for(ann, everywhere(60))
     name_it(tab, "Book this audience")
     tab.set_network(:lost_reply(1000))
     tab.click("Book it")
@@ -211,7 +223,7 @@ test "however their own change alters an offer, a marketer is told only what's k
   play(() => {
     (ann, _) = open_office()
     earlier = book(ann, "App", march(9, 12, 50, [asia]))
-    tab = asking_for(ann, 60)
+    tab = asking_for(ann, everywhere(60))
     name_it(tab, "Book the smaller audience")
     is_sent = each(false, true)
     if is_sent {
@@ -242,7 +254,7 @@ test "however their own change alters an offer, a marketer is told only what's k
 test "a campaign is booked once, whatever the network does" {
   play(() => {
     (ann, _) = open_office()
-    tab = asking_for(ann, 10)
+    tab = asking_for(ann, everywhere(10))
     name_it(tab, "Book this audience")
     tab.set_network(each(:lost_request(1), :lost_reply(1), :repeat(5s)))
     tab.click("Book it")
@@ -257,26 +269,11 @@ test "a campaign is booked once, whatever the network does" {
 
 // ## Booking around the clashes
 
-// Asks for 40% of everyone on some days in March, in the regions that aren't `dropped`.
-fn asking_for_spring(
-  marketer: TestClient,
-  first: Int = 10,
-  last: Int = 16,
-  dropped: Str? = none,
-) -> BrowserTab {
-  tab = marketer.open_tab("/book?day={in_march(first)}")
-  tab.type("Last day", "{in_march(last)}")
-  tab.type("Share of appearances", "40")
-  tab.click("Remove: Americas")
-  if dropped is some(name) { tab.click("Remove: {name}") }
-  tab
-}
-
 test "each offer says how much it gives, and the second says who is left out when" {
   play(() => {
     (ann, bo) = open_office()
     _ = book(bo, "Flash", flash())
-    tab = asking_for_spring(ann)
+    tab = asking_for(ann, spring())
     expect tab.texts(css(".offer button"))
       == ["Book the smaller audience", "Book around the clashes"]
     expect tab.texts(css(".tally")) == ["42 of 84 visitor-days", "78 of 84 visitor-days"]
@@ -301,11 +298,11 @@ test "either offer can stand alone" {
     (ann, bo) = open_office()
     _ = book(bo, "Flash", flash())
     offers = css(".tally, .offer button")
-    expect asking_for_spring(ann, first: 12, last: 12).texts(offers)
+    expect asking_for(ann, march(12, 12, 40, [europe, asia])).texts(offers)
       == ["6 of 12 visitor-days", "Book the smaller audience"]
-    expect asking_for_spring(ann, dropped: "Europe").texts(offers)
+    expect asking_for(ann, march(10, 16, 40, [asia])).texts(offers)
       == ["42 of 42 visitor-days", "Book this audience"]
-    tab = asking_for_spring(ann, first: 12, last: 14, dropped: "Asia")
+    tab = asking_for(ann, march(12, 14, 40, [europe]))
     expect tab.texts(offers) == ["12 of 18 visitor-days", "Book around the clashes"]
     expect tab.is_visible("There's room on only some of your days")
     expect tab.texts(css(".part button")) == ["Move to Mar 13 – Mar 15, 2027"]
@@ -316,7 +313,7 @@ test "a marketer whose second offer shrinks books nothing, and then takes the ne
   play(() => {
     (ann, bo) = open_office()
     _ = book(bo, "Flash", flash())
-    tab = asking_for_spring(ann)
+    tab = asking_for(ann, spring())
     name_it(tab, "Book around the clashes")
     expect tab.texts(css("dialog .tally")) == ["78 of 84 visitor-days"]
     tab.set_network(:late_request(2s))
@@ -332,7 +329,7 @@ test "a marketer whose second offer shrinks books nothing, and then takes the ne
     expect tab.texts(css("dialog .gaps small")) == ["Mar 12, 2027", "Mar 12, 2027; Mar 14, 2027"]
     tab.click("Book it")
     expect tab.is_visible("Sale is booked.")
-    expect helpers.europe_figures(ann) == [40, 40, 100, 40, 70, 40, 40]
+    expect figures(ann, europe) == [40, 40, 100, 40, 70, 40, 40]
   })
 }
 
@@ -340,7 +337,7 @@ test "if the clashes go while they name their campaign, the new offer is the who
   play(() => {
     (ann, bo) = open_office()
     in_the_way = book(bo, "Flash", flash())
-    tab = asking_for_spring(ann)
+    tab = asking_for(ann, spring())
     name_it(tab, "Book around the clashes")
     cancel_as(bo, in_the_way)
     wait(5s)
@@ -348,7 +345,7 @@ test "if the clashes go while they name their campaign, the new offer is the who
     tab.click("Show the new offer")
     expect tab.texts(css("dialog .tally")) == ["84 of 84 visitor-days"]
     tab.click("Book it")
-    expect helpers.europe_figures(ann) == [40, 40, 40, 40, 40, 40, 40]
+    expect figures(ann, europe) == [40, 40, 40, 40, 40, 40, 40]
   })
 }
 
@@ -364,7 +361,7 @@ fn check_refused(tab: BrowserTab, reason: Str) {
 test "an open offer gives way to the reason while one of its regions is retired" {
   play(() => {
     ((ann, bo), editor) = (open_office(), signed_in("editor"))
-    tab = asking_for_spring(ann)
+    tab = asking_for(ann, spring())
     if each(false, true) { name_it(tab, "Book this audience") }
     editor.send(Server.regions.set_retired(asia, true))
     wait(5s)
@@ -384,7 +381,7 @@ test "an open offer gives way to the reason once its first day has passed" {
   play(() => {
     (ann, _) = open_office()
     wait(14h + 59m)
-    tab = asking_for_spring(ann, first: 1, last: 7)
+    tab = asking_for(ann, march(1, 7, 40, [europe, asia]))
     expect tab.is_visible("There's room for your whole audience")
     if each(false, true) { name_it(tab, "Book this audience") }
     wait(65s)
@@ -397,7 +394,7 @@ test "an open offer gives way to the reason once its first day has passed" {
 test "an old offer doesn't come back while a request that can't be booked is edited" {
   play(() => {
     (_, (cy, cy_id), editor) = (open_office(), invited("cy", :marketer), signed_in("editor"))
-    tab = asking_for_spring(cy)
+    tab = asking_for(cy, spring())
     editor.send(
       each(Server.regions.set_retired(asia, true), Server.people.set_role(cy_id, :viewer))
     )
@@ -412,7 +409,7 @@ test "an old offer doesn't come back while a request that can't be booked is edi
 test "a booking that crosses with its region's retirement is reported as it went" {
   play(() => {
     ((ann, _), editor) = (open_office(), signed_in("editor"))
-    (tab, is_in_time) = (asking_for_spring(ann), each(false, true))
+    (tab, is_in_time) = (asking_for(ann, spring()), each(false, true))
     name_it(tab, "Book this audience")
     tab.set_network(
       if is_in_time { :late_reply(3s) } else { :late_request(3s) },
@@ -450,7 +447,7 @@ test "whatever happens, an open request shows its current offer or else why it h
   set_time_limit(5m)
   play(() => {
     ((_, bo), (cy, cy_id), editor) = (open_office(), invited("cy", :marketer), signed_in("editor"))
-    tab = asking_for_spring(cy, first: 2, last: 20)
+    tab = asking_for(cy, march(2, 20, 40, [europe, asia]))
     var retired = List<Int>(), is_viewer = false, today = 1, is_sold_out = false
     for event in events {
       match event {
@@ -497,7 +494,7 @@ test "the largest request is booked around every second day, and its screens ope
     for offset in 1..366 by 2 {
       day = in_march(1).plus_days(offset) else panic("it's within a year")
       request = Request { ..copy everyone, first: day, last: day }
-      _ = bo.send(helpers.accepting(Offer { audience: request.segment.audience(), request }))
+      _ = bo.send(accepting(Offer { audience: request.segment.audience(), request }))
     }
 
     tab = ann.open_tab("/book")

@@ -1,10 +1,12 @@
 import test_tabs { BrowserTab, css }
 import server/scenarios { anonymous, wait }
 import ./account { signed_in }
-import ./helpers { asia, book, book_around, cancel_as, europe, march, open_office, spring }
+import ./helpers {
+  asia, book, book_around, booking_notes, cancel_as, europe, march, note_until, open_office, spring,
+  withdraw_as,
+}
 import ./main { play }
 import ./people { invited }
-import ./withdrawals { withdraw_as }
 
 with scenarios
 
@@ -134,19 +136,6 @@ test "a marketer can only read the regions, and a stranger can't do that" {
 }
 
 // ## Retired regions that are still booked
-
-// What the Regions screen says under each region that has a note.
-pub fn booking_notes(tab: BrowserTab) -> List<Text> {
-  tab.texts(css(".list li:has(.still-booked) :is(strong, .still-booked > *)"))
-}
-
-pub fn note_until(region: Str, day: Int) -> List<Text> {
-  [
-    region,
-    "Still booked until Mar {day}, 2027",
-    "A region that overlaps it could be oversold until then.",
-  ]
-}
 
 test "a retired region says until when it's still booked, and warns of overselling" with test_tabs {
   play(() => {

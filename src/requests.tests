@@ -3,7 +3,7 @@ import tasks
 import server/scenarios { anonymous, kill, start, wait }
 import ./account { signed_in }
 import ./helpers {
-  accepting, asia, book_around, europe, europe_figures, flash, free_kinds, in_march, march,
+  accepting, asia, book_around, cancel_as, europe, figures, flash, free_kinds, in_march, march,
   offer_for, open_office, quoted, second_offer_for, spring,
 }
 import ./main { play }
@@ -60,7 +60,7 @@ test "nor does one that has grown, or that has the same size but other visitors"
     (ann, bo) = open_office()
     in_the_way = helpers.book(bo, "App", march(14, 20, 50, [asia]))
     shown = offer_for(ann, march(8, 14, 60, [europe, asia]))
-    helpers.cancel_as(bo, in_the_way)
+    cancel_as(bo, in_the_way)
     expect ann.send(accepting(shown)) fails e and e.message == offer_changed
     _ = helpers.book(bo, "App", march(14, 20, 50, [europe]))
     expect ann.send(accepting(shown)) fails e and e.message == offer_changed
@@ -156,13 +156,13 @@ test "the second offer books one campaign, which holds nothing in its gap" {
       expect mix.campaigns.map(it => Text("{it.banner.name} {it.percent}")).join(", ") == shown
     }
 
-    expect europe_figures(ann) == [40, 40, 100, 40, 40, 40, 40]
+    expect figures(ann, europe) == [40, 40, 100, 40, 40, 40, 40]
     answer = quoted(bo, march(10, 16, 10, [europe]))
     expect answer.rivals.map(it => it.banner.name) == ["Flash"]
 
     wait(24h * 13)
-    helpers.cancel_as(signed_in("ann"), id)
-    expect europe_figures(signed_in("bo")) == [40, 40, 100, 40, 0, 0, 0]
+    cancel_as(signed_in("ann"), id)
+    expect figures(signed_in("bo"), europe) == [40, 40, 100, 40, 0, 0, 0]
   })
 }
 
@@ -185,7 +185,7 @@ test "a second offer that has lost a visitor-day books nothing, though the first
     expect ann.send(accepting(second)) fails e and e.message == offer_changed
     expect ann.send(Server.campaigns.list()).size == 2
     _ = ann.send(accepting(first))
-    expect europe_figures(ann) == [0, 0, 100, 0, 70, 0, 0]
+    expect figures(ann, europe) == [0, 0, 100, 0, 70, 0, 0]
   })
 }
 
@@ -194,11 +194,11 @@ test "nor does one that has gained some, or has as many on other days" {
     (ann, bo) = open_office()
     in_the_way = helpers.book(bo, "Flash", flash())
     shown = second_offer_for(ann, spring())
-    helpers.cancel_as(bo, in_the_way)
+    cancel_as(bo, in_the_way)
     expect ann.send(accepting(shown)) fails e and e.message == offer_changed
     _ = helpers.book(bo, "Flash", march(13, 13, 100, [europe]))
     expect ann.send(accepting(shown)) fails e and e.message == offer_changed
-    expect europe_figures(ann) == [0, 0, 0, 100, 0, 0, 0]
+    expect figures(ann, europe) == [0, 0, 0, 100, 0, 0, 0]
   })
 }
 

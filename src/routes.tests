@@ -7,13 +7,13 @@ import ../share/period { Day }
 import ../share/region { RegionId }
 import ../share/visitor_days { VisitorDays }
 import ./account { signed_in }
-import ./gaps { fill_as, free_gaps }
-import ./helpers { accepting, asia, cancel_as, europe, in_march, march, open_office, quoted }
+import ./helpers {
+  accepting, asia, booking_notes, cancel_as, europe, fill_as, free_gaps, in_march, march,
+  note_until, open_office, quoted, set_time_zone, withdraw_as,
+}
 import ./main { play }
 import ./quote { Quote }
-import ./regions { booking_notes, note_until }
-import ./time_zone { move_to }
-import ./withdrawals { withdraw_as }
+import ./regions
 
 with scenarios
 
@@ -330,7 +330,7 @@ test "the server agrees with a plain model" (history: History) with test_tabs {
           model.utc_hours += 15
         }
         :move(zone) => {
-          move_to(zone.id)
+          set_time_zone(zone.id)
           model.zone = zone
         }
         :restart => {

@@ -1,7 +1,9 @@
 import test_tabs { css }
 import server/scenarios { TestClient, kill, move_clock, start, wait }
 import ./account { signed_in }
-import ./helpers { accepting, book, cancel_as, europe, in_march, march, offer_for, open_office }
+import ./helpers {
+  accepting, book, cancel_as, europe, in_march, march, offer_for, open_office, set_time_zone,
+}
 import ./main { play }
 import ./preview
 
@@ -35,11 +37,6 @@ test "only an editor sets the time zone, and only to one that exists" {
 
 // ## Today doesn't go back
 
-pub fn move_to(zone: Text) {
-  editor = signed_in("editor")
-  _ = editor.send(Server.time_zone.set(Edit.of(editor.send(Server.time_zone.current()), zone)))
-}
-
 fn today_for(user: TestClient) -> Int { user.send(Server.account.me()).today.day }
 
 fn unbooked_on(user: TestClient, day: Int) -> Int? {
@@ -55,7 +52,7 @@ test "a zone in which it's still yesterday doesn't let anyone book yesterday" {
     wait(22h + 50m)  // It's 07:50 on March 2 in UTC, and 20:50 on March 1 in Pago Pago.
     expect ann.send(accepting(shown)) fails e and e.message == has_passed
 
-    move_to("Pacific/Pago_Pago")
+    set_time_zone("Pacific/Pago_Pago")
     expect ann.send(accepting(shown)) fails e and e.message == has_passed
     kill()
     start([])
@@ -75,7 +72,7 @@ test "nor does it let a cancellation free yesterday, or reopen a campaign that h
     running = book(ann, "Sale", march(1, 9, 30, [europe]))
     ended = book(ann, "App", march(1, 1, 5, [europe]))
     wait(22h)
-    move_to("Pacific/Pago_Pago")
+    set_time_zone("Pacific/Pago_Pago")
     expect cancel_as(ann, ended) fails e and e.message == "That campaign has already ended."
     cancel_as(ann, running)
     expect unbooked_on(ann, 1) == 65 and unbooked_on(ann, 2) == 100
@@ -87,7 +84,7 @@ test "a zone in which it's already tomorrow ends today for good" {
     (ann, _) = open_office()
     wait(2h)  // It's 01:00 on March 2 in Kiritimati.
     for zone in ["Pacific/Kiritimati", "UTC", "Pacific/Pago_Pago", "Pacific/Kiritimati"] {
-      move_to(zone)
+      set_time_zone(zone)
       expect today_for(ann) == 2
     }
   })

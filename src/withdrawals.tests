@@ -2,10 +2,11 @@ import tasks
 import test_tabs { BrowserTab, css }
 import server/scenarios { TestClient, anonymous, checkpoint, kill, start, wait }
 import ./account { joined, signed_in }
-import ./gaps { fill_as, free_gaps }
+import ./gaps
 import ./helpers {
-  americas, asia, book, book_around, cancel_as, details_of, europe, figures, flash, free_kinds,
-  in_march, march, open_office, quoted, spring,
+  americas, asia, book, book_around, cancel_as, details_of, europe, figures, fill_as, flash,
+  free_gaps, free_kinds, in_march, march, open_office, quoted, spring, spring_with_free_gaps,
+  withdraw_as,
 }
 import ./main { play }
 import ./people { invited }
@@ -14,10 +15,6 @@ import ./regions
 import ./campaigns
 
 with scenarios
-
-pub fn withdraw_as(user: TestClient, id: Str, region: RegionId) {
-  user.send(Server.withdrawals.withdraw(id, region))
-}
 
 const booked_week: List<Int> = [40, 40, 40, 40, 40, 40, 40]
 const free_week: List<Int> = [0, 0, 0, 0, 0, 0, 0]
@@ -247,7 +244,7 @@ test "of two withdrawals that together would leave no region, exactly one succee
 test "a fill that races a withdrawal leaves nothing in that region" {
   play(() => {
     (ann, bo) = open_office()
-    id = spring_with_free_gaps(ann, bo)
+    id = spring_with_free_gaps(ann, bo, [europe, asia])
     racers = [
       ann.new_call(Server.gaps.fill(id, calls.Seen.of(free_gaps(ann, id)))),
       ann.new_call(Server.withdrawals.withdraw(id, asia)),
@@ -256,14 +253,6 @@ test "a fill that races a withdrawal leaves nothing in that region" {
     expect replies[1].status() < 300 and figures(ann, asia) == free_week
     expect figures(ann, europe)[2] == if replies[0].contains("Nothing was filled") { 0 } else { 40 }
   })
-}
-
-// Books Spring around a day that's sold out in both of its regions, and then frees that day.
-fn spring_with_free_gaps(owner: TestClient, rival: TestClient) -> Text {
-  in_the_way = book(rival, "Flash", march(12, 12, 100, [europe, asia]))
-  id = book_around(owner, "Spring", spring())
-  cancel_as(rival, in_the_way)
-  id
 }
 
 test "a retired region can be withdrawn, and stays so when it's brought back" {
@@ -352,7 +341,7 @@ test "gaps that were shown before a withdrawal aren't filled, and the rest then 
     with test_tabs {
   play(() => {
     (ann, bo) = open_office()
-    address = "/campaigns/{spring_with_free_gaps(ann, bo)}"
+    address = "/campaigns/{spring_with_free_gaps(ann, bo, [europe, asia])}"
     tab = ann.open_tab(address)
     expect tab.is_visible("12 visitor-days to fill")
     withdraw_in(ann.open_tab(address), "Asia")
