@@ -2,18 +2,17 @@ import calls { Edit }
 import server/access_test { Customer }
 import server/scenarios { Reply, TestClient, anonymous, checkpoint }
 import server/two_worlds
-import ./account { joined, mailed_code, signed_in }
+import ./account
 import ./helpers {
-  accepting, book, book_around, cancel_as, fill_as, free_gaps, in_march, march, offer_for, quoted,
-  reword_as, withdraw_as,
+  accept_invitation, accepting, book, book_around, cancel_as, fill_as, free_gaps, in_march,
+  invite_as, invited, joined, march, offer_for, quoted, reword_as, signed_in, withdraw_as,
 }
 import ./main { play }
-import ./people { invited }
+import ./people
 import ./regions
 import ./calendar
 import ./campaigns
 import ./preview
-import ./reset
 import ./time_zone
 
 // This finds each export by itself, and fails if a user can change what's another's, or use what's
@@ -82,9 +81,7 @@ test "nor does a campaign give away the address of whoever booked or canceled it
 }
 
 fn ann_joins_and_books(editor: TestClient, mailbox: Str) -> Reply {
-  since = checkpoint()
-  editor.send(Server.people.invite("Ann", "{mailbox}@example.com", :marketer))
-  anonymous().send(Server.reset.set_password(mailed_code(mailbox, since), "a-password"))
+  accept_invitation(invite_as(editor, "Ann", :marketer, mailbox: mailbox))
   ann = signed_in(mailbox)
   cancel_as(ann, book(ann, "Launch", march(1, 9, 60, [1])))
   ann.post_call(accepting(offer_for(ann, march(1, 9, 60, [1]))))

@@ -1,13 +1,12 @@
 import test_tabs { BrowserTab, css }
 import server/scenarios { anonymous, wait }
 import ../share/audience { Device }
-import ./account { signed_in }
 import ./helpers {
-  americas, asia, book, book_around, cancel_as, europe, flash, free_kinds, march, open_office,
-  reword_as, spring, withdraw_as,
+  americas, asia, book, book_around, cancel_as, europe, flash, free_kinds, invited, march,
+  open_office, reword_as, signed_in, spring, withdraw_as,
 }
 import ./main { play }
-import ./people { invited }
+import ./people
 import ./regions
 
 with scenarios

@@ -1,10 +1,9 @@
 import calls { Seen }
 import server/scenarios { checkpoint, last_as_reply, wait }
-import ./account { signed_in }
 import ./campaigns
-import ./helpers { book, cancel_as, europe, march, open_office }
+import ./helpers { book, cancel_as, europe, invited, march, open_office, signed_in }
 import ./main { play }
-import ./people { invited }
+import ./people
 
 with scenarios
 

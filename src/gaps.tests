@@ -1,13 +1,12 @@
 import tasks
 import test_tabs { css }
 import server/scenarios { TestClient, anonymous, kill, start, wait }
-import ./account { signed_in }
 import ./helpers {
   accepting, asia, book, book_around, cancel_as, details_of, europe, figures, fill_as, flash,
-  free_gaps, march, offer_for, open_office, spring, spring_with_free_gaps,
+  free_gaps, invited, march, offer_for, open_office, signed_in, spring, spring_with_free_gaps,
 }
 import ./main { play }
-import ./people { invited }
+import ./people
 import ./regions
 
 with scenarios

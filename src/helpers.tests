@@ -1,23 +1,90 @@
-// What the scenes share. Each scene starts on Monday, March 1, 2027.
+// The helpers that scenes in more than one file use. Each scene starts on Monday, March 1, 2027.
+//
+// `Server.FILE.NAME(…)` makes the call that the page would. A client's `send` sends it and returns
+// the result, or fails as it would on the page. `post_call` returns the whole reply.
 import calls { Edit, ExportCall, Seen }
 import test_tabs { BrowserTab, css }
 import time
-import server/scenarios { TestClient }
+import server/scenarios {
+  Checkpoint, Reply, TestClient, anonymous, as_user, becomes_true, checkpoint, last_as_reply,
+}
 import ../share/audience { Customer, Device, Segment }
 import ../share/banner { Banner, CampaignName }
+import ../share/joining { anyone_may_join }
 import ../share/region { RegionId }
 import ../share/visitor_days { VisitorDays }
-import ./account { signed_in }
-import ./capacity { Percent }
-import ./people { invited }
-import ./regions
-import ./requests { Offer, Request }
+import ./account
 import ./calendar
 import ./campaigns { Details }
-import ./quote { Quote }
+import ./capacity { Percent }
 import ./gaps
+import ./people
+import ./quote { Quote }
+import ./regions
+import ./requests { Offer, Request }
+import ./reset
+import ./roles { Role }
 import ./time_zone
 import ./withdrawals
+
+// ## Accounts
+
+// The settings in `play` add an editor, who is `signed_in("editor")`.
+pub fn signed_in(name: Str) -> TestClient {
+  signing_in = Server.account.sign_in("{name}@example.com", "a-password")
+  as_user(name).with_login(anonymous().post_call(signing_in))
+}
+
+pub fn sign_in_by_form(tab: BrowserTab, name: Str, password: Str) {
+  tab.type("Email", "{name}@example.com")
+  tab.type("Password", password)
+  tab.click("Sign in")
+}
+
+// Returns someone who has accepted the editor's invitation, and their account's id.
+pub fn invited(name: Str, role: Role = :viewer) -> (TestClient, Text) {
+  editor = signed_in("editor")
+  accept_invitation(invite_as(editor, name, role))
+  (signed_in(name), id_of(editor, name))
+}
+
+// Returns the code in the link that they're mailed. Their address is their name, unless `mailbox`
+// gives another.
+pub fn invite_as(sender: TestClient, name: Str, role: Role, mailbox: Str? = none) -> Text {
+  (to, since) = (mailbox else name, checkpoint())
+  sender.send(Server.people.invite(name, "{to}@example.com", role))
+  mailed_code(to, since)
+}
+
+pub fn accept_invitation(code: Str) {
+  anonymous().send(Server.reset.set_password(code, "a-password"))
+}
+
+pub fn id_of(editor: TestClient, name: Str) -> Text {
+  everyone = editor.send(Server.people.list())
+  copy (everyone.first_where(it => it.email == "{name}@example.com") else panic("not listed")).id
+}
+
+// Returns a new viewer, who joins in whichever way share/joining.stet allows.
+pub fn joined(name: Str) -> TestClient {
+  if not anyone_may_join { return invited(name).0 }
+  since = checkpoint()
+  _ = post_join(name, none)
+  as_user(name).with_login(post_join(name, mailed_code(name, since)))
+}
+
+pub fn post_join(name: Str, code: Text?) -> Reply {
+  anonymous().post_call(Server.account.join(name, "{name}@example.com", "a-password", code))
+}
+
+// Returns the code in the newest mail to them, which starts with that or with a link that ends in
+// it.
+pub fn mailed_code(name: Str, since: Checkpoint) -> Text {
+  to_them: Text = "MAIL {name.lower_ascii()}@example.com"
+  expect becomes_true(20s, () => not since.outgoing_calls(to_them).is_empty())
+  line = copy last_as_reply(since.outgoing_calls(to_them)).body.lines()[0]
+  Text(line.cut('#').1 else line)
+}
 
 // ## The office
 

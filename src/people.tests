@@ -1,24 +1,12 @@
 import tasks
 import test_tabs { open_tab }
 import server/scenarios { TestClient, anonymous, checkpoint, kill, start, wait }
-import ./account { mailed_code, signed_in }
+import ./account
+import ./helpers { accept_invitation, id_of, invite_as, invited, mailed_code, signed_in }
 import ./main { play }
 import ./people
 import ./reset
 import ./roles { Role }
-
-// Returns someone whom the editor has invited, and their account's id.
-pub fn invited(name: Str, role: Role = :viewer) -> (TestClient, Text) {
-  (editor, since) = (signed_in("editor"), checkpoint())
-  editor.send(Server.people.invite(name, "{name}@example.com", role))
-  anonymous().send(Server.reset.set_password(mailed_code(name, since), "a-password"))
-  (signed_in(name), id_of(editor, name))
-}
-
-fn id_of(editor: TestClient, name: Str) -> Text {
-  everyone = editor.send(Server.people.list())
-  copy (everyone.first_where(it => it.email == "{name}@example.com") else panic("not listed")).id
-}
 
 test "an editor invites someone as an editor, demotes them, and disables them"
     with scenarios, test_tabs {
@@ -30,7 +18,7 @@ test "an editor invites someone as an editor, demotes them, and disables them"
     office.type("Their email", "ann@example.com")
     office.type("Their role", "editor")
     office.click("Invite")
-    anonymous().send(Server.reset.set_password(mailed_code("ann", since), "a-password"))
+    accept_invitation(mailed_code("ann", since))
 
     ann = signed_in("ann")
     expect ann.send(Server.people.list()).size == 2
@@ -64,19 +52,8 @@ test "an editor can disable another, even the first, but not themselves" with sc
 
 // ## The invitations of an editor who leaves
 
-// Returns the code in the link that they're mailed.
-fn invite_as(sender: TestClient, name: Str, role: Role) -> Text {
-  since = checkpoint()
-  sender.send(Server.people.invite(name, "{name}@example.com", role))
-  mailed_code(name, since)
-}
-
-fn accept(code: Str) {
-  anonymous().send(Server.reset.set_password(code, "a-password"))
-}
-
 fn is_dead(code: Str) -> Bool {
-  accept(code) catch e { return e.code == "bad-link" }
+  accept_invitation(code) catch e { return e.code == "bad-link" }
   false
 }
 
@@ -89,7 +66,7 @@ test "disabling or demoting an editor withdraws their open invitations, for good
   play(() => {
     ((eve, eve_id), first) = (invited("eve", :editor), signed_in("editor"))
     (p, q) = (invite_as(eve, "p", :editor), invite_as(eve, "q", :viewer))
-    accept(invite_as(eve, "r", :marketer))
+    accept_invitation(invite_as(eve, "r", :marketer))
     s = invite_as(first, "s", :editor)
     kill()
     start([])
@@ -111,7 +88,7 @@ test "disabling or demoting an editor withdraws their open invitations, for good
     wait(1m)
     expect since.outgoing_calls("MAIL").is_empty()
     expect signed_in("r").send(Server.account.me()).role is :marketer
-    accept(s)
+    accept_invitation(s)
     expect signed_in("s").send(Server.account.me()).role is :editor
 
     first.send(Server.people.set_disabled(eve_id, false))
@@ -119,7 +96,7 @@ test "disabling or demoting an editor withdraws their open invitations, for good
     expect is_dead(p)
     again = invite_as(first, "p", :viewer)
     expect is_dead(p)
-    accept(again)
+    accept_invitation(again)
     expect signed_in("p").send(Server.account.me()).role is :viewer
   })
 }
@@ -131,7 +108,7 @@ test "an invitation belongs to whoever sent it last" with scenarios {
     (p, q) = (invite_as(first, "p", :editor), invite_as(eve, "q", :editor))
     first.send(Server.people.set_disabled(eve_id, true))
     expect is_dead(q)
-    accept(p)
+    accept_invitation(p)
     expect listed_names(first) == ["Editor", "eve", "p"]
   })
 }
@@ -226,7 +203,7 @@ fn Model.invite(edit self, sender: Str, guest: Str, role: Role) {
 fn Model.apply(edit self, first: TestClient, event: Event) {
   match event {
     :accept(guest) => if edit @accounts.get(guest.name) is some(it) and it.code != "" {
-      accept(it.code)
+      accept_invitation(it.code)
       (it.sender, it.code) = (none, "")
     }
     :disable(who) => if edit @accounts.get(who.name) is some(it) {

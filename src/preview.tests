@@ -1,9 +1,7 @@
 import test_tabs { BrowserTab, css }
 import server/scenarios { anonymous, wait }
-import ./account { signed_in }
-import ./helpers { asia, book, cancel_as, europe, march, open_office }
+import ./helpers { asia, book, cancel_as, europe, invited, march, open_office, signed_in }
 import ./main { play }
-import ./people { invited }
 import ./regions
 
 with scenarios, test_tabs

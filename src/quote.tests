@@ -1,14 +1,13 @@
 // These scenes use the screen where a marketer requests the banner.
 import test_tabs { BrowserTab, css }
 import server/scenarios { TestClient, move_clock, wait }
-import ./account { signed_in }
 import ./capacity { Percent }
 import ./helpers {
-  accepting, americas, asia, book, cancel_as, europe, figures, flash, in_march, march, open_office,
-  spring,
+  accepting, americas, asia, book, cancel_as, europe, figures, flash, in_march, invited, march,
+  open_office, signed_in, spring,
 }
 import ./main { play }
-import ./people { invited }
+import ./people
 import ./regions
 import ./requests { Offer, Request }
 

@@ -1,12 +1,10 @@
 import test_tabs { BrowserTab, css }
 import server/scenarios { anonymous, wait }
-import ./account { signed_in }
 import ./helpers {
-  asia, book, book_around, booking_notes, cancel_as, europe, march, note_until, open_office, spring,
-  withdraw_as,
+  asia, book, book_around, booking_notes, cancel_as, europe, invited, march, note_until,
+  open_office, signed_in, spring, withdraw_as,
 }
 import ./main { play }
-import ./people { invited }
 
 with scenarios
 

@@ -1,13 +1,11 @@
 // These scenes call the server directly, as anyone could.
 import tasks
 import server/scenarios { anonymous, kill, start, wait }
-import ./account { signed_in }
 import ./helpers {
-  accepting, asia, book_around, cancel_as, europe, figures, flash, free_kinds, in_march, march,
-  offer_for, open_office, quoted, second_offer_for, spring,
+  accepting, asia, book_around, cancel_as, europe, figures, flash, free_kinds, in_march, invited,
+  march, offer_for, open_office, quoted, second_offer_for, signed_in, spring,
 }
 import ./main { play }
-import ./people { invited }
 import ./regions
 import ./campaigns
 import ./preview

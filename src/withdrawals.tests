@@ -1,15 +1,14 @@
 import tasks
 import test_tabs { BrowserTab, css }
 import server/scenarios { TestClient, anonymous, checkpoint, kill, start, wait }
-import ./account { joined, signed_in }
 import ./gaps
 import ./helpers {
   americas, asia, book, book_around, cancel_as, details_of, europe, figures, fill_as, flash,
-  free_gaps, free_kinds, in_march, march, open_office, quoted, spring, spring_with_free_gaps,
-  withdraw_as,
+  free_gaps, free_kinds, in_march, invited, joined, march, open_office, quoted, signed_in, spring,
+  spring_with_free_gaps, withdraw_as,
 }
 import ./main { play }
-import ./people { invited }
+import ./people
 import ./preview
 import ./regions
 import ./campaigns
