@@ -3,10 +3,7 @@ import server/access_test { Customer }
 import server/scenarios { Reply, TestClient, anonymous, checkpoint }
 import server/two_worlds
 import ./account
-import ./helpers {
-  accept_invitation, accepting, book, book_around, cancel_as, fill_as, free_gaps, in_march,
-  invite_as, invited, joined, march, offer_for, quoted, reword_as, signed_in, withdraw_as,
-}
+import ./helpers { accept_invitation, accepting, book, book_around, cancel_as, fill_as, free_gaps, in_march, invite_as, invited, joined, march, offer_for, quoted, reword_as, signed_in, withdraw_as }
 import ./main { play }
 import ./people
 import ./regions

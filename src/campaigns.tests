@@ -1,10 +1,7 @@
 import test_tabs { BrowserTab, css }
 import server/scenarios { anonymous, wait }
 import ../share/audience { Device }
-import ./helpers {
-  americas, asia, book, book_around, cancel_as, europe, flash, free_kinds, invited, march,
-  open_office, reword_as, signed_in, spring, withdraw_as,
-}
+import ./helpers { americas, asia, book, book_around, cancel_as, europe, flash, free_kinds, invited, march, open_office, reword_as, signed_in, spring, withdraw_as }
 import ./main { play }
 import ./people
 import ./regions

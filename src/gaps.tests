@@ -1,9 +1,9 @@
-import tasks
 import test_tabs { css }
 import server/scenarios { TestClient, anonymous, kill, start, wait }
 import ./helpers {
   accepting, asia, book, book_around, cancel_as, details_of, europe, figures, fill_as, flash,
-  free_gaps, invited, march, offer_for, open_office, signed_in, spring, spring_with_free_gaps,
+  free_gaps, invited, march, offer_for, only_winner, open_office, race, signed_in, spring,
+  spring_with_free_gaps,
 }
 import ./main { play }
 import ./people
@@ -95,10 +95,7 @@ test "of two marketers who fill the same gap together, exactly one succeeds" {
     ]
     cancel_as(bo, in_the_way)
     fills = ids.map(id => Server.gaps.fill(id, Seen.of(free_gaps(ann, id))))
-    marketers = [copy ann, bo]
-    replies = simulate(only: [], () => tasks.map_index(2, i => marketers[i].post_call(fills[i])))
-    expect replies.count(reply => reply.status() < 300) == 1
-    expect replies.count(reply => reply.contains("Nothing was filled")) == 1
+    _ = only_winner(race([ann.new_call(fills[0]), bo.new_call(fills[1])]), "Nothing was filled")
     expect figures(ann, europe) == [0, 60, 60, 60, 0, 0, 0]
     kill()
     start([])
@@ -110,14 +107,12 @@ test "of a fill and a booking that race for a gap, exactly one succeeds" {
   play(() => {
     (ann, bo) = open_office()
     id = spring_with_free_gaps(ann, bo, [europe])
-    racers = [
+    replies = race([
       ann.new_call(Server.gaps.fill(id, Seen.of(free_gaps(ann, id)))),
       bo.new_call(accepting(offer_for(bo, march(12, 12, 70, [europe])))),
-    ]
-    replies = simulate(only: [], () => tasks.map_index(2, i => racers[i].send()))
-    expect replies.count(reply => reply.status() < 300) == 1
-    expect replies.count(reply => reply.contains("what's free has just changed")) == 1
-    expect figures(ann, europe)[2] == if replies[0].status() < 300 { 40 } else { 70 }
+    ])
+    winner = only_winner(replies, "what's free has just changed")
+    expect figures(ann, europe)[2] == if winner == 0 { 40 } else { 70 }
   })
 }
 

@@ -4,9 +4,10 @@
 // the result, or fails as it would on the page. `post_call` returns the whole reply.
 import calls { Edit, ExportCall, Seen }
 import test_tabs { BrowserTab, css }
+import tasks
 import time
 import server/scenarios {
-  Checkpoint, Reply, TestClient, anonymous, as_user, becomes_true, checkpoint, last_as_reply,
+  Call, Checkpoint, Reply, TestClient, anonymous, as_user, becomes_true, checkpoint, last_as_reply,
 }
 import ../share/audience { Customer, Device, Segment }
 import ../share/banner { Banner, CampaignName }
@@ -191,6 +192,23 @@ pub fn fill_as(user: TestClient, id: Str, shown: VisitorDays) {
 
 pub fn withdraw_as(user: TestClient, id: Str, region: RegionId) {
   user.send(Server.withdrawals.withdraw(id, region))
+}
+
+// ## Races
+
+// Sends calls that `new_call` made, all at once, and returns their replies. The scene is played
+// several times, with the calls in different orders.
+pub fn race(racers: [Call]) -> List<Reply> {
+  simulate(only: [], () => tasks.map_index(racers.size, i => racers[i].send()))
+}
+
+pub fn is_success(reply: Reply) -> Bool { reply.status() < 300 }
+
+// Expects one of two replies to succeed and the other to give `refusal`, and returns which won.
+pub fn only_winner(replies: [Reply], refusal: Str) -> Int {
+  expect replies.count(is_success) == 1
+  expect replies.count(reply => reply.contains(refusal)) == 1
+  if is_success(replies[0]) { 0 } else { 1 }
 }
 
 // ## Reading back

@@ -1,8 +1,9 @@
-import tasks
 import test_tabs { open_tab }
 import server/scenarios { TestClient, anonymous, checkpoint, kill, start, wait }
 import ./account
-import ./helpers { accept_invitation, id_of, invite_as, invited, mailed_code, signed_in }
+import ./helpers {
+  accept_invitation, id_of, invite_as, invited, is_success, mailed_code, race, signed_in,
+}
 import ./main { play }
 import ./people
 import ./reset
@@ -117,13 +118,12 @@ test "someone who accepts as their sender is disabled has an account, or is gone
   play(() => {
     ((eve, eve_id), first) = (invited("eve", :editor), signed_in("editor"))
     code = invite_as(eve, "q", :editor)
-    racers = [
+    replies = race([
       anonymous().new_call(Server.reset.set_password(code, "a-password")),
       first.new_call(Server.people.set_disabled(eve_id, true)),
-    ]
-    replies = simulate(only: [], () => tasks.map_index(2, i => racers[i].send()))
-    expect replies[1].status() < 300
-    if replies[0].status() < 300 {
+    ])
+    expect is_success(replies[1])
+    if is_success(replies[0]) {
       expect listed_names(signed_in("q")) == ["Editor", "eve", "q"]
     } else {
       expect listed_names(first) == ["Editor", "eve"] and is_dead(code)
@@ -134,14 +134,13 @@ test "someone who accepts as their sender is disabled has an account, or is gone
 test "an invitation that's sent as its sender is disabled or demoted doesn't last" with scenarios {
   play(() => {
     ((eve, eve_id), first) = (invited("eve", :editor), signed_in("editor"))
-    racers = [
+    replies = race([
       eve.new_call(Server.people.invite("p", "p@example.com", :editor)),
       first.new_call(
         each(Server.people.set_disabled(eve_id, true), Server.people.set_role(eve_id, :marketer))
       ),
-    ]
-    replies = simulate(only: [], () => tasks.map_index(2, i => racers[i].send()))
-    expect replies[1].status() < 300 and listed_names(first) == ["Editor", "eve"]
+    ])
+    expect is_success(replies[1]) and listed_names(first) == ["Editor", "eve"]
   })
 }
 

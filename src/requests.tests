@@ -1,9 +1,8 @@
 // These scenes call the server directly, as anyone could.
-import tasks
 import server/scenarios { anonymous, kill, start, wait }
 import ./helpers {
   accepting, asia, book_around, cancel_as, europe, figures, flash, free_kinds, in_march, invited,
-  march, offer_for, open_office, quoted, second_offer_for, signed_in, spring,
+  march, offer_for, only_winner, open_office, quoted, race, second_offer_for, signed_in, spring,
 }
 import ./main { play }
 import ./regions
@@ -17,29 +16,21 @@ test "five marketers race for 30% each, and exactly three get it" {
     (ann, _) = open_office()
     marketers = ["cy", "di", "ed", "flo", "gus"].map(name => invited(name, :marketer).0)
     shown = offer_for(ann, march(8, 14, 30, [europe]))
-    simulate(only: [], () => {
-      replies = tasks.map_index(marketers.size, i => marketers[i].post_call(accepting(shown)))
-      expect replies.count(reply => reply.status() == 200) == 3
-      expect free_kinds(ann, march(8, 14, 10, [europe])) == 6
-      expect free_kinds(ann, march(8, 14, 11, [europe])) == 0
-    })
+    replies = race(marketers.map(it => it.new_call(accepting(shown))))
+    expect replies.count(reply => reply.status() == 200) == 3
+    expect free_kinds(ann, march(8, 14, 10, [europe])) == 6
+    expect free_kinds(ann, march(8, 14, 11, [europe])) == 0
   })
 }
 
 test "of two requests that race for one kind of visitor, exactly one is booked" {
   play(() => {
     (ann, bo) = open_office()
-    offers = [
-      offer_for(ann, march(8, 14, 60, [europe], [:phone])),
-      offer_for(bo, march(14, 20, 60, [europe], customers: [:new])),
-    ]
-    marketers = [ann, bo]
-    replies = simulate(
-      only: [],
-      () => tasks.map_index(2, i => marketers[i].post_call(accepting(offers[i]))),
-    )
-    expect replies.count(reply => reply.status() == 200) == 1
-    expect replies.count(reply => reply.contains("Nothing was booked")) == 1
+    replies = race([
+      ann.new_call(accepting(offer_for(ann, march(8, 14, 60, [europe], [:phone])))),
+      bo.new_call(accepting(offer_for(bo, march(14, 20, 60, [europe], customers: [:new])))),
+    ])
+    expect replies[only_winner(replies, "Nothing was booked")].status() == 200
   })
 }
 

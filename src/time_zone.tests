@@ -1,10 +1,7 @@
 import test_tabs { css }
 import server/scenarios { TestClient, kill, move_clock, start, wait }
 import ./account
-import ./helpers {
-  accepting, book, cancel_as, europe, in_march, march, offer_for, open_office, set_time_zone,
-  signed_in,
-}
+import ./helpers { accepting, book, cancel_as, europe, in_march, march, offer_for, open_office, set_time_zone, signed_in }
 import ./main { play }
 import ./preview
 

@@ -1,11 +1,10 @@
-import tasks
 import test_tabs { BrowserTab, css }
 import server/scenarios { TestClient, anonymous, checkpoint, kill, start, wait }
 import ./gaps
 import ./helpers {
   americas, asia, book, book_around, cancel_as, details_of, europe, figures, fill_as, flash,
-  free_gaps, free_kinds, in_march, invited, joined, march, open_office, quoted, signed_in, spring,
-  spring_with_free_gaps, withdraw_as,
+  free_gaps, free_kinds, in_march, invited, is_success, joined, march, only_winner, open_office,
+  quoted, race, signed_in, spring, spring_with_free_gaps, withdraw_as,
 }
 import ./main { play }
 import ./people
@@ -183,10 +182,8 @@ test "of two withdrawals that together would leave nothing to run, exactly one s
   play(() => {
     (id, _) = spring_mostly_in_asia(today: 12, regions: [europe, asia, americas])
     ann = signed_in("ann")
-    racers = [asia, americas].map(it => ann.new_call(Server.withdrawals.withdraw(id, it)))
-    replies = simulate(only: [], () => tasks.map_index(2, i => racers[i].send()))
-    expect replies.count(reply => reply.status() < 300) == 1
-    expect replies.count(reply => reply.contains("days left to run. Cancel it instead.")) == 1
+    replies = race([asia, americas].map(it => ann.new_call(Server.withdrawals.withdraw(id, it))))
+    _ = only_winner(replies, "days left to run. Cancel it instead.")
   })
 }
 
@@ -225,12 +222,10 @@ test "of two withdrawals that together would leave no region, exactly one succee
   play(() => {
     (ann, _) = open_office()
     id = book(ann, "Spring", spring())
-    racers = [europe, asia].map(it => ann.new_call(Server.withdrawals.withdraw(id, it)))
-    replies = simulate(only: [], () => tasks.map_index(2, i => racers[i].send()))
-    expect replies.count(reply => reply.status() < 300) == 1
-    expect replies.count(reply => reply.contains("Cancel it instead.")) == 1
+    replies = race([europe, asia].map(it => ann.new_call(Server.withdrawals.withdraw(id, it))))
+    winner = only_winner(replies, "Cancel it instead.")
 
-    (left, kept) = if replies[0].status() < 300 { (europe, asia) } else { (asia, europe) }
+    (left, kept) = if winner == 0 { (europe, asia) } else { (asia, europe) }
     expect withdraw_as(ann, id, left) fails e and e.message.contains("already been withdrawn")
     expect withdraw_as(ann, id, americas) fails e
       and e.message.ends_with("didn't ask for Americas.")
@@ -244,12 +239,11 @@ test "a fill that races a withdrawal leaves nothing in that region" {
   play(() => {
     (ann, bo) = open_office()
     id = spring_with_free_gaps(ann, bo, [europe, asia])
-    racers = [
+    replies = race([
       ann.new_call(Server.gaps.fill(id, calls.Seen.of(free_gaps(ann, id)))),
       ann.new_call(Server.withdrawals.withdraw(id, asia)),
-    ]
-    replies = simulate(only: [], () => tasks.map_index(2, i => racers[i].send()))
-    expect replies[1].status() < 300 and figures(ann, asia) == free_week
+    ])
+    expect is_success(replies[1]) and figures(ann, asia) == free_week
     expect figures(ann, europe)[2] == if replies[0].contains("Nothing was filled") { 0 } else { 40 }
   })
 }
