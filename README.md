@@ -76,7 +76,7 @@ A change that broke any of these rules wouldn't be saved. That the checks let ev
 - The limit on regions, their distinct names, the mail to an owner, and that a withdrawal mails nobody.
 - Marketers who book, fill gaps or withdraw at the same moment, invitations that are sent or accepted as their sender is disabled, lost replies, crashes, restarts, and data that was saved before there were withdrawals or saved senders.
 
-src/routes.tests compares the whole server with a plain model, over generated bookings by both offers, fills, withdrawals, cancellations, time zones and restarts. test/largest.py races the largest requests through the built server, and test/largest_gaps.py does that with every second day sold out. test/largest_withdrawals.py withdraws the largest campaign from all of its regions at once, and test/largest_invitations.py disables an editor who has 5,000 open invitations. Generated histories also check who can join (src/people.tests), what an open Book page shows (src/quote.tests) and what a region's name finds (src/campaigns.tests).
+src/model.tests compares the whole server with a plain model, over generated bookings by both offers, fills, withdrawals, cancellations, time zones and restarts. test/largest.py races the largest requests through the built server, and test/largest_gaps.py does that with every second day sold out. test/largest_withdrawals.py withdraws the largest campaign from all of its regions at once, and test/largest_invitations.py disables an editor who has 5,000 open invitations. Generated histories also check who can join (src/people.tests), what an open Book page shows (src/quote.tests) and what a region's name finds (src/campaigns.tests).
 
 ## Reading the code
 - **share/** has what both sides use. Start with audience.stet and visitor_days.stet.

@@ -3,7 +3,10 @@ import server/access_test { Customer }
 import server/scenarios { Reply, TestClient, anonymous, checkpoint }
 import server/two_worlds
 import ./account
-import ./helpers { accept_invitation, accepting, book, book_around, cancel_as, fill_as, free_gaps, in_march, invite_as, invited, joined, march, offer_for, quoted, reword_as, signed_in, withdraw_as }
+import ./helpers {
+  accept_invitation, accepting, book, book_around, cancel_as, fill_as, free_gaps, in_march,
+  invite_as, invited, joined, march, offer_for, quoted, reword_as, signed_in, withdraw_as,
+}
 import ./main { play }
 import ./people
 import ./regions
@@ -47,7 +50,7 @@ test "only an editor can tell what someone's email address is" with scenarios {
   })
 }
 
-test "nor does a campaign give away the address of whoever booked or canceled it" with scenarios {
+test "a campaign doesn't give away the address of whoever booked or canceled it" with scenarios {
   set_time_limit(5m)
   two_worlds.run(
     play,

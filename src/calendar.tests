@@ -1,6 +1,9 @@
 import test_tabs { BrowserTab, css }
 import server/scenarios { anonymous, wait }
-import ./helpers { americas, asia, book, book_around, cancel_as, europe, flash, march, open_office, signed_in, spring, withdraw_as }
+import ./helpers {
+  americas, asia, book, book_around, cancel_as, europe, flash, march, open_office, signed_in,
+  spring, withdraw_as,
+}
 import ./main { play }
 import ./regions
 import ./requests { Request }

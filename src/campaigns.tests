@@ -1,7 +1,10 @@
 import test_tabs { BrowserTab, css }
 import server/scenarios { anonymous, wait }
 import ../share/audience { Device }
-import ./helpers { americas, asia, book, book_around, cancel_as, europe, flash, free_kinds, invited, march, open_office, reword_as, signed_in, spring, withdraw_as }
+import ./helpers {
+  americas, asia, book, book_around, cancel_as, europe, flash, free_kinds, invited, march,
+  open_office, reword_as, signed_in, spring, withdraw_as,
+}
 import ./main { play }
 import ./people
 import ./regions
@@ -20,7 +23,7 @@ test "its owner or an editor can cancel a campaign, which frees its share" {
   })
 }
 
-test "nobody else can cancel or reword it" {
+test "nobody but its owner or an editor can cancel or reword a campaign" {
   play(() => {
     (ann, bo) = open_office()
     id = book(ann, "Sale", march(8, 14, 100, [europe]))

@@ -65,7 +65,9 @@ test "taking each offer in turn agrees with a ledger of every day" (requests: Li
   }
 }
 
-test "booking around the clashes in turn agrees with a ledger too" (requests: List<Sketch>) {
+test "booking around the clashes in turn agrees with a ledger of every day" (
+  requests: List<Sketch>,
+) {
   var taken = List<Booking>(), ledger = Map<(Visitor, Int), Int>()
   for request in requests {
     wanted = request.booking()

@@ -2,7 +2,10 @@
 import test_tabs { BrowserTab, css }
 import server/scenarios { TestClient, move_clock, wait }
 import ./capacity { Percent }
-import ./helpers { accepting, americas, asia, book, cancel_as, europe, figures, flash, in_march, invited, march, open_office, signed_in, spring }
+import ./helpers {
+  accepting, americas, asia, book, cancel_as, europe, figures, flash, in_march, invited, march,
+  open_office, signed_in, spring,
+}
 import ./main { play }
 import ./people
 import ./regions

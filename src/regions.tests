@@ -1,6 +1,9 @@
 import test_tabs { BrowserTab, css }
 import server/scenarios { anonymous, wait }
-import ./helpers { asia, book, book_around, booking_notes, cancel_as, europe, invited, march, note_until, open_office, signed_in, spring, withdraw_as }
+import ./helpers {
+  asia, book, book_around, booking_notes, cancel_as, europe, invited, march, note_until,
+  open_office, signed_in, spring, withdraw_as,
+}
 import ./main { play }
 
 with scenarios

@@ -44,7 +44,7 @@ test "an offer that has shrunk since it was shown books nothing" {
   })
 }
 
-test "nor does one that has grown, or that has the same size but other visitors" {
+test "an offer that has grown, or has the same size but other visitors, books nothing" {
   play(() => {
     (ann, bo) = open_office()
     in_the_way = helpers.book(bo, "App", march(14, 20, 50, [asia]))
@@ -178,7 +178,7 @@ test "a second offer that has lost a visitor-day books nothing, though the first
   })
 }
 
-test "nor does one that has gained some, or has as many on other days" {
+test "a second offer that has gained visitor-days, or has as many on other days, books nothing" {
   play(() => {
     (ann, bo) = open_office()
     in_the_way = helpers.book(bo, "Flash", flash())
@@ -191,7 +191,7 @@ test "nor does one that has gained some, or has as many on other days" {
   })
 }
 
-test "nor does a second offer that the caller made up" {
+test "a second offer that the caller made up books nothing" {
   play(() => {
     (ann, bo) = open_office()
     _ = helpers.book(bo, "Flash", flash())

@@ -1,7 +1,10 @@
 import test_tabs { css }
 import server/scenarios { TestClient, kill, move_clock, start, wait }
 import ./account
-import ./helpers { accepting, book, cancel_as, europe, in_march, march, offer_for, open_office, set_time_zone, signed_in }
+import ./helpers {
+  accepting, book, cancel_as, europe, in_march, march, offer_for, open_office, set_time_zone,
+  signed_in,
+}
 import ./main { play }
 import ./preview
 
@@ -64,7 +67,7 @@ test "a zone in which it's still yesterday doesn't let anyone book yesterday" {
   })
 }
 
-test "nor does it let a cancellation free yesterday, or reopen a campaign that has ended" {
+test "a zone in which it's still yesterday neither frees that day nor reopens an ended campaign" {
   play(() => {
     (ann, _) = open_office()
     running = book(ann, "Sale", march(1, 9, 30, [europe]))

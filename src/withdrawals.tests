@@ -150,7 +150,7 @@ test "a withdrawal that would leave nothing to run is refused, even if there are
   })
 }
 
-test "it's allowed once those gaps are filled, or while the other region's day is today" {
+test "a withdrawal is allowed if another region has a filled gap, or just today, left to run" {
   play(() => {
     today = each(12, 10)
     (id, in_the_way) = spring_mostly_in_asia(today)

@@ -7,10 +7,16 @@ import ../share/period { Day }
 import ../share/region { RegionId }
 import ../share/visitor_days { VisitorDays }
 import ./account
-import ./helpers { accepting, asia, booking_notes, cancel_as, europe, fill_as, free_gaps, in_march, march, note_until, open_office, quoted, set_time_zone, signed_in, withdraw_as }
+import ./helpers {
+  accepting, asia, booking_notes, cancel_as, europe, fill_as, free_gaps, in_march, march,
+  note_until, open_office, quoted, set_time_zone, signed_in, withdraw_as,
+}
 import ./main { play }
 import ./quote { Quote }
 import ./regions
+import ./calendar
+import ./campaigns
+import ./preview
 
 with scenarios
 
