@@ -6,7 +6,9 @@ Every second day of the 366 is sold out for all 300 kinds of visitor.
 from concurrent.futures import ThreadPoolExecutor
 from datetime import date, timedelta
 
-from largest import FIRST, LAST, REQUEST, call, is_booked, quoted, running_server
+from built_server import (
+    FIRST, LAST, REGIONS, REQUEST, call, is_booked, list_regions, quoted, running_server,
+)
 
 FLASH = {"name": "Flash", "headline": "Today only", "color": "rose"}
 
@@ -23,8 +25,7 @@ def sell_out(day):
 
 def main():
     with running_server():
-        for number in REQUEST["segment"]["regions"]:
-            call("regions/add", name=f"Region {number}")
+        list_regions()
         flashes = [sell_out(FIRST + timedelta(days=offset)) for offset in range(1, 366, 2)]
         quote = quoted(REQUEST)
         offer = quote["second_offer"]
@@ -53,7 +54,7 @@ def main():
 
         # Without that one, the last day is a gap for everyone.
         call("campaigns/cancel", id=filled, seen=mix["campaigns"][0]["banner"], reason="")
-        for region in REQUEST["segment"]["regions"]:
+        for region in REGIONS:
             call("regions/set_retired", id=region, is_retired=True)
         last_day = (LAST - date(1970, 1, 1)).days - 1
         assert [day for _, day in call("regions/still_booked")] == [last_day] * 50

@@ -6,7 +6,7 @@ They're all withdrawn in one change, so sending many mustn't be a way to stay an
 import os
 from concurrent.futures import ThreadPoolExecutor
 
-from largest import EDITOR, call, running_server
+from built_server import EDITOR, call, running_server
 
 EVE = {**EDITOR, "email": "eve@example.com"}
 COUNT = 5_000

@@ -7,7 +7,7 @@ import json
 import urllib.error
 from concurrent.futures import ThreadPoolExecutor
 
-from largest import REQUEST, call, is_booked, quoted, running_server
+from built_server import REGIONS, REQUEST, call, is_booked, list_regions, quoted, running_server
 
 
 def is_withdrawn(campaign, region):
@@ -21,17 +21,15 @@ def is_withdrawn(campaign, region):
 
 
 def main():
-    regions = REQUEST["segment"]["regions"]
     with running_server():
-        for number in regions:
-            call("regions/add", name=f"Region {number}")
+        list_regions()
         offer = quoted(REQUEST)["offer"]
         assert all(is_booked(offer, number) for number in range(100))
         campaign = call("campaigns/list")[0]["id"]
         with ThreadPoolExecutor(8) as threads:
-            answers = list(threads.map(lambda region: is_withdrawn(campaign, region), regions))
+            answers = list(threads.map(lambda region: is_withdrawn(campaign, region), REGIONS))
         assert answers.count(False) == 1, answers
-        kept = regions[answers.index(False)]
+        kept = REGIONS[answers.index(False)]
 
     # That server was killed, so this one has only what was saved.
     with running_server():
