@@ -2,8 +2,8 @@ import test_tabs { BrowserTab, css }
 import server/scenarios { anonymous, wait }
 import ../share/audience { Device }
 import ./helpers {
-  americas, asia, book, book_around, cancel_as, europe, flash, free_kinds, invited, march,
-  open_office, reword_as, signed_in, spring, withdraw_as,
+  americas, asia, book, book_around, cancel_as, details_of, europe, flash, found_by, free_kinds,
+  invited, march, open_office, reword_as, signed_in, spring, withdraw_as,
 }
 import ./main { play }
 import ./people
@@ -199,14 +199,24 @@ test "an owner rewords a campaign, and then sees why the editor canceled it" wit
   })
 }
 
-// ## Searching the table
-
-// Returns the names of the campaigns that a search lists, in alphabetical order.
-fn found_by(tab: BrowserTab, search: Str) -> List<Text> {
-  tab.type(css("input[type=search]"), search)
-  wait(1s)
-  tab.texts(css("tbody .row-link")).sorted()
+test "an owner who has been made a viewer rewords a campaign, even for the days that it ran"
+    with test_tabs {
+  play(() => {
+    (_, (cy, cy_id)) = (open_office(), invited("cy", :marketer))
+    id = book(cy, "Spring", spring())
+    signed_in("editor").send(Server.people.set_role(cy_id, :viewer))
+    wait(24h * 11)
+    tab = signed_in("cy").open_tab("/campaigns/{id}")
+    tab.click("Edit wording")
+    tab.type("Headline", "New words")
+    tab.click("Save")
+    expect details_of(signed_in("bo"), id).summary.banner.headline == "New words"
+    tab.visit("/preview?day=2027-03-10&region={europe}")
+    expect tab.texts(css(".homepage .banner-art")) == ["New words"]
+  })
 }
+
+// ## Searching the table
 
 test "a region's name finds the campaigns whose audience includes it" with test_tabs {
   play(() => {

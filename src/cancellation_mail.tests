@@ -1,7 +1,7 @@
 import calls { Seen }
 import server/scenarios { checkpoint, last_as_reply, wait }
 import ./campaigns
-import ./helpers { book, cancel_as, europe, invited, march, open_office, signed_in }
+import ./helpers { book, cancel_as, europe, invited, march, only_mail_to, open_office, signed_in }
 import ./main { play }
 import ./people
 
@@ -15,9 +15,7 @@ test "an owner is mailed who canceled their campaign, and why" {
       (Seen.of(editor.send(Server.campaigns.details(id)).summary.banner), checkpoint())
     editor.send(Server.campaigns.cancel(id, seen, "The price is wrong."))
     wait(1m)
-    sent = since.outgoing_calls("MAIL ann@example.com")
-    expect sent.size == 1
-    expect last_as_reply(sent).body.lines().filter(line => not line.is_blank()) == [
+    expect only_mail_to("ann", since) == [
       "Editor has canceled your campaign, Sale.",
       "Their reason: The price is wrong.",
       "https://app.example/campaigns/{id}",

@@ -8,6 +8,7 @@ import test_tabs { BrowserTab, css }
 import time
 import server/scenarios {
   Call, Checkpoint, Reply, TestClient, anonymous, as_user, becomes_true, checkpoint, last_as_reply,
+  wait,
 }
 import ../share/audience { Customer, Device, Segment }
 import ../share/banner { Banner, CampaignName }
@@ -222,6 +223,20 @@ pub fn figures(user: TestClient, region: RegionId, first: Int = 10, last: Int = 
 pub fn details_of(user: TestClient, id: Str) -> Details { user.send(Server.campaigns.details(id)) }
 
 pub fn free_gaps(user: TestClient, id: Str) -> VisitorDays { details_of(user, id).free_gaps }
+
+// Returns the names of the campaigns that a search of Campaigns lists, in alphabetical order.
+pub fn found_by(tab: BrowserTab, search: Str) -> List<Text> {
+  tab.type(css("input[type=search]"), search)
+  wait(1s)
+  tab.texts(css("tbody .row-link")).sorted()
+}
+
+// Expects that someone has been sent just one mail, and returns its lines that aren't blank.
+pub fn only_mail_to(name: Str, since: Checkpoint) -> List<Text> {
+  sent = since.outgoing_calls("MAIL {name}@example.com")
+  expect sent.size == 1
+  last_as_reply(sent).body.lines().filter(line => not line.is_blank()).map(line => Text(line))
+}
 
 // What the Regions screen says under each region that has a note.
 pub fn booking_notes(tab: BrowserTab) -> List<Text> {

@@ -2,7 +2,8 @@ import test_tabs { open_tab }
 import server/scenarios { TestClient, anonymous, checkpoint, kill, start, wait }
 import ./account
 import ./helpers {
-  accept_invitation, id_of, invite_as, invited, is_success, mailed_code, race, signed_in,
+  accept_invitation, book, id_of, invite_as, invited, is_success, mailed_code, open_office, race,
+  signed_in, spring,
 }
 import ./main { play }
 import ./people
@@ -51,12 +52,32 @@ test "an editor can disable another, even the first, but not themselves" with sc
   })
 }
 
-// ## The invitations of an editor who leaves
-
 fn is_dead(code: Str) -> Bool {
   accept_invitation(code) catch e { return e.code == "bad-link" }
   false
 }
+
+test "an invitation works for a week, and can then be sent again" with scenarios {
+  play(() => {
+    _ = open_office()
+    code = invite_as(signed_in("editor"), "p", :marketer)
+    if each(true, false) {
+      wait(24h * 6 + 23h)
+      accept_invitation(code)
+    } else {
+      wait(24h * 7 + 1h)
+      editor = signed_in("editor")
+      expect is_dead(code)
+      expect editor.send(Server.people.list()).filter(it => it.is_invited).map(it => it.name)
+        == ["p"]
+      accept_invitation(invite_as(editor, "p", :marketer))
+    }
+
+    expect book(signed_in("p"), "Spring", spring()) succeeds
+  })
+}
+
+// ## The invitations of an editor who leaves
 
 fn listed_names(editor: TestClient) -> List<Text> {
   editor.send(Server.people.list()).map(it => it.name)

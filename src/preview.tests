@@ -1,6 +1,6 @@
 import test_tabs { BrowserTab, css }
 import server/scenarios { anonymous, wait }
-import ./helpers { asia, book, cancel_as, europe, invited, march, open_office, signed_in }
+import ./helpers { asia, book, cancel_as, europe, invited, march, open_office, signed_in, spring }
 import ./main { play }
 import ./regions
 
@@ -65,6 +65,22 @@ test "the preview opens on a region that isn't retired" {
     (ann, _) = open_office()
     signed_in("editor").send(Server.regions.set_retired(europe, true))
     expect ann.open_tab("/preview").is_visible("A new customer on a desktop in Asia")
+  })
+}
+
+test "a retired region can be previewed, but not booked from there" {
+  play(() => {
+    (ann, bo) = open_office()
+    _ = book(ann, "Spring", spring())
+    signed_in("editor").send(Server.regions.set_retired(asia, true))
+    tab = bo.open_tab("/preview?day=2027-03-10")
+    expect tab.texts(css("option")) == ["Europe", "Asia (retired)", "Americas"]
+    tab.type("Region", "Asia (retired)")
+    expect tab.is_visible("A new customer on a desktop in Asia")
+    expect mix_on(tab) == "Spring 40% Default banner 60%"
+    expect not tab.is_visible("Book this visitor")
+    tab.type("Region", "Europe")
+    expect tab.is_visible("Book this visitor")
   })
 }
 

@@ -1,5 +1,6 @@
 // These scenes use the screen where a marketer requests the banner.
 import test_tabs { BrowserTab, css }
+import time
 import server/scenarios { TestClient, move_clock, wait }
 import ./capacity { Percent }
 import ./helpers {
@@ -132,6 +133,18 @@ test "an audience that's sold out has no offer, and no lower share" {
     tab = asking_for(ann, everywhere(1))
     expect tab.is_visible("There's no room for any of this audience")
     expect tab.texts(css("#answer button")) == ["Move to Mar 15 – Mar 21, 2027"]
+  })
+}
+
+test "later dates are suggested only if they end within 366 days of the requested start" {
+  play(() => {
+    (ann, bo) = open_office()
+    (day, buttons): (Int, List<Text>) = each((22, ["Move to Feb 23 – Feb 29, 2028"]), (23, []))
+    last = time.Date { year: 2028, month: 2, day }
+    _ = book(bo, "Takeover", Request { ..march(1, 1, 100, [europe]), last })
+    tab = asking_for(ann, march(1, 7, 25, [europe]))
+    expect tab.is_visible("There's no room for any of this audience")
+    expect tab.texts(css("#answer button")) == buttons
   })
 }
 

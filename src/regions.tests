@@ -1,8 +1,8 @@
 import test_tabs { BrowserTab, css }
-import server/scenarios { anonymous, wait }
+import server/scenarios { anonymous, checkpoint, wait }
 import ./helpers {
-  asia, book, book_around, booking_notes, cancel_as, europe, invited, march, note_until,
-  open_office, signed_in, spring, withdraw_as,
+  americas, asia, book, book_around, booking_notes, cancel_as, europe, figures, found_by,
+  free_kinds, invited, march, note_until, only_mail_to, open_office, signed_in, spring, withdraw_as,
 }
 import ./main { play }
 
@@ -133,6 +133,36 @@ test "a marketer can only read the regions, and a stranger can't do that" {
   })
 }
 
+// ## Campaigns that are booked before the list changes
+
+test "a campaign in all regions doesn't reach one that's listed later" with test_tabs {
+  play(() => {
+    ((ann, bo), editor) = (open_office(), signed_in("editor"))
+    (africa, oceania) = (4, 5)
+    editor.send(Server.regions.add("Africa"))
+    id = book(ann, "World", march(10, 16, 10, [europe, asia, americas, africa]))
+    editor.send(Server.regions.add("Oceania"))
+    tab = ann.open_tab("/campaigns")
+    expect tab.is_visible("Everyone in all regions except Oceania")
+    expect found_by(tab, "Oceania").is_empty()
+    expect free_kinds(bo, march(10, 16, 100, [oceania])) == 6
+    expect withdraw_as(ann, id, oceania) fails e
+      and e.message == "This campaign didn't ask for Oceania."
+  })
+}
+
+test "a renamed region keeps its campaigns, which go by its new name" with test_tabs {
+  play(() => {
+    (ann, _) = open_office()
+    _ = book(ann, "Spring", spring())
+    _ = signed_in("editor").send(Server.regions.rename(asia, Edit.of("Asia", "Japan")))
+    expect figures(ann, asia) == [40, 40, 40, 40, 40, 40, 40]
+    tab = ann.open_tab("/campaigns")
+    expect tab.is_visible("Everyone in Europe and Japan")
+    expect found_by(tab, "Japan") == ["Spring"] and found_by(tab, "Asia").is_empty()
+  })
+}
+
 // ## Retired regions that are still booked
 
 test "a retired region says until when it's still booked, and warns of overselling" with test_tabs {
@@ -173,6 +203,36 @@ test "a gap doesn't keep a retired region booked, even if it's free" with test_t
     for id in [europe, asia] { editor.send(Server.regions.set_retired(id, true)) }
     expect booking_notes(editor.open_tab("/regions"))
       == note_until("Europe", 15) + note_until("Asia", 16)
+  })
+}
+
+test "canceling a running campaign frees its retired region, and keeps the days that it ran"
+    with test_tabs {
+  play(() => {
+    id = book(open_office().0, "Spring", spring())
+    signed_in("editor").send(Server.regions.set_retired(asia, true))
+    wait(24h * 11)
+    editor = signed_in("editor")
+    (tab, since) = (editor.open_tab("/regions"), checkpoint())
+    expect booking_notes(tab) == note_until("Asia", 16)
+
+    cancel_as(editor, id)
+    wait(1m)
+    expect booking_notes(tab).is_empty() and figures(editor, asia) == [40, 40, 0, 0, 0, 0, 0]
+    expect found_by(editor.open_tab("/campaigns"), "Asia") == ["Spring"]
+    expect only_mail_to("ann", since)
+      == ["Editor has canceled your campaign, Spring.", "https://app.example/campaigns/{id}"]
+  })
+}
+
+test "a viewer sees that a retired region is still booked, and can change no region"
+    with test_tabs {
+  play(() => {
+    _ = book(open_office().0, "Spring", spring())
+    signed_in("editor").send(Server.regions.set_retired(asia, true))
+    tab = invited("vi").0.open_tab("/regions")
+    expect booking_notes(tab) == note_until("Asia", 16)
+    expect tab.count(css("main :is(button, input)")) == 0
   })
 }
 
