@@ -162,6 +162,7 @@ pub fn State.free_gaps(self, saved: Campaign, today: Day) -> VisitorDays {
 // Gives a campaign all of its gaps that are free, and returns them.
 pub fn State.fill_gaps(edit self, id: Str, today: Day) -> VisitorDays {
   claim if (old self).is_never_oversold() { @is_never_oversold() }
+  claim if keeps_terms((old self).saved(id), @saved(id)) returns is_kept { is_kept }
   claim (old self).saved(id) is some(was) and @saved(id) is some(now) and every it: Visitor {
     every day: Int {
       result.has(it, day) == (old self).can_fill(was, today, it, day)

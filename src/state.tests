@@ -59,6 +59,19 @@ fn broken_rule(user_id: Str, role: Role, make_edit: fn(edit State)) -> Text? {
   tx.broken_rule.map(it => Text("{it.text()}"))
 }
 
+fn canceled_on(day: Day, by_id: Str = "ann") -> Cancellation {
+  Cancellation { by_id, day, reason: "" }
+}
+
+test "no kind of visitor is booked beyond 100% on any day" {
+  rule = "no kind of visitor is booked beyond 100% on any day"
+  expect broken_rule("bo", :marketer, db => db.campaigns.put("new", campaign_of("bo", 40))) is none
+  expect broken_rule("bo", :marketer, db => db.campaigns.put("new", campaign_of("bo", 41))) == rule
+  expect broken_rule("ann", :marketer, db => db.campaigns.put("patchy", patchy([-1]))) == rule
+}
+
+// ## Accounts
+
 test "only an editor can set someone else's name" {
   rule = "only an editor can set someone else's name"
   expect broken_rule("ann", :viewer, db => db.names.put("ann", "Ann")) is none
@@ -71,6 +84,8 @@ test "an open invitation's sender is an editor who isn't disabled" {
   expect broken_rule("ed", :editor, db => db.senders.put("pat", "nobody")) == rule
 }
 
+// ## Regions
+
 test "only an editor lists regions, and none is removed" {
   rule = "only an editor lists regions, and none is removed"
   asia = Region { id: each(1, 2), name: "Asia" }
@@ -79,59 +94,28 @@ test "only an editor lists regions, and none is removed" {
   expect broken_rule("ed", :editor, db => db.regions.remove(1)) == rule
 }
 
-test "only a marketer books, and in their own name" {
-  rule = "only a marketer books, and in their own name"
-  expect broken_rule("bo", :marketer, db => db.campaigns.put("new", campaign_of("bo", 1))) is none
-  expect broken_rule("bo", :viewer, db => db.campaigns.put("new", campaign_of("bo", 1))) == rule
-  expect broken_rule("ed", :editor, db => db.campaigns.put("new", campaign_of("bo", 1))) == rule
+test "a region is saved under its id, which never changes" {
+  rule = "a region is saved under its id, which never changes"
+  (key, asia) = (each(1, 2), Region { id: 3, name: "Asia" })
+  expect broken_rule("ed", :editor, db => db.regions.put(key, asia)) == rule
 }
 
-test "no kind of visitor is booked beyond 100% on any day" {
-  rule = "no kind of visitor is booked beyond 100% on any day"
-  expect broken_rule("bo", :marketer, db => db.campaigns.put("new", campaign_of("bo", 40))) is none
-  expect broken_rule("bo", :marketer, db => db.campaigns.put("new", campaign_of("bo", 41))) == rule
-  expect broken_rule("ann", :marketer, db => db.campaigns.put("patchy", patchy([-1]))) == rule
+// ## Dates
+
+test "only an editor sets the time zone" {
+  rule = "only an editor sets the time zone"
+  expect broken_rule("ed", :editor, db => { db.time_zone = "Asia/Tokyo" }) is none
+  expect broken_rule("ann", :marketer, db => { db.time_zone = "Asia/Tokyo" }) == rule
 }
 
-test "only a marketer fills gaps, and only their own" {
-  rule = "only a marketer fills gaps, and only their own"
-  expect broken_rule("ann", each(:marketer, :editor), db => { _ = db.fill_gaps("patchy", 0) })
-    is none
-  expect broken_rule("ann", :viewer, db => { _ = db.fill_gaps("patchy", 0) }) == rule
-  expect broken_rule("ed", :editor, db => { _ = db.fill_gaps("patchy", 0) }) == rule
+test "the saved date never goes back, or skips ahead of today" {
+  rule = "the saved date never goes back, or skips ahead of today"
+  expect broken_rule("ann", :marketer, db => { db.reached_day = 0 }) is none
+  expect broken_rule("ed", :editor, db => { db.reached_day = -2 }) == rule
+  expect broken_rule("ed", :editor, db => { db.reached_day = 1 }) == rule
 }
 
-test "a fill only adds visitor-days, from today on and outside withdrawn regions" {
-  rule = "a fill only adds visitor-days, from today on and outside withdrawn regions"
-  changed = each(patchy([0, 1]), patchy([-1, 0, 1, 2]), patchy([-2, -1, 0, 1]), patchy([-1, 1, 2]))
-  expect broken_rule("ann", :marketer, db => db.campaigns.put("patchy", changed)) == rule
-  refilled = Campaign { ..tour(), withdrawn: Set.of([2]) }
-  expect broken_rule("ann", :marketer, db => db.campaigns.put("tour", refilled)) == rule
-}
-
-test "only its owner withdraws a campaign" {
-  rule = "only its owner withdraws a campaign"
-  expect broken_rule("ann", each(:viewer, :marketer), db => db.withdraw("tour", 3, 0)) is none
-  expect broken_rule("ed", :editor, db => db.withdraw("tour", 3, 0)) == rule
-}
-
-test "a withdrawal frees just its region, from today on and for good" {
-  rule = "a withdrawal frees just its region, from today on and for good"
-  expect broken_rule("ann", :marketer, db => db.withdraw("dropped", 1, 0)) == rule
-  saved = tour().withdrawn_from(2, -1)
-  changed = each(
-    saved.withdrawn_from(3, -1),
-    saved.withdrawn_from(3, 1),
-    Campaign { ..saved.withdrawn_from(3, 0).withdrawn_from(4, 0), withdrawn: Set.of([2, 3]) },
-    Campaign { ..tour().withdrawn_from(3, 0), withdrawn: Set.of([2, 3]) },
-    Campaign { ..saved, withdrawn: Set() },
-  )
-  expect broken_rule("ann", :marketer, db => db.campaigns.put("tour", changed)) == rule
-}
-
-fn canceled_on(day: Day, by_id: Str = "ann") -> Cancellation {
-  Cancellation { by_id, day, reason: "" }
-}
+// ## Any change to a campaign
 
 test "only its owner or an editor changes a campaign" {
   rule = "only its owner or an editor changes a campaign"
@@ -157,38 +141,78 @@ test "a campaign keeps its terms, and is canceled only once" {
   expect broken_rule("ed", :editor, db => db.cancel("dropped", canceled_on(0, "ed"))) == rule
 }
 
+test "a campaign is saved under its id, which never changes" {
+  rule = "a campaign is saved under its id, which never changes"
+  expect broken_rule("bo", :marketer, db => db.campaigns.put("other", campaign_of("bo", 1))) == rule
+  renamed = campaign_of("ann", 60, first: -5)
+  expect broken_rule("ann", :marketer, db => db.campaigns.put("sale", renamed)) == rule
+}
+
+// ## Booking
+
+test "only a marketer books, and in their own name" {
+  rule = "only a marketer books, and in their own name"
+  expect broken_rule("bo", :marketer, db => db.campaigns.put("new", campaign_of("bo", 1))) is none
+  expect broken_rule("bo", :viewer, db => db.campaigns.put("new", campaign_of("bo", 1))) == rule
+  expect broken_rule("ed", :editor, db => db.campaigns.put("new", campaign_of("bo", 1))) == rule
+}
+
+test "a booking starts today or later" {
+  rule = "a booking starts today or later"
+  expect broken_rule("bo", :marketer, db => db.campaigns.put("new", campaign_of("bo", 1, first: 0)))
+    is none
+  backdated = campaign_of("bo", 1, first: -1)
+  expect broken_rule("bo", :marketer, db => db.campaigns.put("new", backdated)) == rule
+}
+
+// ## Filling gaps
+
+test "only a marketer fills gaps, and only their own" {
+  rule = "only a marketer fills gaps, and only their own"
+  expect broken_rule("ann", each(:marketer, :editor), db => { _ = db.fill_gaps("patchy", 0) })
+    is none
+  expect broken_rule("ann", :viewer, db => { _ = db.fill_gaps("patchy", 0) }) == rule
+  expect broken_rule("ed", :editor, db => { _ = db.fill_gaps("patchy", 0) }) == rule
+}
+
+test "a fill only adds visitor-days, from today on and outside withdrawn regions" {
+  rule = "a fill only adds visitor-days, from today on and outside withdrawn regions"
+  changed = each(patchy([0, 1]), patchy([-1, 0, 1, 2]), patchy([-2, -1, 0, 1]), patchy([-1, 1, 2]))
+  expect broken_rule("ann", :marketer, db => db.campaigns.put("patchy", changed)) == rule
+  refilled = Campaign { ..tour(), withdrawn: Set.of([2]) }
+  expect broken_rule("ann", :marketer, db => db.campaigns.put("tour", refilled)) == rule
+}
+
+// ## Withdrawing from a region
+
+test "only its owner withdraws a campaign" {
+  rule = "only its owner withdraws a campaign"
+  expect broken_rule("ann", each(:viewer, :marketer), db => db.withdraw("tour", 3, 0)) is none
+  expect broken_rule("ed", :editor, db => db.withdraw("tour", 3, 0)) == rule
+}
+
+test "a withdrawal frees just its region, from today on and for good" {
+  rule = "a withdrawal frees just its region, from today on and for good"
+  expect broken_rule("ann", :marketer, db => db.withdraw("dropped", 1, 0)) == rule
+  saved = tour().withdrawn_from(2, -1)
+  changed = each(
+    saved.withdrawn_from(3, -1),
+    saved.withdrawn_from(3, 1),
+    Campaign { ..saved.withdrawn_from(3, 0).withdrawn_from(4, 0), withdrawn: Set.of([2, 3]) },
+    Campaign { ..tour().withdrawn_from(3, 0), withdrawn: Set.of([2, 3]) },
+    Campaign { ..saved, withdrawn: Set() },
+  )
+  expect broken_rule("ann", :marketer, db => db.campaigns.put("tour", changed)) == rule
+}
+
+// ## Canceling
+
 test "nobody cancels in someone else's name" {
   rule = "nobody cancels in someone else's name"
   expect broken_rule("ed", :editor, db => db.cancel("sale", canceled_on(0, "ann"))) == rule
 }
 
-test "a row is saved under its id, which never changes" {
-  rule = "a row is saved under its id, which never changes"
-  expect broken_rule("bo", :marketer, db => db.campaigns.put("other", campaign_of("bo", 1))) == rule
-  renamed = campaign_of("ann", 60, first: -5)
-  expect broken_rule("ann", :marketer, db => db.campaigns.put("sale", renamed)) == rule
-  (key, asia) = (each(1, 2), Region { id: 3, name: "Asia" })
-  expect broken_rule("ed", :editor, db => db.regions.put(key, asia)) == rule
-}
-
-test "days that have passed are never booked or freed" {
-  rule = "days that have passed are never booked or freed"
-  expect broken_rule("bo", :marketer, db => db.campaigns.put("new", campaign_of("bo", 1, first: 0)))
-    is none
-  backdated = campaign_of("bo", 1, first: -1)
-  expect broken_rule("bo", :marketer, db => db.campaigns.put("new", backdated)) == rule
+test "a cancellation takes effect today" {
+  rule = "a cancellation takes effect today"
   expect broken_rule("ann", :marketer, db => db.cancel("sale", canceled_on(-1))) == rule
-}
-
-test "the saved date never goes back, or skips ahead of today" {
-  rule = "the saved date never goes back, or skips ahead of today"
-  expect broken_rule("ann", :marketer, db => { db.reached_day = 0 }) is none
-  expect broken_rule("ed", :editor, db => { db.reached_day = -2 }) == rule
-  expect broken_rule("ed", :editor, db => { db.reached_day = 1 }) == rule
-}
-
-test "only an editor sets the time zone" {
-  rule = "only an editor sets the time zone"
-  expect broken_rule("ed", :editor, db => { db.time_zone = "Asia/Tokyo" }) is none
-  expect broken_rule("ann", :marketer, db => { db.time_zone = "Asia/Tokyo" }) == rule
 }
