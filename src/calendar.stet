@@ -4,7 +4,7 @@ import server/backend { Now, User }
 import ../share/audience { Customer, Device, Segment, Visitor }
 import ../share/period { Period, date_of }
 import ../share/region { RegionId }
-import ./campaign { Campaign }
+import ./campaign { Reach }
 import ./campaigns { Summary }
 import ./capacity { Booking, booked }
 import ./preview { Load }
@@ -12,9 +12,6 @@ import ./state { State }
 
 // `days` has the region's most booked kind of visitor on each day of the month.
 pub data RegionRow { key id: RegionId, name: Text, days: List<Load> }
-
-// How much of its audience a campaign reaches on one day.
-pub type Reach = everyone | part | nobody
 
 // `days` are those of this month on which the campaign runs. `reach` has an item for each, or is
 // empty if none of its audience ever misses a day.
@@ -90,35 +87,16 @@ export query month(
 
   var bars = List<Bar>()
   for saved in db.campaigns_during(user, days) {
-    if saved.days_within(days) is some(running) and has_bar(saved, segment, running) {
+    // A region that a campaign has left keeps its bar in a month whose figures still include it.
+    if saved.days_within(days) is some(running) and saved.concerns(segment, running) {
       summary = campaigns.summarize(db, saved, regions, today)
-      reach = if summary.misses_days { daily_reach(saved, running) } else { [] }
+      reach = if summary.misses_days { saved.daily_reach(running) } else { [] }
       bars.push(Bar { summary, days: running, reach })
     }
   }
 
   bars.sort_by(bar => bar.days.first)
   Month { days, regions: region_rows(db, segment, days), bars }
-}
-
-// A region that a campaign has left keeps its bar in a month whose figures still include it.
-fn has_bar(saved: Campaign, segment: Segment, days: Period) -> Bool {
-  saved.booking.audience.any(it => {
-    segment.has(it)
-      and (not saved.withdrawn.has(it.region) or days.any(day => saved.booking.has(it, day)))
-  })
-}
-
-fn daily_reach(saved: Campaign, days: Period) -> List<Reach> {
-  audience = saved.audience()
-  booking = saved.booking
-  List.filled_by(days.day_count(), i => {
-    day = days.first + i
-    if audience.all(it => booking.has(it, day)) { return :everyone }
-
-    // This counts the regions that it has since left, where it may have run that day.
-    if booking.audience.any(it => booking.has(it, day)) { :part } else { :nobody }
-  })
 }
 
 spec fn is_in_row(visitor: Visitor, row: RegionRow, device: Device?, customer: Customer?) -> Bool {

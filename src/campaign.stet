@@ -1,5 +1,5 @@
-// A campaign, as it's saved.
-import ../share/audience { Audience, Visitor }
+// A campaign, as it's saved, and what the rest of the server asks about one.
+import ../share/audience { Audience, Segment, Visitor }
 import ../share/banner { Banner }
 import ../share/days { Days }
 import ../share/period { Day, Period }
@@ -7,15 +7,24 @@ import ../share/region { RegionId }
 import ../share/visitor_days { VisitorDays }
 import ./capacity { Booking, share_of }
 
+// The saved fields say which visitor-days a campaign has, and not why it lacks the others.
+// - `booking.audience` is everyone who has a day in it. A withdrawal keeps the days that have
+//   passed, so that includes a withdrawn region in which it had already run.
+// - `booking.missed` is the days that those visitors don't have. In a withdrawn region they include
+//   the days that it gave up, and elsewhere they're gaps.
+// - `refused` is the rest of the request, who have no day. In a withdrawn region they include those
+//   who were booked and never ran, and elsewhere all of their days are gaps.
+// - `cancellation` changes none of those, and only cuts short what it holds.
+//
+// So each of those fields has to be read with `withdrawn` or `cancellation`. The methods below do
+// that, and other modules should ask them.
 pub data Campaign {
   id: Text,
   owner_id: Text,
   banner: Banner,
   booking: Booking,
-  refused: Audience,  // the rest of the request, whom it reaches on no day
+  refused: Audience,
   cancellation: Cancellation? = none,
-
-  // The regions that it has left. There, `booking` keeps only the days that had already passed.
   withdrawn: Set<RegionId> = Set(),
 }
 
@@ -23,6 +32,36 @@ pub type Reason = Text where it.char_count() <= 300, "Keep the reason to 300 cha
 
 // `day` is the first on which the campaign no longer runs.
 pub data Cancellation { by_id: Text, day: Day, reason: Reason }
+
+pub table Status | label: Str {
+  running        | "Running"
+  upcoming       | "Upcoming"
+  ended          | "Ended"
+  canceled       | "Canceled"
+}
+
+pub fn Campaign.status(self, today: Day) -> Status {
+  if @cancellation is not none { return :canceled }
+  if today < @booking.period.first { return :upcoming }
+  if today <= @booking.period.last { :running } else { :ended }
+}
+
+// ## Its request, which never changes
+
+// Everyone who was asked for.
+pub fn Campaign.requested(self) -> Audience { @booking.audience.union(@refused) }
+
+pub spec fn Campaign.asked_for(self, visitor: Visitor, day: Int) -> Bool {
+  @booking.period.has(day) and (@booking.audience.has(visitor) or @refused.has(visitor))
+}
+
+// ## What it holds, which is what counts toward 100%
+
+// The percentage that a campaign takes from one kind of visitor on one day.
+pub spec fn Campaign.share(self, visitor: Visitor, day: Int) -> Int {
+  is_canceled = @cancellation is some(canceled) and canceled.day <= day
+  if is_canceled { 0 } else { share_of(@booking, visitor, day) }
+}
 
 // Returns the part of its booking that a campaign still holds, which is none if it was canceled
 // before it had run for a day.
@@ -48,12 +87,6 @@ pub fn Campaign.reaches(self, visitor: Visitor, day: Day) -> Bool {
   @booking.has(visitor, day) and @held() is some(it) and it.period.has(day)
 }
 
-// The percentage that a campaign takes from one kind of visitor on one day.
-pub spec fn Campaign.share(self, visitor: Visitor, day: Int) -> Int {
-  is_canceled = @cancellation is some(canceled) and canceled.day <= day
-  if is_canceled { 0 } else { share_of(@booking, visitor, day) }
-}
-
 // Whether a campaign holds any visitor-day from `today` on.
 pub spec fn Campaign.has_days_left(self, today: Day) -> Bool {
   any it: Visitor {
@@ -75,22 +108,24 @@ pub fn Campaign.runs_only_in(self, region: RegionId, today: Day) -> Bool {
   not remaining.is_empty() and remaining.all(it => it.region == region)
 }
 
-// Everyone who was asked for.
-pub fn Campaign.requested(self) -> Audience { @booking.audience.union(@refused) }
+// ## Its current audience, which is the one that the screens show
 
 // Everyone whom a campaign reaches on any day, in the regions that it hasn't left.
-pub fn Campaign.audience(self) -> Audience {
-  claim every it: Visitor { result.has(it) == @has_in_audience(it) }
+pub fn Campaign.current_audience(self) -> Audience {
+  claim every it: Visitor { result.has(it) == @in_current_audience(it) }
 
   @outside_withdrawn(@booking.audience)
 }
 
-pub spec fn Campaign.has_in_audience(self, visitor: Visitor) -> Bool {
+pub spec fn Campaign.in_current_audience(self, visitor: Visitor) -> Bool {
   @booking.audience.has(visitor) and not @withdrawn.has(visitor.region)
 }
 
+// The rest of its request in those regions, whom it reaches on no day.
+pub fn Campaign.current_refused(self) -> Audience { @outside_withdrawn(@refused) }
+
 // Returns those of `visitors` who aren't in a region from which a campaign has been withdrawn.
-pub fn Campaign.outside_withdrawn(self, visitors: Audience) -> Audience {
+fn Campaign.outside_withdrawn(self, visitors: Audience) -> Audience {
   claim every it: Visitor {
     result.has(it) == (visitors.has(it) and not @withdrawn.has(it.region))
   }
@@ -99,14 +134,46 @@ pub fn Campaign.outside_withdrawn(self, visitors: Audience) -> Audience {
   visitors.filter(it => not @withdrawn.has(it.region))
 }
 
-pub spec fn Campaign.asked_for(self, visitor: Visitor, day: Int) -> Bool {
-  @booking.period.has(day) and (@booking.audience.has(visitor) or @refused.has(visitor))
+// Whether anyone in a segment is in a campaign's current audience, or was reached on one of these
+// days in a region that it has since left.
+pub fn Campaign.concerns(self, segment: Segment, days: Period) -> Bool {
+  @booking.audience.any(it => {
+    segment.has(it) and (not @withdrawn.has(it.region) or days.any(day => @booking.has(it, day)))
+  })
 }
+
+// How much of its current audience a campaign reaches on one day.
+pub type Reach = everyone | part | nobody
+
+// Returns that for each of some days, which have to be ones on which the campaign runs.
+pub fn Campaign.daily_reach(self, days: Period) -> List<Reach> {
+  current = @current_audience()
+  List.filled_by(days.day_count(), i => {
+    day = days.first + i
+    if current.all(it => @booking.has(it, day)) { return :everyone }
+
+    // This counts the regions that it has since left, where it may have run that day.
+    if @booking.audience.any(it => @booking.has(it, day)) { :part } else { :nobody }
+  })
+}
+
+// ## Its gaps, which it asked for, didn't get and still wants
 
 pub spec fn Campaign.has_gap(self, visitor: Visitor, day: Int) -> Bool {
   @asked_for(visitor, day)
     and share_of(@booking, visitor, day) == 0
     and not @withdrawn.has(visitor.region)
+}
+
+pub fn Campaign.gaps(self) -> VisitorDays {
+  claim every it: Visitor {
+    every day: Int { result.has(it, day) == @has_gap(it, day) }
+  }
+
+  VisitorDays.of(
+    @visitors_with_gaps(),
+    it => Days.among(@booking.period, day => not @booking.has(it, day)),
+  )
 }
 
 // Returns those who may have a gap. Most campaigns have none, so this saves looking at each day.
@@ -118,22 +185,16 @@ pub fn Campaign.visitors_with_gaps(self) -> Audience {
     }
   }
 
-  incomplete = @requested()
-    .filter(it => not @booking.audience.has(it) or @booking.missed.days_of(it) is not none)
+  incomplete = @requested().filter(it => not @booking.audience.has(it) or @booking.misses_days(it))
   @outside_withdrawn(incomplete)
 }
 
-// Returns the visitor-days that a campaign asked for and didn't get, and still wants.
-pub fn Campaign.gaps(self) -> VisitorDays {
-  claim every it: Visitor {
-    every day: Int { result.has(it, day) == @has_gap(it, day) }
-  }
-
-  VisitorDays.of(
-    @visitors_with_gaps(),
-    it => Days.among(@booking.period, day => not @booking.has(it, day)),
-  )
+// Whether anyone in its current audience has a gap.
+pub fn Campaign.misses_days(self) -> Bool {
+  @booking.audience.any(it => @booking.misses_days(it) and not @withdrawn.has(it.region))
 }
+
+// ## Changing whom it reaches
 
 // Returns a campaign as it is once some of its gaps are filled.
 pub fn Campaign.filled(self, gained: VisitorDays) -> Campaign {
@@ -208,17 +269,4 @@ pub fn Campaign.withdrawn_from(self, region: RegionId, today: Day) -> Campaign {
     booking: Booking { ..@booking, audience, missed },
     withdrawn: @withdrawn.union(Set.of([region])),
   }
-}
-
-pub table Status | label: Str {
-  running        | "Running"
-  upcoming       | "Upcoming"
-  ended          | "Ended"
-  canceled       | "Canceled"
-}
-
-pub fn Campaign.status(self, today: Day) -> Status {
-  if @cancellation is not none { return :canceled }
-  if today < @booking.period.first { return :upcoming }
-  if today <= @booking.period.last { :running } else { :ended }
 }

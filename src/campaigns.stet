@@ -15,7 +15,7 @@ import ./cancellation_mail
 import ./roles { Role }
 import ./state { State }
 
-// A campaign, as a list shows it. `reaches` is its audience in words.
+// A campaign, as a list shows it. `reaches` is its current audience in words.
 pub data Summary {
   key id: Text,
   banner: Banner,
@@ -57,9 +57,8 @@ pub data Details {
 pub fn summarize(db: State, saved: Campaign, regions: [Region], today: Day) -> Summary {
   claim result.describes(saved)
 
-  reached = saved.audience()
-  audience = wording.describe(reached, regions).join("; ")
-  misses_days = reached.any(it => saved.booking.missed.days_of(it) is not none)
+  (audience, misses_days) = (saved.current_audience(), saved.misses_days())
+  words = wording.describe(audience, regions).join("; ")
   Summary {
     id: saved.id,
     banner: saved.banner,
@@ -67,8 +66,8 @@ pub fn summarize(db: State, saved: Campaign, regions: [Region], today: Day) -> S
     first: date_of(saved.booking.period.first),
     last: date_of(saved.booking.period.last),
     percent: saved.booking.percent,
-    reaches: if misses_days { "{audience}. Some of them miss days" } else { audience },
-    regions: regions_of(reached),
+    reaches: if misses_days { "{words}. Some of them miss days" } else { words },
+    regions: regions_of(audience),
     misses_days,
     status: saved.status(today),
   }
@@ -111,8 +110,8 @@ export query details(user: User, now: Now, db: State, id: Text) -> Details {
   (saved, today) = (db.campaign(user, id), db.today(now))
   Details {
     summary: summarize(db, saved, db.all_regions(), today),
-    audience: saved.audience(),
-    refused: saved.outside_withdrawn(saved.refused),
+    audience: saved.current_audience(),
+    refused: saved.current_refused(),
     withdrawn: saved.withdrawn,
     gaps: saved.gaps(),
     free_gaps: db.free_gaps(saved, today),

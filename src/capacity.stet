@@ -8,7 +8,7 @@ import ../share/visitor_days { VisitorDays }
 pub type Percent = Int where 1 <= it <= 100, "Choose a share from 1 to 100."
 
 // A share of the banner's appearances, for each kind of visitor in an audience, on each day of a
-// period, apart from the days that they miss.
+// period, apart from the days that they miss. A request is one too, which misses none.
 pub data Booking {
   period: Period,
   percent: Percent,
@@ -21,6 +21,8 @@ pub fn Booking.has(self, visitor: Visitor, day: Int) -> Bool {
 
   @period.has(day) and @audience.has(visitor) and not @missed.has(visitor, day)
 }
+
+pub fn Booking.misses_days(self, visitor: Visitor) -> Bool { @missed.days_of(visitor) is not none }
 
 // Returns the last day on which a booking reaches one kind of visitor, if it ever does.
 pub fn Booking.last_day_for(self, visitor: Visitor) -> Day? {
@@ -66,31 +68,31 @@ pub fn Booking.only_for(self, take audience: Audience) -> Booking { Booking { ..
 
 // Returns what's left of a booking once some visitor-days are taken out. Its dates stay as they
 // are.
-pub fn Booking.without(self, gaps: VisitorDays) -> Booking {
+pub fn Booking.without(self, taken_out: VisitorDays) -> Booking {
   claim result.period == @period and result.percent == @percent
   claim every it: Visitor {
     every day: Int {
-      result.has(it, day) == (@has(it, day) and not gaps.has(it, day))
+      result.has(it, day) == (@has(it, day) and not taken_out.has(it, day))
     }
   }
 
   claim result.reaches_its_audience()
 
-  audience = @audience_without(gaps)
+  audience = @audience_without(taken_out)
   missed = VisitorDays.of(audience, it => {
-    Days.among(@period, day => @missed.has(it, day) or gaps.has(it, day))
+    Days.among(@period, day => @missed.has(it, day) or taken_out.has(it, day))
   })
 
   Booking { period: @period, percent: @percent, audience, missed }
 }
 
 // Returns those who would still have a day if some visitor-days were taken out.
-pub fn Booking.audience_without(self, gaps: VisitorDays) -> Audience {
+pub fn Booking.audience_without(self, taken_out: VisitorDays) -> Audience {
   claim every it: Visitor {
-    result.has(it) == any day: Int { @has(it, day) and not gaps.has(it, day) }
+    result.has(it) == any day: Int { @has(it, day) and not taken_out.has(it, day) }
   }
 
-  @audience.filter(it => @period.any(day => @has(it, day) and not gaps.has(it, day)))
+  @audience.filter(it => @period.any(day => @has(it, day) and not taken_out.has(it, day)))
 }
 
 // The percentage that one kind of visitor has booked on one day. The claims are written in terms of

@@ -7,6 +7,7 @@ import ../share/period { Day }
 import ../share/region { RegionId }
 import ../share/visitor_days { VisitorDays }
 import ./account
+import ./campaign
 import ./helpers {
   accepting, asia, booking_notes, cancel_as, europe, fill_as, free_gaps, in_march, march,
   note_until, open_office, quoted, set_time_zone, signed_in, withdraw_as,
@@ -112,7 +113,7 @@ fn Entry.listed_gaps(self) -> List<Cell> { @gaps.filter(it => not @left_on.has(i
 
 fn Entry.days(self) -> List<Int> { List.filled_by(@end - @first, i => @first + i) }
 
-fn Entry.reach_on(self, day: Int) -> calendar.Reach {
+fn Entry.reach_on(self, day: Int) -> campaign.Reach {
   if @audience.all(it => @runs(it, day)) { return :everyone }
   if @wish.visitors().any(it => @runs(it, day)) { :part } else { :nobody }
 }

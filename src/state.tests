@@ -40,8 +40,8 @@ fn campaign_of(owner_id: Str, percent: Percent, first: Int = 5, id: Str = "new")
 fn patchy(missed: [Int]) -> Campaign {
   whole = campaign_of("ann", 60, first: -5, id: "patchy")
   wanted = whole.booking.only_for(Set.of([tablet]))
-  gaps = VisitorDays.of(wanted.audience, _ => Days.among(wanted.period, day => missed.has(day)))
-  Campaign { ..whole, booking: wanted.without(gaps) }
+  days = VisitorDays.of(wanted.audience, _ => Days.among(wanted.period, day => missed.has(day)))
+  Campaign { ..whole, booking: wanted.without(days) }
 }
 
 fn tour() -> Campaign {

@@ -34,7 +34,7 @@ export mutation withdraw(user: User, edit db: State, edit tx: Tx, id: Text, regi
         now.withdrawn.has(other) == (was.withdrawn.has(other) or other == region)
       })
       and every it: Visitor {
-        now.has_in_audience(it) == (was.has_in_audience(it) and it.region != region)
+        now.in_current_audience(it) == (was.in_current_audience(it) and it.region != region)
           and every day: Int {
             now.has_gap(it, day) == (was.has_gap(it, day) and it.region != region)
           }
@@ -43,7 +43,7 @@ export mutation withdraw(user: User, edit db: State, edit tx: Tx, id: Text, regi
 
   // No campaign is left without an audience, and nobody has less room than they had.
   claim if succeeds {
-    db.saved(id) is some(now) and any it: Visitor { now.has_in_audience(it) }
+    db.saved(id) is some(now) and any it: Visitor { now.in_current_audience(it) }
   }
 
   claim every it: Visitor {
@@ -61,7 +61,7 @@ export mutation withdraw(user: User, edit db: State, edit tx: Tx, id: Text, regi
       and (any it: Visitor {
         it.region == region and was.asked_for(it, was.booking.period.first)
       })
-      and (any it: Visitor { it.region != region and was.has_in_audience(it) })
+      and (any it: Visitor { it.region != region and was.in_current_audience(it) })
       and not was.runs_only_in(region, (old db).today(tx.now)))
 
   (saved, today) = (db.campaign(user, id), db.today(tx.now))
@@ -75,7 +75,7 @@ export mutation withdraw(user: User, edit db: State, edit tx: Tx, id: Text, regi
     fail calls.invalid("This campaign has already been withdrawn from {name}.")
   }
 
-  if saved.audience().all(it => it.region == region) {
+  if saved.current_audience().all(it => it.region == region) {
     fail calls.invalid("{name} is the last region that this campaign reaches. Cancel it instead.")
   }
 

@@ -3,7 +3,8 @@
 import locale
 import time
 import ../../share/period { Period, date_of }
-import ../../src/calendar { Bar, Month, Reach, RegionRow }
+import ../../src/calendar { Bar, Month, RegionRow }
+import ../../src/campaign { Reach }
 import ./parts { DateRange, date_range, heat }
 
 pub view Timeline(month: Month, today: time.Date) {
