@@ -73,11 +73,11 @@ fn quote_for(user: User, now: Now, db: State, request: Request) -> Quote {
   // On each day, those whom it includes and leaves out never overlap, and together they equal the
   // request. It leaves out only those who'd be oversold that day, and includes none of them.
   claim if succeeds and result.second_offer is some(second) {
-    second.left_out is some(gaps) and every it: Visitor {
+    second.left_out is some(left_out) and every it: Visitor {
       every day: Int {
-        not (second.gives(it, day) and gaps.has(it, day))
-          and (second.gives(it, day) or gaps.has(it, day)) == request.has(it, day)
-          and (if gaps.has(it, day) { db.booked(it, day) + request.percent > 100 })
+        not (second.gives(it, day) and left_out.has(it, day))
+          and (second.gives(it, day) or left_out.has(it, day)) == request.has(it, day)
+          and (if left_out.has(it, day) { db.booked(it, day) + request.percent > 100 })
           and (if second.gives(it, day) { db.booked(it, day) + request.percent <= 100 })
       }
     }

@@ -5,6 +5,7 @@ import time
 import server/backend { Tx, User }
 import ../share/audience { Audience, Segment, Visitor }
 import ../share/banner { Banner }
+import ../share/offer_kind { OfferKind }
 import ../share/period { Period, date_of, max_days }
 import ../share/visitor_days { VisitorDays }
 import ./campaign { Campaign }
@@ -43,24 +44,29 @@ pub spec fn Request.fits_on(self, db: State, visitor: Visitor, day: Int) -> Bool
 }
 
 // What a marketer agrees to. `audience` is everyone in their request who'd be reached on any day.
-// The first offer reaches them on every day. Only the second has `left_out`, which is each
-// requested visitor-day that it doesn't give.
+// Only an offer that goes around the clashes has `left_out`, which is each requested visitor-day
+// that it doesn't give.
 pub data Offer { request: Request, audience: Audience, left_out: VisitorDays? = none }
+
+pub fn Offer.kind(self) -> OfferKind {
+  if @left_out is none { :every_day } else { :around_clashes }
+}
 
 pub spec fn Offer.gives(self, visitor: Visitor, day: Int) -> Bool {
   @audience.has(visitor)
     and @request.first.day_number() <= day <= @request.last.day_number()
-    and not (@left_out is some(gaps) and gaps.has(visitor, day))
+    and not (@left_out is some(left_out) and left_out.has(visitor, day))
 }
 
+// Whether an offer is just what its kind would give now.
 pub spec fn Offer.is_current(self, db: State) -> Bool {
   match @left_out {
     none => every it: Visitor {
       @audience.has(it) == (@request.segment.has(it) and not @request.oversells(db, it))
     }
-    some(gaps) => every it: Visitor {
+    some(left_out) => every it: Visitor {
       @audience.has(it) == (any day: Int { @request.fits_on(db, it, day) }) and every day: Int {
-        gaps.has(it, day) == (@request.has(it, day) and not @request.fits_on(db, it, day))
+        left_out.has(it, day) == (@request.has(it, day) and not @request.fits_on(db, it, day))
       }
     }
   }
@@ -68,15 +74,15 @@ pub spec fn Offer.is_current(self, db: State) -> Bool {
 
 fn Offer.describes(self, booked: Campaign) -> Bool {
   claim result
-    == ((every it: Visitor { @audience.has(it) == booked.booking.audience.has(it) })
-      and if @left_out is some(gaps) {
+    == ((every it: Visitor { @audience.has(it) == booked.in_current_audience(it) })
+      and if @left_out is some(left_out) {
         every it: Visitor {
-          every day: Int { gaps.has(it, day) == booked.has_gap(it, day) }
+          every day: Int { left_out.has(it, day) == booked.has_gap(it, day) }
         }
       })
 
-  @audience == booked.booking.audience
-    and not (@left_out is some(gaps) and not gaps.same_as(booked.gaps()))
+  @audience == booked.current_audience()
+    and not (@left_out is some(left_out) and not left_out.same_as(booked.gaps()))
 }
 
 // Returns the new campaign's id. The offer comes from the browser, so it's only compared
@@ -102,7 +108,8 @@ export mutation book(
       }
   }
 
-  // It holds exactly the visitor-days that were offered, and the rest of the request is its gaps.
+  // It holds exactly the visitor-days that were offered, and the rest of the request is its
+  // left_out.
   claim if succeeds {
     db.saved(result) is some(saved) and every it: Visitor {
       every day: Int {
@@ -127,34 +134,23 @@ export mutation book(
   state.check_may_book(user)
   offer = seen.value
   wanted = checked(db, tx.now, offer.request)
-  booked = if offer.left_out is none {
-    db.book(tx.new_id(), user.id, banner, wanted)
-  } else {
-    db.book_around(tx.new_id(), user.id, banner, wanted)
-  }
+  booked = db.book(tx.new_id(), user.id, banner, wanted, offer.kind())
 
+  // `State.book` speaks of a Booking, and the claims above speak of the Request. These steps say
+  // what was saved in the Request's terms, which is how `is_current` says it.
   prove every it: Visitor {
     every day: Int { booked.asked_for(it, day) == offer.request.has(it, day) }
   }
 
-  prove if offer.left_out is none {
-    every it: Visitor {
-      booked.booking.audience.has(it)
+  prove every it: Visitor {
+    match offer.kind() {
+      :every_day => booked.booking.audience.has(it)
         == (offer.request.segment.has(it) and not offer.request.oversells(old db, it))
-    }
-  }
-
-  prove if offer.left_out is not none {
-    every it: Visitor {
-      every day: Int {
+      :around_clashes => (every day: Int {
         booked.booking.has(it, day) == offer.request.fits_on(old db, it, day)
-      }
-    }
-  }
-
-  prove if offer.left_out is not none {
-    every it: Visitor {
-      booked.booking.audience.has(it) == any day: Int { offer.request.fits_on(old db, it, day) }
+      })
+        and booked.booking.audience.has(it)
+          == any day: Int { offer.request.fits_on(old db, it, day) }
     }
   }
 
@@ -162,7 +158,7 @@ export mutation book(
     fail calls.invalid(offer_changed).with_code("changed_elsewhere")
   }
 
-  if booked.booking.audience.is_empty() {
+  if offer.audience.is_empty() {
     fail calls.invalid("All of that audience is oversold, so there's nothing to book.")
   }
 

@@ -75,58 +75,53 @@ fn State.is_oversold(self, booking: Booking) -> Bool {
   })
 }
 
-pub spec fn State.has_room(self, wanted: Booking, visitor: Visitor) -> Bool {
+// `capacity.fits`, said of the saved campaigns.
+pub spec fn State.fits(self, wanted: Booking, visitor: Visitor) -> Bool {
   every day in wanted.period.first..=wanted.period.last {
     @booked(visitor, day) + wanted.percent <= 100
   }
 }
 
-// Saves a campaign for those in `wanted` who have room on every day, and returns it.
-pub fn State.book(edit self, id: Str, owner_id: Str, banner: Banner, wanted: Booking) -> Campaign {
-  claim if (old self).is_never_oversold() { @is_never_oversold() }
-  claim identical(@campaigns.row(id), some(result))
-  claim result.booking.period == wanted.period and result.booking.percent == wanted.percent
-
-  // It reaches exactly those in the request who had room, and records the rest as refused.
-  claim every it: Visitor {
-    result.booking.audience.has(it) == (wanted.audience.has(it) and (old self).has_room(wanted, it))
-  }
-
-  claim every it: Visitor {
-    result.refused.has(it) == (wanted.audience.has(it) and not result.booking.audience.has(it))
-  }
-
-  Split { offered, refused } = capacity.split(@bookings_during(wanted.period), wanted)
-  booked = Campaign { id, owner_id, banner, booking: wanted.only_for(offered), refused }
-  @campaigns.insert(id, booked)
-  booked
-}
-
-// Saves a campaign for each visitor-day of `wanted` that has room, and returns it.
-pub fn State.book_around(
+// Saves a campaign for as much of `wanted` as one kind of offer gives, and returns it.
+pub fn State.book(
   edit self,
   id: Str,
   owner_id: Str,
   banner: Banner,
   wanted: Booking,
+  kind: OfferKind,
 ) -> Campaign {
   claim if (old self).is_never_oversold() { @is_never_oversold() }
   claim identical(@campaigns.row(id), some(result))
   claim result.booking.period == wanted.period and result.booking.percent == wanted.percent
-  claim every it: Visitor {
-    every day: Int {
-      result.booking.has(it, day)
-        == (wanted.has(it, day) and (old self).booked(it, day) + wanted.percent <= 100)
+
+  // It reaches exactly those in the request who had room.
+  claim if kind is :every_day {
+    every it: Visitor {
+      result.booking.audience.has(it) == (wanted.audience.has(it) and (old self).fits(wanted, it))
     }
   }
 
+  claim if kind is :around_clashes {
+    result.booking.reaches_its_audience() and every it: Visitor {
+      every day: Int {
+        result.booking.has(it, day)
+          == (wanted.has(it, day) and (old self).booked(it, day) + wanted.percent <= 100)
+      }
+    }
+  }
+
+  // It records the rest as refused.
   claim every it: Visitor {
     result.refused.has(it) == (wanted.audience.has(it) and not result.booking.audience.has(it))
   }
 
-  claim result.booking.reaches_its_audience()
+  others = @bookings_during(wanted.period)
+  booking = match kind {
+    :every_day => wanted.only_for(capacity.split(others, wanted).offered)
+    :around_clashes => wanted.without(capacity.oversold(others, wanted))
+  }
 
-  booking = wanted.without(capacity.oversold(@bookings_during(wanted.period), wanted))
   refused = wanted.audience.difference(booking.audience)
   booked = Campaign { id, owner_id, banner, booking, refused }
   @campaigns.insert(id, booked)

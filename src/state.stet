@@ -14,11 +14,12 @@ import server/store
 import ../share/audience { Visitor }
 import ../share/banner { Banner }
 import ../share/days { Days }
+import ../share/offer_kind { OfferKind }
 import ../share/period { Day, Period }
 import ../share/region { Region, RegionId }
 import ../share/visitor_days { VisitorDays }
 import ./campaign { Campaign, Cancellation, Status }
-import ./capacity { Booking, Split }
+import ./capacity { Booking }
 import ./people
 import ./roles { Role }
 

@@ -6,6 +6,7 @@ import time
 import widgets/dialog
 import widgets/toasts
 import ../../share/banner { Banner, Color }
+import ../../share/offer_kind { OfferKind }
 import ../../share/region { Region }
 import ../../share/wording
 import ../../src/quote { Quote }
@@ -13,10 +14,8 @@ import ../../src/requests { Offer }
 import ./banner_fields { BannerFields }
 import ./parts { VisitorDayList, date_range }
 
-type Choice = first | second
-
 pub view AcceptOffer(answer: Quote, listed: [Region]) {
-  var chosen: Choice? = none
+  var chosen: OfferKind? = none
   live has_first = not answer.offer.audience.is_empty()
 
   if @has_first or answer.second_offer is not none {
@@ -26,7 +25,7 @@ pub view AcceptOffer(answer: Quote, listed: [Region]) {
           <h3 class="success">"Yours to book at {answer.offer.request.percent}%"</h3>
           <Coverage offer={answer.offer} listed={listed}/>
           <div>
-            <button class="primary" on.click={@chosen = :first}>
+            <button class="primary" on.click={@chosen = :every_day}>
               if answer.refused.is_empty() {
                 "Book this audience"
               } else {
@@ -41,7 +40,7 @@ pub view AcceptOffer(answer: Quote, listed: [Region]) {
           <h3 class="success">"Wherever {second.request.percent}% fits"</h3>
           <Coverage offer={second} listed={listed}/>
           <div>
-            <button class.primary={not @has_first} on.click={@chosen = :second}>
+            <button class.primary={not @has_first} on.click={@chosen = :around_clashes}>
               "Book around the clashes"
             </button>
           </div>
@@ -51,7 +50,11 @@ pub view AcceptOffer(answer: Quote, listed: [Region]) {
   }
   if @chosen is some(chosen) {
     // If the second offer has gone, the first has every visitor-day that fits.
-    latest = if chosen is :second { answer.second_offer else answer.offer } else { answer.offer }
+    latest = if chosen is :around_clashes {
+      answer.second_offer else answer.offer
+    } else {
+      answer.offer
+    }
     <OfferDialog latest={latest} listed={listed} on.close={@chosen = none}/>
   }
 }
@@ -114,9 +117,9 @@ view Coverage(offer: Offer, listed: [Region]) {
   <span class="tally" data-tip="A visitor-day is one kind of visitor on one day.">
     {tally(offer)}
   </span>
-  if offer.left_out is some(gaps) {
+  if offer.left_out is some(left_out) {
     <span class="muted">"All that you asked for, except:"</span>
-    <VisitorDayList class="phrases gaps" days={gaps} listed={listed}/>
+    <VisitorDayList class="phrases gaps" days={left_out} listed={listed}/>
   } else {
     <ul class="phrases offered">
       for phrase in wording.describe(offer.audience, listed) { <li>{phrase}</li> }
@@ -127,8 +130,8 @@ view Coverage(offer: Offer, listed: [Region]) {
 fn tally(offer: Offer) -> Text {
   days = time.days_between(offer.request.first, offer.request.last) + 1
   asked = offer.request.segment.audience().size * days
-  given = if offer.left_out is some(gaps) {
-    asked - gaps.count()
+  given = if offer.left_out is some(left_out) {
+    asked - left_out.count()
   } else {
     offer.audience.size * days
   }
