@@ -7,9 +7,7 @@ pub fn is_editor(user: User) -> Bool { user.role >= Role.editor.rank() }
 pub fn may_book(user: User) -> Bool { user.role >= Role.marketer.rank() }
 
 pub fn check_may_book(user: User) {
-  if not may_book(user) {
-    fail calls.forbidden("Only marketers can book the banner. Ask an editor to make you one.")
-  }
+  if not may_book(user) { fail calls.forbidden(only_marketers_book) }
 }
 
 // ## Regions

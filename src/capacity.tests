@@ -52,16 +52,16 @@ test "taking each offer in turn agrees with a ledger of every day" (requests: Li
   var taken = List<Booking>(), ledger = Map<(Visitor, Int), Int>()
   for request in requests {
     wanted = request.booking()
-    answer = split(taken, wanted)
+    parts = split(taken, wanted)
     days = List.filled_by(request.extra_days + 1, i => request.first + i)
     for visitor in wanted.audience {
       is_free = days.all(day => (ledger.get((visitor, day)) else 0) + request.percent <= 100)
-      expect answer.offered.has(visitor) == is_free and answer.refused.has(visitor) != is_free
+      expect parts.offered.has(visitor) == is_free and parts.refused.has(visitor) != is_free
       if not is_free { continue }
       for day in days { ledger.get_or_insert((visitor, day), 0) += request.percent }
     }
 
-    taken.push(Booking { ..wanted, audience: answer.offered })
+    taken.push(Booking { ..wanted, audience: parts.offered })
   }
 }
 

@@ -133,7 +133,7 @@ pub fn spring() -> Request { march(10, 16, 40, [europe, asia]) }
 // Fails with the reason if the request can't be booked.
 pub fn quoted(marketer: TestClient, request: Request) -> Quote {
   match marketer.send(Server.quote.for_request(request)) {
-    :quoted(answer) => answer
+    :quoted(quote) => quote
     :unbookable(reason) => fail calls.invalid(reason)
   }
 }

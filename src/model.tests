@@ -161,13 +161,13 @@ fn Model.request(edit self, user: TestClient, wish: Wish) {
     return
   }
 
-  answer = quoted(user, request)
-  @check_explanation(wanted, answer)
+  quote = quoted(user, request)
+  @check_explanation(wanted, quote)
   free = wish.visitors().filter(it => @oversold_days(wanted, [it]).is_empty())
-  expect answer.offer.audience.keys() == free
+  expect quote.offer.audience.keys() == free
   partly_free = wish.visitors().filter(it => @oversold_days(wanted, [it]) != wanted.days())
-  expect (answer.second_offer is none) == (partly_free == free)
-  if wish.goes_around and answer.second_offer is some(second) {
+  expect (quote.second_offer is none) == (partly_free == free)
+  if wish.goes_around and quote.second_offer is some(second) {
     missed = wish.visitors().flat_map(it => @oversold_days(wanted, [it]).map(day => (it, day)))
     expect second.left_out.map(cells_of) == Set.of(missed)
     id = user.send(accepting(second))
@@ -175,22 +175,22 @@ fn Model.request(edit self, user: TestClient, wish: Wish) {
   } else if not free.is_empty() {
     refused = wish.visitors().filter(it => not free.has(it))
     missed = refused.flat_map(it => wanted.days().map(day => (it, day)))
-    id = user.send(accepting(answer.offer))
+    id = user.send(accepting(quote.offer))
     @entries.push(Entry { ..wanted, id, gaps: missed, audience: Set.of(free) })
   } else {
-    expect user.send(accepting(answer.offer)) fails e and e.message.starts_with("All of that")
+    expect user.send(accepting(quote.offer)) fails e and e.message.starts_with("All of that")
   }
 }
 
-fn Model.check_explanation(self, wanted: Entry, answer: Quote) {
+fn Model.check_explanation(self, wanted: Entry, quote: Quote) {
   visitors = wanted.wish.visitors()
-  expect answer.rooms.map(it => (it.visitor, some(it.percent)))
+  expect quote.rooms.map(it => (it.visitor, some(it.percent)))
     == visitors.map(it => (it, wanted.days().map(day => 100 - @load(it, day)).min()))
 
-  clashing = answer.clashes.flat_map(it => it.segment.audience().keys())
+  clashing = quote.clashes.flat_map(it => it.segment.audience().keys())
   oversold = visitors.filter(it => not @oversold_days(wanted, [it]).is_empty())
   expect Set.of(clashing) == Set.of(oversold) and clashing.size == oversold.size
-  for clash in answer.clashes {
+  for clash in quote.clashes {
     expect clash.days.flat_map(
       run => List.filled_by(run.last - run.first + 1, i => of_march(run.first) + i)
     ) == @oversold_days(wanted, clash.segment.audience().keys())
@@ -200,14 +200,14 @@ fn Model.check_explanation(self, wanted: Entry, answer: Quote) {
     visitors.any(it => @oversold_days(wanted, [it]).any(day => entry.runs(it, day)))
   })
 
-  expect answer.rivals.map(it => it.id) == rivals.map(it => it.id)
+  expect quote.rivals.map(it => it.id) == rivals.map(it => it.id)
 
   var moved = copy wanted
   while not @oversold_days(moved, visitors).is_empty() {
     (moved.first, moved.end) = (moved.first + 1, moved.end + 1)
   }
 
-  expect answer.later_fit.map(it => (of_march(it.first), of_march(it.last)))
+  expect quote.later_fit.map(it => (of_march(it.first), of_march(it.last)))
     == if moved == wanted { none } else { some((moved.first, moved.end - 1)) }
 }
 

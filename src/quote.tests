@@ -363,6 +363,25 @@ test "if the clashes go while they name their campaign, the new offer is the who
 
 // ## A request that can no longer be booked
 
+test "the form gives way to the reason only until a request can first be started" {
+  play(() => {
+    ((cy, cy_id), editor) = (invited("cy"), signed_in("editor"))
+    tab = cy.open_tab("/book")
+    expect tab.is_visible("Only marketers can book the banner. Ask an editor to make you one.")
+    editor.send(Server.people.set_role(cy_id, :marketer))
+    wait(5s)
+    expect tab.is_visible("An editor has to list a region before anyone can book.")
+    expect not tab.is_visible("Your request")
+    editor.send(Server.regions.add("Europe"))
+    wait(5s)
+    expect tab.texts(css(".offered li")) == ["Everyone in Europe"]
+    editor.send(Server.regions.set_retired(europe, true))
+    wait(5s)
+    expect tab.is_visible("Your request")
+    check_refused(tab, "Europe no longer takes bookings.")
+  })
+}
+
 // The reason is all that's left of the answer, and nothing else on the page has gone wrong.
 fn check_refused(tab: BrowserTab, reason: Str) {
   expect tab.texts(css("#answer")) == [reason]

@@ -146,8 +146,8 @@ test "the second offer books one campaign, which holds nothing in its gap" {
     }
 
     expect figures(ann, europe) == [40, 40, 100, 40, 40, 40, 40]
-    answer = quoted(bo, march(10, 16, 10, [europe]))
-    expect answer.rivals.map(it => it.banner.name) == ["Flash"]
+    quote = quoted(bo, march(10, 16, 10, [europe]))
+    expect quote.rivals.map(it => it.banner.name) == ["Flash"]
 
     wait(24h * 13)
     cancel_as(signed_in("ann"), id)

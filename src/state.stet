@@ -16,6 +16,7 @@ import ../share/banner { Banner }
 import ../share/days { Days }
 import ../share/offer_kind { OfferKind }
 import ../share/period { Day, Period }
+import ../share/refusals { only_marketers_book }
 import ../share/region { Region, RegionId }
 import ../share/visitor_days { VisitorDays }
 import ./campaign { Campaign, Cancellation, Status }

@@ -93,8 +93,8 @@ test "a running campaign keeps the days that have passed, and a fill brings no o
     wait(24h * 11)
     (ann, bo) = (signed_in("ann"), signed_in("bo"))
     withdraw_as(ann, id, asia)
-    answer = quoted(bo, march(12, 16, 100, [asia]))
-    expect answer.rivals.map(it => it.id) == [in_the_way]
+    quote = quoted(bo, march(12, 16, 100, [asia]))
+    expect quote.rivals.map(it => it.id) == [in_the_way]
 
     cancel_as(bo, in_the_way)
     fill_as(ann, id, free_gaps(ann, id))

@@ -14,19 +14,19 @@ import ../../src/requests { Offer }
 import ./banner_fields { BannerFields }
 import ./parts { VisitorDayList, date_range }
 
-pub view AcceptOffer(answer: Quote, listed: [Region]) {
+pub view AcceptOffer(quote: Quote, listed: [Region]) {
   var chosen: OfferKind? = none
-  live has_first = not answer.offer.audience.is_empty()
+  live has_first = not quote.offer.audience.is_empty()
 
-  if @has_first or answer.second_offer is not none {
+  if @has_first or quote.second_offer is not none {
     <div class="offers">
       if @has_first {
         <div class="offer stack">
-          <h3 class="success">"Yours to book at {answer.offer.request.percent}%"</h3>
-          <Coverage offer={answer.offer} listed={listed}/>
+          <h3 class="success">"Yours to book at {quote.offer.request.percent}%"</h3>
+          <Coverage offer={quote.offer} listed={listed}/>
           <div>
             <button class="primary" on.click={@chosen = :every_day}>
-              if answer.refused.is_empty() {
+              if quote.refused.is_empty() {
                 "Book this audience"
               } else {
                 "Book the smaller audience"
@@ -35,7 +35,7 @@ pub view AcceptOffer(answer: Quote, listed: [Region]) {
           </div>
         </div>
       }
-      if answer.second_offer is some(second) {
+      if quote.second_offer is some(second) {
         <div class="offer stack">
           <h3 class="success">"Wherever {second.request.percent}% fits"</h3>
           <Coverage offer={second} listed={listed}/>
@@ -51,9 +51,9 @@ pub view AcceptOffer(answer: Quote, listed: [Region]) {
   if @chosen is some(chosen) {
     // If the second offer has gone, the first has every visitor-day that fits.
     latest = if chosen is :around_clashes {
-      answer.second_offer else answer.offer
+      quote.second_offer else quote.offer
     } else {
-      answer.offer
+      quote.offer
     }
     <OfferDialog latest={latest} listed={listed} on.close={@chosen = none}/>
   }

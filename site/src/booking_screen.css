@@ -4,9 +4,6 @@
 .share > label { grid-column: 1 / -1 }
 #answer { border-radius: var(--radius) }
 
-/* The delay keeps a quick answer from flickering. */
-.stale { opacity: 0.5; transition: opacity 0.15s 0.2s }
-
 @media (width < 56rem) {
   .planner { grid-template-columns: minmax(0, 1fr) }
 }
