@@ -265,6 +265,23 @@ test "searches by name, owner, share, device and customer find just those" with 
   })
 }
 
+test "the start of a region's name is an ordinary search if any column has it too" with test_tabs {
+  play(() => {
+    ((ann, _), editor) = (open_office(), signed_in("editor"))
+    for name in ["Springfield", "Upcountry", "Marshall Islands", "Zone 400", "Annam", "Oceania"] {
+      editor.send(Server.regions.add(name))
+    }
+
+    _ = book(ann, "Spring", spring())
+    tab = ann.open_tab("/campaigns")
+    for search in ["spring", "upco", "mar", "40", "ann"] {
+      expect found_by(tab, search) == ["Spring"]
+    }
+
+    expect found_by(tab, "ocean").is_empty()
+  })
+}
+
 // These names are inside one another, or inside other words of the table, or differ only by an
 // accent. They're listed in this order.
 table Place      | label: Str {

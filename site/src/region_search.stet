@@ -1,17 +1,26 @@
 // Searching campaigns by region. The Audience column's words won't do for that, since "all regions"
 // names none, "except Asia" names one that's left out, and "Western Europe" isn't "Europe".
-import locale
 import text_search
 import unicode
 import ../../share/audience { Customer, Device }
 import ../../share/region { Region }
 import ../../src/campaigns { Summary }
+import ./campaign_columns { Column, Row }
 
 // Some words of a search, and the regions that they may mean.
 pub data Mention { typed: Text, regions: List<Region> }
 
-pub fn Mention.finds(self, row: Summary) -> Bool {
+fn Mention.finds(self, row: Summary) -> Bool {
   @regions.any(it => row.regions.has(it.id)) or has_words("{row.banner.name} {row.owner}", @typed)
+}
+
+// Returns the campaigns that each of a search's mentions finds. The table then narrows them by the
+// search's other words.
+pub fn rows_for(mentions: [Mention], summaries: [Summary]) -> List<Row> {
+  searched_regions = mentions.flat_map(it => it.regions.map(place => Text(place.name))).join(" ")
+  summaries
+    .filter(summary => mentions.all(it => it.finds(summary)))
+    .map(summary => Row { summary, searched_regions })
 }
 
 // A whole name always means its region. The start of one only does if it could mean nothing else,
@@ -44,11 +53,11 @@ fn whole_names_in(search: Str, listed: [Region]) -> List<Mention> {
   found
 }
 
+// Whether some words are also in a device, a kind of customer, or any row's other columns.
 fn has_other_meaning(typed: Str, rows: [Summary]) -> Bool {
   kinds = Device.all.map(it => it.label) + Customer.all.map(it => it.label)
-  has_words("{kinds.join(" ")} customers", typed) or rows.any(it => {
-    terms: Text = "{it.status.label} {locale.date(it.first)} {it.percent}"
-    has_words("{it.banner.name} {it.owner} {terms}", typed)
+  has_words("{kinds.join(" ")} customers", typed) or rows.any(row => {
+    has_words(Column.all.filter_map(it => it.searched_text(row)).join(" "), typed)
   })
 }
 
