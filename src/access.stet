@@ -1,5 +1,5 @@
-// Who may see and do what. Queries and mutations get their rows from these functions, and don't
-// test the user themselves. What's only for editors takes `Staff`, which the server tests.
+// Who may see and do what. Queries and mutations ask these functions, and don't test the user's
+// rights themselves. What's only for editors takes `Staff`, which the server tests.
 part of state
 
 pub fn is_editor(user: User) -> Bool { user.role >= Role.editor.rank() }

@@ -1,4 +1,4 @@
-// Joining, signing in, and a user's own account.
+// Signing in, and a user's own account. People get one by invitation (people.stet).
 import calls
 import time
 import server/backend { Now, Password, Session, User }
@@ -24,10 +24,9 @@ export query me(user: User, now: Now, db: State) -> Me {
   }
 }
 
-// The page calls this twice: the first call mails a code, and the second brings it. Without that, a
-// stranger could take someone's address, and be given their records by staff who go by it. The
-// function that's passed last runs in the transaction that adds the user. It can refuse them or
-// save rows.
+// This refuses everyone, since share/joining.stet has switched off joining without an invitation.
+// If that were switched on, a first call would mail a code, and a second would bring it to show
+// whose address it is.
 export mutation join(
   edit session: Session,
   name: UserName,

@@ -17,7 +17,7 @@ test "signing in takes the right password, which its owner can change" with scen
   })
 }
 
-test "nobody joins without the code that was mailed to their address" with scenarios {
+test "nobody joins uninvited, or if that's switched on, without their own code" with scenarios {
   play(() => {
     since = checkpoint()
     _ = post_join("ann", none)

@@ -1,5 +1,5 @@
-// The mail that shows that an address is someone's: a code to join, and a link to choose a
-// password.
+// The mail that shows that an address is someone's, which has a link to choose a password. It's
+// sent with an invitation, or to someone who has forgotten theirs.
 import calls
 import logging
 import smtp
@@ -17,7 +17,8 @@ pub fn check_can_send() {
 
 fn read_settings() -> (Mailer, Href) { (mail_settings.mailer(), mail_settings.site_url()) }
 
-// Sends the codes to join until the server stops. `send_links` logs what's wrong with the settings.
+// Sends the codes that `account.join` asks for, which is none while that's switched off.
+// `send_links` logs what's wrong with the settings.
 pub fn send_codes<D: email_codes.Database>(database: D) {
   (mailer, _) = read_settings() catch _ { return }
   email_codes.send_codes(database, (address, code) => send_code(mailer, address, code))

@@ -1,4 +1,4 @@
-// The campaigns that have been booked, and what their owners and editors can do to them.
+// Listing, showing, rewording and canceling the campaigns that have been booked.
 import calls { Edit, Seen }
 import fields
 import time

@@ -1,4 +1,4 @@
-// The answer to a request: what's offered, what's oversold and why, and what else would fit.
+// The quote for a request: what's offered, what's oversold and why, and what else would fit.
 import server/backend { Now, User }
 import ../share/audience { Audience, Segment, Visitor, segments_of }
 import ../share/period { Period }

@@ -19,7 +19,8 @@ pub spec fn Request.has_dates_of(self, period: Period) -> Bool {
   date_of(period.first) == @first and date_of(period.last) == @last
 }
 
-// Whether a request gets an answer, even if that's to say that all of it is oversold.
+// Whether a request gets a quote, even one in which all of it is oversold. Any other request gets
+// the reason that `checked` gives.
 pub spec fn Request.is_sensible(self, db: State, now: Moment) -> Bool {
   (first, last) = (@first.day_number(), @last.day_number())
   db.today(now) <= first <= last

@@ -1,5 +1,5 @@
-// What the server saves, and the rules that every change has to follow. access.stet says who may
-// see and do what.
+// What the server saves. Its parts say who may see and do what (access.stet), what every change has
+// to follow (rules.stet), how campaigns are booked (schedule.stet) and what day it is (today.stet).
 part access
 part rules
 part schedule

@@ -1,4 +1,4 @@
-// Signing in and joining. Either one loads the page afresh, at the same address.
+// Signing in, which loads the page afresh at the same address.
 import calls
 import ../../share/joining { anyone_may_join }
 import ../../src/account
@@ -38,7 +38,8 @@ pub view SignInForm() {
   </div>
 }
 
-// The server first answers by mailing a code. The form is then sent again with that.
+// This is never drawn, since share/joining.stet has switched off joining without an invitation.
+// It's the form for `account.join`. Someone who is invited uses reset_screens.stet.
 view JoinForm() {
   var needs_code = false
 
