@@ -9,8 +9,8 @@ README.md explains the words *kind of visitor*, *visitor-day*, *offer* and *gap*
 5. Nobody books or cancels in someone else's name. A campaign is never removed, its owner, dates, share and request never change, and a canceled one stays canceled.
 6. Days that have passed are never booked or freed, and no change of time zone brings one back. A clock that's set back can, as "Dates" says below.
 7. A campaign holds nothing outside its request or in a gap. It gains visitor-days only when its gaps are filled, and loses them only when it's canceled or withdrawn from their region. Only filling and withdrawing change its audience.
-8. A withdrawal frees one region from today on and for good, so the campaign never gains a visitor-day there again. It changes nothing in the other regions, and no other campaign. It never takes the last region in the campaign's audience, or the last visitor-days that it holds from today on. Gaps count for neither, even free ones, and the owner is told to cancel instead.
-9. Nobody joins by an invitation whose latest sender has since been disabled or demoted, whatever its role, and even if they're enabled or promoted again. README.md gives the two limits of this rule.
+8. A withdrawal frees one region from today on and for good, so the campaign never gains a visitor-day there again. It changes nothing else about the campaign, and no other campaign. It never takes the last region in the campaign's audience, or the last visitor-days that it holds from today on. Gaps count for neither, even free ones, and the owner is told to cancel instead.
+9. Nobody joins by an invitation whose latest sender has since been disabled or demoted. That withdraws it in the same step, whatever its role, and enabling or promoting them brings none back. README.md gives the two limits of this rule.
 10. The Book page never goes on showing an offer for a request that can't be booked, as when one of its regions is retired, its first day passes or its marketer is made a viewer. The reason replaces the offers and free shares, and the naming dialog closes. The request stays, and its current offer appears if it can be booked again.
 11. Each person may do only what this table allows. Nobody but its owner withdraws a campaign or fills its gaps, not even an editor.
 

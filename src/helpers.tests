@@ -164,6 +164,13 @@ pub fn book_around(marketer: TestClient, name: CampaignName, request: Request) -
   marketer.send(accepting(second_offer_for(marketer, request), name))
 }
 
+// Chooses an offer on the Book screen by its button, and fills in the dialog without sending it.
+pub fn name_it(tab: BrowserTab, button: Str, name: Str = "Sale") {
+  tab.click(button)
+  tab.type("Campaign name", name)
+  tab.type("Headline", "Half price")
+}
+
 // Books Spring around March 12, which is sold out in some regions, and then frees that day.
 pub fn spring_with_free_gaps(
   owner: TestClient,
@@ -223,6 +230,9 @@ pub fn figures(user: TestClient, region: RegionId, first: Int = 10, last: Int = 
 pub fn details_of(user: TestClient, id: Str) -> Details { user.send(Server.campaigns.details(id)) }
 
 pub fn free_gaps(user: TestClient, id: Str) -> VisitorDays { details_of(user, id).free_gaps }
+
+// The campaigns and shares that the Preview screen lists.
+pub fn mix_on(tab: BrowserTab) -> Text { tab.texts(css(".list .named, .list strong")).join(" ") }
 
 // Returns the names of the campaigns that a search of Campaigns lists, in alphabetical order.
 pub fn found_by(tab: BrowserTab, search: Str) -> List<Text> {

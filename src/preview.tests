@@ -1,12 +1,12 @@
 import test_tabs { BrowserTab, css }
 import server/scenarios { anonymous, wait }
-import ./helpers { asia, book, cancel_as, europe, invited, march, open_office, signed_in, spring }
+import ./helpers {
+  asia, book, cancel_as, europe, invited, march, mix_on, open_office, signed_in, spring,
+}
 import ./main { play }
 import ./regions
 
 with scenarios, test_tabs
-
-fn mix_on(tab: BrowserTab) -> Text { tab.texts(css(".list .named, .list strong")).join(" ") }
 
 test "a viewer previews the mix for each kind of visitor and date" {
   play(() => {

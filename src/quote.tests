@@ -5,7 +5,7 @@ import server/scenarios { TestClient, move_clock, wait }
 import ./capacity { Percent }
 import ./helpers {
   accepting, americas, asia, book, cancel_as, europe, figures, flash, in_march, invited, march,
-  open_office, signed_in, spring,
+  name_it, open_office, signed_in, spring,
 }
 import ./main { play }
 import ./people
@@ -163,12 +163,6 @@ test "each mistake in a request is explained" {
 }
 
 // ## Accepting an offer
-
-fn name_it(tab: BrowserTab, button: Str) {
-  tab.click(button)
-  tab.type("Campaign name", "Sale")
-  tab.type("Headline", "Half price")
-}
 
 test "a marketer books the smaller audience" {
   play(() => {
